@@ -1,0 +1,75 @@
+// The values of the cells, in one or more channels.
+import ./grid { Grid }
+import ./problem { Problem }
+
+// This is more than any machine can hold. It turns an absurd size into a failure.
+pub const max_values = 1 << 40
+
+pub spec fn is_shade(value: F32) -> Bool { 0.0 <= value <= 1.0 }
+
+// Each channel has one plane, with a value for each cell in the grid's order.
+pub type Field { pub readonly grid: Grid, pub readonly planes: List<List<F32>> }
+  claim @planes.size >= 1
+  claim every plane in @planes { plane.size == @grid.size() }
+  // Cell values always stay within their range. A NaN would fail this too.
+  claim every plane in @planes {
+    every value in plane { is_shade(value) }
+  }
+
+// Makes an empty field.
+pub fn Field.new(width: Int, height: Int, channels: Int = 1) -> Field fails Problem {
+  if width < 1 or height < 1 or channels < 1 { fail :bad_size }
+  if width > max_values / height / channels { fail :bad_size }
+  Field.empty(Grid { width, height }, channels)
+}
+
+fn Field.empty(grid: Grid, channels: Size) -> Field {
+  require channels >= 1
+
+  Field { grid, planes: List.filled(channels, List.filled(grid.size(), F32(0))) }
+}
+
+// Makes a field from a picture for each channel. A picture is a list of rows, from the top down.
+pub fn Field.from_rows(pictures: [List<List<F32>>]) -> Field fails Problem {
+  first = pictures.first() else fail :bad_size
+  top = first.first() else fail :bad_size
+  var field = Field.new(top.size, first.size, pictures.size)
+  for channel, rows in pictures {
+    if rows.size != first.size or rows.any(row => row.size != top.size) { fail :ragged_rows }
+    for y, row in rows {
+      for x, value in row { field.set(x, y, value, channel) }
+    }
+  }
+
+  field
+}
+
+pub fn Field.channels(self) -> Size { @planes.size }
+
+// Coordinates wrap, so (-1, -1) is the bottom right cell.
+pub fn Field.get(self, x: Int, y: Int, channel: Int = 0) -> F32 fails Problem {
+  claim succeeds == (0 <= channel < @planes.size)
+  claim if succeeds { 0.0 <= result <= 1.0 }
+
+  plane = @planes.get(channel) else fail :no_such_channel(channel)
+  plane[@grid.cell_at(x, y)]
+}
+
+pub fn Field.set(edit self, x: Int, y: Int, value: F32, channel: Int = 0) fails Problem {
+  claim succeeds == (0 <= channel < old @planes.size and is_shade(value))
+  claim if fails { identical(self, old self) }
+
+  if not 0 <= channel < @planes.size { fail :no_such_channel(channel) }
+  if not 0.0 <= value <= 1.0 { fail :bad_value(value) }
+  @planes[channel][@grid.cell_at(x, y)] = value
+}
+
+// The sum of every value in every channel.
+pub fn Field.mass(self) -> F64 {
+  var mass = 0.0
+  for plane in @planes {
+    for value in plane { mass += value }
+  }
+
+  mass
+}
