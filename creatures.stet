@@ -5,8 +5,10 @@ pub module
 
 import ./src/field
 import ./src/grid
+import ./src/growth
 import ./src/problem
 
 pub type Field = field.Field
 pub type Grid = grid.Grid
+pub type Growth = growth.Growth
 pub type Problem = problem.Problem
