@@ -7,8 +7,11 @@ import ./src/field
 import ./src/grid
 import ./src/growth
 import ./src/problem
+import ./src/ring
 
 pub type Field = field.Field
 pub type Grid = grid.Grid
 pub type Growth = growth.Growth
 pub type Problem = problem.Problem
+pub type Profile = ring.Profile
+pub type Ring = ring.Ring
