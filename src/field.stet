@@ -64,6 +64,22 @@ pub fn Field.set(edit self, x: Int, y: Int, value: F32, channel: Int = 0) fails 
   @planes[channel][@grid.cell_at(x, y)] = value
 }
 
+// Adds an amount to each cell of a row. A cell stops at empty or full.
+internal fn Field.add_to_row(edit self, channel: Size, y: Size, amounts: [F64]) {
+  require amounts.size == @grid.width
+
+  start = y * @grid.width
+  edit plane = @planes[channel]
+  for x, amount in amounts { plane[start + x] = nearest_shade(plane[start + x] + amount) }
+}
+
+pub fn nearest_shade(value: F64) -> F32 {
+  claim is_shade(result)
+
+  rounded = F32(value)
+  if rounded >= 1.0 { 1.0 } else if rounded > 0.0 { rounded } else { 0.0 }
+}
+
 // The sum of every value in every channel.
 pub fn Field.mass(self) -> F64 {
   var mass = 0.0

@@ -1,6 +1,15 @@
 // The reasons for which the package refuses a call.
 
-pub type Problem = bad_size | ragged_rows | bad_value(F32) | no_such_channel(Int)
+pub type Problem =
+  | bad_size
+  | ragged_rows
+  | bad_value(F32)
+  | no_such_channel(Int)
+  | bad_time_step
+  // These three hold the rule's position in the list, from 0.
+  | bad_ring(Int)
+  | bad_growth(Int)
+  | bad_strength(Int)
 
 Problem is Shown {
   fn text(self) -> Text {
@@ -9,6 +18,12 @@ Problem is Shown {
       :ragged_rows => "the rows and channels of a field must all be the same size"
       :bad_value(value) => "a cell's value must be from 0 to 1, and not {value}"
       :no_such_channel(channel) => "there is no channel {channel}"
+      :bad_time_step => "the time step must be finite and above 0"
+      :bad_ring(rule) => "rule {rule}'s ring needs a radius from 0 to 2^20, finite peaks that "
+        + "aren't negative, a width above 0 if it's a bell, and some weight on at least one cell"
+      :bad_growth(rule) => "rule {rule}'s growth curve needs a finite center and a width above 0, "
+        + "or points that go rightward from 0 to 1 with rates from -1 to 1"
+      :bad_strength(rule) => "rule {rule}'s strength must be finite"
     }
   }
 }
