@@ -80,6 +80,18 @@ pub fn nearest_shade(value: F64) -> F32 {
   if rounded >= 1.0 { 1.0 } else if rounded > 0.0 { rounded } else { 0.0 }
 }
 
+// Each cell's channels added up, in the grid's order. The threshold is compared with these.
+pub fn Field.totals(self) -> List<F32> {
+  claim result.size == @grid.size()
+
+  var totals = copy @planes[0]
+  for plane in @planes[1..] {
+    for cell, value in plane { totals[cell] += value }
+  }
+
+  totals
+}
+
 // The sum of every value in every channel.
 pub fn Field.mass(self) -> F64 {
   var mass = 0.0
