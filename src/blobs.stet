@@ -1,26 +1,98 @@
 // Separates the cells that are above a threshold into blobs of cells that touch.
 import ./field { Field }
-import ./grid { Grid }
+import ./grid { Grid, touching_is_mutual }
 
 // Blobs are numbered in the order of their first cells. `owners` has each cell's blob, if it has
 // one, and `members` has each blob's cells.
 pub data Blobs { owners: List<Size?>, members: List<List<Size>> }
 
 pub fn find(field: Field, threshold: F32) -> Blobs {
+  claim result.owners.size == field.grid.size()
+
+  // A cell has a blob exactly if it's above the threshold.
+  claim every cell, total in field.totals() {
+    (result.owners[cell] is not none) == (total > threshold)
+  }
+
+  claim lists_match(result.owners, result.members)
+  claim keeps_neighbors_together(field.grid, result.owners)
+  claim every cells in result.members { is_one_piece(field.grid, cells) }
+
   separate(field.grid, field.totals().map(total => total > threshold))
+}
+
+// Each cell is listed by its owner, and by no other blob.
+pub spec fn lists_match(owners: [Size?], members: [List<Size>]) -> Bool {
+  (every cell, owner in owners {
+    if owner is some(blob) { blob < members.size and members[blob].has(cell) }
+  })
+    and every blob, cells in members {
+      every cell in cells { cell < owners.size and owners[cell] == blob }
+    }
+}
+
+// Cells that touch never belong to different blobs.
+pub spec fn keeps_neighbors_together(grid: Grid, owners: [Size?]) -> Bool {
+  every a in 0..owners.size {
+    every b in 0..owners.size {
+      if grid.touches(a, b) and owners[a] is not none and owners[b] is not none {
+        owners[a] == owners[b]
+      }
+    }
+  }
+}
+
+// There's a first cell, and each later one is new and touches an earlier one.
+pub spec fn is_one_piece(grid: Grid, cells: [Size]) -> Bool {
+  cells.size > 0
+    and (every i in 1..cells.size {
+      any j in 0..i { grid.touches(cells[j], cells[i]) }
+    })
+    and every i in 0..cells.size {
+      every j in 0..i { cells[j] != cells[i] }
+    }
 }
 
 fn separate(grid: Grid, is_solid: [Bool]) -> Blobs {
   require is_solid.size == grid.size()
 
+  claim result.owners.size == is_solid.size
+  claim every cell, owner in result.owners { (owner is not none) == is_solid[cell] }
+  claim lists_match(result.owners, result.members)
+  claim keeps_neighbors_together(grid, result.owners)
+  claim every cells in result.members { is_one_piece(grid, cells) }
+
+  proof touching_is_mutual(grid)
   var owners = List<Size?>.filled(is_solid.size, none), members = List<List<Size>>()
   for cell in 0..is_solid.size {
+    invariant owners.size == is_solid.size
+    invariant every other, owner in owners {
+      if owner is not none { is_solid[other] }
+    }
+
+    invariant every other in 0..cell {
+      if is_solid[other] { owners[other] is not none }
+    }
+
+    invariant lists_match(owners, members)
+    invariant is_finished(grid, is_solid, owners)
+    invariant every cells in members { is_one_piece(grid, cells) }
+
     if is_solid[cell] and owners[cell] is none {
       members.push(flood(grid, is_solid, edit owners, cell, members.size))
     }
   }
 
   Blobs { owners, members }
+}
+
+// Each blob so far has every solid cell that it touches.
+spec fn is_finished(grid: Grid, is_solid: [Bool], owners: [Size?]) -> Bool {
+  owners.size == is_solid.size and every a in 0..owners.size {
+    every b in 0..owners.size {
+      if grid.touches(a, b) and owners[a] is not none and is_solid[b] { owners[b] == owners[a] }
+    }
+  }
 }
 
 // Gives the blob every solid cell that can be reached from the start, and returns those cells.
@@ -31,10 +103,36 @@ fn flood(
   start: Size,
   blob: Size,
 ) -> List<Size> {
+  require is_solid.size == grid.size(), owners.size == is_solid.size
+  require start < owners.size, is_solid[start], owners[start] is none
+
+  claim is_one_piece(grid, result) and result[0] == start
+  claim has_only_taken(result, blob, is_solid, old owners, owners)
+  claim every cell in result { has_no_free_neighbor(grid, is_solid, owners, cell) }
+
   owners[start] = blob
   var cells: List<Size> = [start], done: Size = 0
   while done < cells.size {
-    for other in grid.around(cells[done]) {
+    invariant done <= cells.size
+    invariant is_one_piece(grid, cells) and cells[0] == start
+    invariant has_only_taken(cells, blob, is_solid, old owners, owners)
+    invariant every i in 0..done { has_no_free_neighbor(grid, is_solid, owners, cells[i]) }
+    decreases owners.count(owner => owner is none) + cells.size - done
+
+    cell = cells[done]
+    around = grid.around(cell)
+    spec left = owners.count(owner => owner is none) + cells.size
+    for at, other in around {
+      invariant done < cells.size and cells[done] == cell
+      invariant is_one_piece(grid, cells) and cells[0] == start
+      invariant has_only_taken(cells, blob, is_solid, old owners, owners)
+      invariant every i in 0..done { has_no_free_neighbor(grid, is_solid, owners, cells[i]) }
+      invariant every i in 0..at {
+        if is_solid[around[i]] { owners[around[i]] is not none }
+      }
+
+      invariant owners.count(owner => owner is none) + cells.size == left
+
       if is_solid[other] and owners[other] is none {
         owners[other] = blob
         cells.push(other)
@@ -45,4 +143,26 @@ fn flood(
   }
 
   cells
+}
+
+// These cells were solid and free, and now belong to the blob. No other cell has changed hands.
+spec fn has_only_taken(
+  cells: [Size],
+  blob: Size,
+  is_solid: [Bool],
+  before: [Size?],
+  after: [Size?],
+) -> Bool {
+  before.size == is_solid.size
+    and after.size == is_solid.size
+    and (every cell in cells {
+      cell < after.size and is_solid[cell] and before[cell] is none and after[cell] == blob
+    })
+    and every cell in 0..after.size { after[cell] == before[cell] or cells.has(cell) }
+}
+
+spec fn has_no_free_neighbor(grid: Grid, is_solid: [Bool], owners: [Size?], cell: Int) -> Bool {
+  owners.size == is_solid.size and every other in 0..owners.size {
+    if grid.touches(cell, other) and is_solid[other] { owners[other] is not none }
+  }
 }

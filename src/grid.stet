@@ -22,6 +22,12 @@ pub spec fn Grid.touches(self, a: Int, b: Int) -> Bool {
   are_close(a % @width, b % @width, @width) and are_close(a / @width, b / @width, @height)
 }
 
+pub proof fn touching_is_mutual(grid: Grid) {
+  claim every a: Size {
+    every b: Size { grid.touches(a, b) == grid.touches(b, a) }
+  }
+}
+
 spec fn are_close(a: Int, b: Int, length: Int) -> Bool {
   -1 <= a - b <= 1 or a - b == length - 1 or b - a == length - 1
 }
