@@ -1,5 +1,7 @@
 // Matches one frame's blobs with the next frame's, by the cells that they share.
-import ./blobs { Blobs }
+part lineage_proofs
+
+import ./blobs { Blobs, lists_match }
 
 // A creature's identity. They count up from 0, and none is used twice.
 pub type Id = Int
@@ -12,50 +14,176 @@ pub type Change =
   | split(parent: Id, children: List<Id>)
   | merged(parents: List<Id>, child: Id)
 
+// Whether this change is the last of a creature.
+pub fn Change.ends(self, id: Id) -> Bool {
+  match self {
+    :born(_) => false
+    :died(gone) | :split(gone, _) => gone == id
+    :merged(parents, _) => parents.has(id)
+  }
+}
+
+// Whether this change is where a creature first appears.
+pub fn Change.begins(self, id: Id) -> Bool {
+  match self {
+    :died(_) => false
+    :born(new) | :merged(_, new) => new == id
+    :split(_, children) => children.has(id)
+  }
+}
+
 // `ids` has the identity of each of the later frame's blobs.
 pub data Succession { ids: List<Id>, changes: List<Change>, next_id: Id }
 
 // `ids` has the identity of each blob before, and `next_id` is the first that has never been used.
 pub fn follow(before: Blobs, ids: [Id], next_id: Id, after: Blobs) -> Succession {
+  proved require before.owners.size == after.owners.size and ids.size == before.members.size
+  proved require lists_match(before.owners, before.members)
+  proved require lists_match(after.owners, after.members)
+  proved require are_issued(ids, next_id)
+
+  claim result.ids.size == after.members.size
+
+  // An identity is kept exactly through a one-to-one overlap.
+  claim every a, id in ids {
+    every b, new_id in result.ids { (new_id == id) == is_one_to_one(before, a, after, b) }
+  }
+
+  // No identity is shared, and none comes back.
+  claim are_issued(result.ids, result.next_id) and result.next_id >= next_id
+  claim every id in result.ids { ids.has(id) or id >= next_id }
+
+  // Nobody comes or goes without an event, and nobody who stays is said to have come or gone.
+  claim every id in ids {
+    result.ids.has(id) != (any change in result.changes { change.ends(id) })
+  }
+
+  claim every id in result.ids {
+    ids.has(id) != (any change in result.changes { change.begins(id) })
+  }
+
+  // Each event really happened.
+  claim every change in result.changes { has_happened(change, before, ids, after, result.ids) }
+
   successors = overlapped(before, after)
   predecessors = overlapped(after, before)
-
-  var new_ids = List<Id>(), unused_id = next_id
-  for earlier in predecessors {
-    if earlier.size == 1 and successors[earlier[0]].size == 1 {
-      new_ids.push(ids[earlier[0]])
-    } else {
-      new_ids.push(unused_id)
-      unused_id += 1
-    }
-  }
-
-  var changes = List<Change>()
-  for blob, later in successors {
-    if later.size == 0 { changes.push(:died(ids[blob])) }
-    if later.size > 1 {
-      changes.push(:split(ids[blob], later.map(child => new_ids[child])))
-    }
-  }
-
-  for blob, earlier in predecessors {
-    if earlier.size == 0 { changes.push(:born(new_ids[blob])) }
-    if earlier.size > 1 {
-      changes.push(:merged(earlier.map(parent => ids[parent]), new_ids[blob]))
-    }
+  prove are_mirrored(successors, predecessors)
+  proof pairs_are_one_to_one(before, successors, after, predecessors)
+  (new_ids, unused_id) = pass_on(ids, next_id, successors, predecessors)
+  changes = changes_between(ids, successors, new_ids, predecessors)
+  prove every change in changes { has_happened(change, before, ids, after, new_ids) } by {
+    linked_change_has_happened(change, before, ids, successors, after, new_ids, predecessors)
   }
 
   Succession { ids: new_ids, changes, next_id: unused_id }
 }
 
+// Whether blob a of one frame and blob b of another share a cell.
+pub spec fn overlaps(frame: Blobs, a: Int, other: Blobs, b: Int) -> Bool {
+  any cell in 0..min(frame.owners.size, other.owners.size) {
+    frame.owners[cell] is some(x) and x == a and other.owners[cell] is some(y) and y == b
+  }
+}
+
+pub spec fn is_one_to_one(before: Blobs, a: Int, after: Blobs, b: Int) -> Bool {
+  overlaps(before, a, after, b)
+    and (every other in 0..after.members.size {
+      other == b or not overlaps(before, a, after, other)
+    })
+    and every other in 0..before.members.size {
+      other == a or not overlaps(before, other, after, b)
+    }
+}
+
+// The identities all differ, and are below the next one to be given out.
+pub spec fn are_issued(ids: [Id], next_id: Int) -> Bool {
+  all_differ(ids) and every id in ids { id < next_id }
+}
+
+pub spec fn all_differ(ids: [Id]) -> Bool {
+  every i, id in ids {
+    every j in 0..i { ids[j] != id }
+  }
+}
+
+pub spec fn has_happened(
+  change: Change,
+  before: Blobs,
+  ids: [Id],
+  after: Blobs,
+  new_ids: [Id],
+) -> Bool {
+  match change {
+    :died(id) => any a, each in ids { each == id and are_overlapped([], before, a, after, new_ids) }
+    :split(id, children) => children.size >= 2 and any a, each in ids {
+      each == id and are_overlapped(children, before, a, after, new_ids)
+    }
+    :born(id) => any b, each in new_ids { each == id and are_overlapped([], after, b, before, ids) }
+    :merged(parents, id) => parents.size >= 2 and any b, each in new_ids {
+      each == id and are_overlapped(parents, after, b, before, ids)
+    }
+  }
+}
+
+// The named creatures are all those of the other frame that the blob overlaps, each named once.
+pub spec fn are_overlapped(
+  named: [Id],
+  frame: Blobs,
+  blob: Int,
+  other: Blobs,
+  other_ids: [Id],
+) -> Bool {
+  all_differ(named)
+    and (every id in named { other_ids.has(id) })
+    and every b, id in other_ids { named.has(id) == overlaps(frame, blob, other, b) }
+}
+
 // For each blob of one frame, the blobs of the other frame that share a cell with it, in order.
 fn overlapped(frame: Blobs, other: Blobs) -> List<List<Size>> {
-  frame.members.map(cells => owners_of(cells, other.owners))
+  proved require frame.owners.size == other.owners.size
+  proved require lists_match(frame.owners, frame.members)
+  proved require lists_match(other.owners, other.members)
+
+  claim are_overlaps(result, frame, other)
+
+  var links = List<List<Size>>()
+  for blob, cells in frame.members {
+    invariant links.size == blob and are_links(links, other.members.size)
+    invariant every a, linked in links {
+      every b in 0..other.members.size { linked.has(b) == overlaps(frame, a, other, b) }
+    }
+
+    links.push(owners_of(cells, other.owners))
+  }
+
+  links
 }
 
 fn owners_of(cells: [Size], owners: [Size?]) -> List<Size> {
+  proved require every cell in cells { cell < owners.size }
+
+  claim every cell in cells {
+    if owners[cell] is some(owner) { result.has(owner) }
+  }
+
+  claim every owner in result {
+    any cell in cells { owners[cell] == owner }
+  }
+
+  claim every i in 0..result.size {
+    every j in 0..i { result[j] < result[i] }
+  }
+
   var found = List<Size>()
-  for cell in cells {
+  for at, cell in cells {
+    invariant every i in 0..at {
+      if owners[cells[i]] is some(owner) { found.has(owner) }
+    }
+
+    invariant every owner in found {
+      any each in cells { owners[each] == owner }
+    }
+
     // Long runs of cells have one owner, so this keeps the sort short.
     if owners[cell] is some(owner) and found.last() != owner { found.push(owner) }
   }
@@ -63,4 +191,154 @@ fn owners_of(cells: [Size], owners: [Size?]) -> List<Size> {
   found.sort()
   found.dedup()
   found
+}
+
+// Returns each later blob's identity, and the first identity that's still unused.
+fn pass_on(
+  ids: [Id],
+  next_id: Id,
+  successors: [List<Size>],
+  predecessors: [List<Size>],
+) -> (List<Id>, Id) {
+  proved require are_issued(ids, next_id) and ids.size == successors.size
+  proved require are_mirrored(successors, predecessors)
+
+  claim result.0.size == predecessors.size and result.1 >= next_id
+  claim are_issued(result.0, result.1)
+  claim every id in result.0 { ids.has(id) or id >= next_id }
+  claim keeps_paired_ids(ids, successors, result.0, predecessors)
+
+  var new_ids = List<Id>(), unused_id = next_id
+  for blob, earlier in predecessors {
+    invariant new_ids.size == blob and unused_id >= next_id
+    invariant are_issued(new_ids, unused_id)
+    invariant every id in new_ids { ids.has(id) or id >= next_id }
+    invariant every a, id in ids {
+      every b, new_id in new_ids { (new_id == id) == is_paired(successors, a, predecessors, b) }
+    }
+
+    if earlier.size == 1 and successors[earlier[0]].size == 1 {
+      prove successors[earlier[0]][0] == blob
+      new_ids.push(ids[earlier[0]])
+    } else {
+      new_ids.push(unused_id)
+      unused_id += 1
+    }
+  }
+
+  (new_ids, unused_id)
+}
+
+fn changes_between(
+  ids: [Id],
+  successors: [List<Size>],
+  new_ids: [Id],
+  predecessors: [List<Size>],
+) -> List<Change> {
+  proved require ids.size == successors.size and new_ids.size == predecessors.size
+  proved require are_mirrored(successors, predecessors) and all_differ(ids) and all_differ(new_ids)
+  proved require keeps_paired_ids(ids, successors, new_ids, predecessors)
+
+  claim every id in ids {
+    new_ids.has(id) != (any change in result { change.ends(id) })
+  }
+
+  claim every id in new_ids {
+    ids.has(id) != (any change in result { change.begins(id) })
+  }
+
+  claim every change in result {
+    follows_links(change, ids, successors, new_ids, predecessors)
+  }
+
+  changes = endings(ids, successors, new_ids) + beginnings(new_ids, predecessors, ids)
+  prove every change in changes {
+    follows_links(change, ids, successors, new_ids, predecessors)
+  }
+
+  prove has_every_change(changes, ids, successors, new_ids, predecessors)
+  prove every a in 0..ids.size {
+    new_ids.has(ids[a]) != (any change in changes { change.ends(ids[a]) })
+  } by {
+    stays_or_ends(a, changes, ids, successors, new_ids, predecessors)
+  }
+
+  prove every b in 0..new_ids.size {
+    ids.has(new_ids[b]) != (any change in changes { change.begins(new_ids[b]) })
+  } by {
+    stayed_or_begins(b, changes, ids, successors, new_ids, predecessors)
+  }
+
+  changes
+}
+
+// The deaths and splits.
+fn endings(ids: [Id], successors: [List<Size>], new_ids: [Id]) -> List<Change> {
+  proved require ids.size == successors.size and are_links(successors, new_ids.size)
+
+  claim every a, later in successors {
+    later.size == 1 or any change in result { is_ending(change, ids[a], later, new_ids) }
+  }
+
+  claim every change in result {
+    any a, later in successors { is_ending(change, ids[a], later, new_ids) }
+  }
+
+  var changes = List<Change>()
+  for blob, later in successors {
+    invariant every a in 0..blob {
+      successors[a].size == 1
+        or any change in changes { is_ending(change, ids[a], successors[a], new_ids) }
+    }
+
+    invariant every change in changes {
+      any a, each in successors { is_ending(change, ids[a], each, new_ids) }
+    }
+
+    if later.size == 1 { continue }
+    children = later.map(child => new_ids[child])
+    change: Change = if later.is_empty() { :died(ids[blob]) } else { :split(ids[blob], children) }
+    prove is_ending(change, ids[blob], later, new_ids)
+    changes.push(change)
+  }
+
+  changes
+}
+
+// The births and mergers.
+fn beginnings(new_ids: [Id], predecessors: [List<Size>], ids: [Id]) -> List<Change> {
+  proved require new_ids.size == predecessors.size and are_links(predecessors, ids.size)
+
+  claim every b, earlier in predecessors {
+    earlier.size == 1 or any change in result { is_beginning(change, new_ids[b], earlier, ids) }
+  }
+
+  claim every change in result {
+    any b, earlier in predecessors { is_beginning(change, new_ids[b], earlier, ids) }
+  }
+
+  var changes = List<Change>()
+  for blob, earlier in predecessors {
+    invariant every b in 0..blob {
+      predecessors[b].size == 1
+        or any change in changes { is_beginning(change, new_ids[b], predecessors[b], ids) }
+    }
+
+    invariant every change in changes {
+      any b, each in predecessors { is_beginning(change, new_ids[b], each, ids) }
+    }
+
+    if earlier.size == 1 { continue }
+    parents = earlier.map(parent => ids[parent])
+    change: Change = if earlier.is_empty() {
+      :born(new_ids[blob])
+    } else {
+      :merged(parents, new_ids[blob])
+    }
+
+    prove is_beginning(change, new_ids[blob], earlier, ids)
+    changes.push(change)
+  }
+
+  changes
 }
