@@ -3,6 +3,9 @@
 // Cells are numbered row by row from the top left. x grows to the right and y grows downward.
 pub data Grid { width: Int, height: Int } where width >= 1 and height >= 1
 
+// A position in cells. The middle of a cell is at whole numbers.
+pub data Point { x: F64, y: F64 }
+
 pub fn Grid.size(self) -> Int { @width * @height }
 
 // The number of the cell at (x, y), which may be any distance beyond an edge.
