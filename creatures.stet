@@ -3,18 +3,35 @@
 
 pub module
 
+import ./src/creature
 import ./src/field
 import ./src/grid
 import ./src/growth
+import ./src/lineage
 import ./src/physics
 import ./src/problem
 import ./src/ring
+import ./src/world
 
+// The cells.
 pub type Field = field.Field
 pub type Grid = grid.Grid
-pub type Growth = growth.Growth
+pub type Point = grid.Point
+
+// How they change.
 pub type Physics = physics.Physics
-pub type Problem = problem.Problem
-pub type Profile = ring.Profile
-pub type Ring = ring.Ring
 pub type Rule = physics.Rule
+pub type Ring = ring.Ring
+pub type Profile = ring.Profile
+pub type Growth = growth.Growth
+
+// What lives in them.
+pub type World = world.World
+pub type Creature = creature.Creature
+pub type Id = lineage.Id
+pub type Event = world.Event
+pub type Cause = world.Cause
+pub type Change = lineage.Change
+
+// Why a call was refused.
+pub type Problem = problem.Problem

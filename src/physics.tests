@@ -1,11 +1,5 @@
 import random
-import ./helpers { drawn }
-
-// A cell counts itself as half a neighbor, so it lives if the count is from 2.5 to 3.5, out of 8.5.
-fn game_of_life() -> Physics {
-  ring = Ring { radius: 1.9, peaks: [0.5, 1.0], profile: :flat }
-  Physics.new([Rule { ring, growth: :window(3.0 / 8.5, 0.75 / 8.5) }], time_step: 1.0)
-}
+import ./helpers { drawn, game_of_life }
 
 test "Conway's glider moves one cell diagonally in four steps, and goes around the grid" {
   start = drawn([".#....", "..#...", "###...", "......", "......", "......"])

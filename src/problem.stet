@@ -5,6 +5,9 @@ pub type Problem =
   | ragged_rows
   | bad_value(F32)
   | no_such_channel(Int)
+  | different_grid
+  | different_channels
+  | bad_threshold
   | bad_time_step
   // These three hold the rule's position in the list, from 0.
   | bad_ring(Int)
@@ -18,6 +21,9 @@ Problem is Shown {
       :ragged_rows => "the rows and channels of a field must all be the same size"
       :bad_value(value) => "a cell's value must be from 0 to 1, and not {value}"
       :no_such_channel(channel) => "there is no channel {channel}"
+      :different_grid => "the field must have the same width and height as the world's"
+      :different_channels => "the number of channels must be the same as the field's"
+      :bad_threshold => "the threshold must be finite, and not negative"
       :bad_time_step => "the time step must be finite and above 0"
       :bad_ring(rule) => "rule {rule}'s ring needs a radius from 0 to 2^20, finite peaks that "
         + "aren't negative, a width above 0 if it's a bell, and some weight on at least one cell"

@@ -1,0 +1,50 @@
+import ./grid { Point }
+import ./helpers { drawn, game_of_life }
+import ./ring
+
+fn glider_world() -> World {
+  World.new(
+    game_of_life(),
+    drawn([".#.....", "..#....", "###....", ".......", ".......", ".......", "......."]),
+  )
+}
+
+test "a glider keeps its identity all the way around the grid" {
+  var world = glider_world()
+  for _ in 0..28 {
+    world.step()
+    expect world.creatures.map(creature => (creature.id, creature.mass)) == [(0, 5.0)]
+  }
+
+  expect world.events == [Event { step: 0, cause: :start, change: :born(0) }]
+  expect world.steps == 28 and world.creatures[0].center == Point { x: 1.2, y: 1.4 }
+  expect world.creature_at(1, 0) == 0 and world.creature_at(0, 0) is none
+}
+
+test "a death is recorded at the step that shows it" {
+  var world = World.new(game_of_life(), drawn(["#....", ".#...", "..#..", ".....", "....."]))
+  for _ in 0..3 { world.step() }
+  expect world.creatures.is_empty()
+  expect world.events[1..] == [Event { step: 2, cause: :growth, change: :died(0) }]
+}
+
+test "a field that's painted by hand is matched at once, and takes no step" {
+  var world = World.new(game_of_life(), drawn(["#.#.."]))
+  var painted = copy world.field()
+  painted.set(1, 0, 0.5)
+  world.replace_field(painted)
+  expect world.events[2..] == [Event { step: 0, cause: :by_hand, change: :merged([0, 1], 2) }]
+  expect world.creature_at(0, 0) == 2 and world.steps == 0
+}
+
+test "a field or a threshold that doesn't fit is refused" {
+  var world = World.new(game_of_life(), drawn(["#."]))
+  expect world.replace_field(Field.new(1, 2)) fails :different_grid
+  expect world.replace_field(Field.new(2, 1, channels: 2)) fails :different_channels
+
+  threshold = each(F32(-0.1), F32.nan(), F32.infinity())
+  expect World.new(game_of_life(), drawn(["#."]), threshold) fails :bad_threshold
+
+  rule = physics.Rule { ring: ring.Ring { radius: 2.0 }, growth: :bell(0.2, 0.1), target: 1 }
+  expect World.new(Physics.new([rule]), drawn(["#."])) fails :no_such_channel(1)
+}
