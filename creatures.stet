@@ -11,6 +11,7 @@ import ./src/lineage
 import ./src/physics
 import ./src/problem
 import ./src/ring
+import ./src/track
 import ./src/world
 
 // The cells.
@@ -29,6 +30,7 @@ pub type Growth = growth.Growth
 pub type World = world.World
 pub type Creature = creature.Creature
 pub type Id = lineage.Id
+pub type Track = track.Track
 pub type Event = world.Event
 pub type Cause = world.Cause
 pub type Change = lineage.Change

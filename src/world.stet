@@ -5,6 +5,7 @@ import ./frame { Frame }
 import ./lineage { Change, Id }
 import ./physics { Physics }
 import ./problem { Problem }
+import ./track { Track }
 
 // What led to an event: the starting field, a step, or a change made by hand between steps.
 pub type Cause = start | growth | by_hand
@@ -19,6 +20,8 @@ pub type World {
   pub readonly steps: Int = 0,
   // The living creatures, in the order of their first cells, row by row.
   pub readonly creatures: List<Creature> = [],
+  // The tracks of the living and the dead, in the order of their identities.
+  pub readonly tracks: Map<Id, Track> = Map(),
   // Oldest first.
   pub readonly events: List<Event> = [],
 }
@@ -70,7 +73,29 @@ fn World.move_to(edit self, take field: Field, cause: Cause) {
 
 fn World.record(edit self, take changes: List<Change>, cause: Cause) {
   for change in take changes { @events.push(Event { step: @steps, cause, change }) }
+
+  living = Set.of(@frame.ids)
+  for creature in @creatures {
+    if not living.has(creature.id) { @tracks[creature.id].end(@steps) }
+  }
+
   @creatures = List.filled_by(@frame.ids.size, blob => {
     measure(@frame.ids[blob], @steps, @frame.field, @frame.blobs.members[blob])
   })
+
+  for creature in @creatures {
+    if edit @tracks.get(creature.id) is some(track) {
+      track.add(creature)
+    } else {
+      @tracks[creature.id] = Track.new(@frame.field.grid, creature)
+    }
+  }
+}
+
+// Frees the memory that a long run builds up. It drops the events and the tracks of the dead, and
+// starts each living creature's track again from now. Identities and the step count carry on.
+pub fn World.forget_history(edit self) {
+  @events = []
+  newest = @creatures.sorted_by(creature => creature.id)
+  @tracks = Map.of(newest, creature => (creature.id, Track.new(@frame.field.grid, creature)))
 }

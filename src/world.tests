@@ -48,3 +48,39 @@ test "a field or a threshold that doesn't fit is refused" {
   rule = physics.Rule { ring: ring.Ring { radius: 2.0 }, growth: :bell(0.2, 0.1), target: 1 }
   expect World.new(Physics.new([rule]), drawn(["#."])) fails :no_such_channel(1)
 }
+
+test "a path carries on past the edge, while the centers wrap" {
+  var world = glider_world()
+  for _ in 0..56 { world.step() }
+  track = world.tracks[0]
+  expect track.sightings.map(sighting => sighting.step) == List.filled_by(57, step => step)
+  expect track.sightings[56].center == track.sightings[0].center and track.ended_at is none
+
+  end = track.path()[56]
+  expect end.x.is_near(1.2 + 14.0, 1e-9) and end.y.is_near(1.4 + 14.0, 1e-9)
+}
+
+test "a track has the masses, and ends with its creature" {
+  var world = World.new(game_of_life(), drawn(["#....", ".#...", "..#..", ".....", "....."]))
+  for _ in 0..3 { world.step() }
+  expect world.tracks[0].sightings.map(sighting => sighting.mass) == [3.0, 1.0]
+  expect world.tracks[0].ended_at == 2
+}
+
+test "a change by hand corrects that step's sighting" {
+  var world = World.new(game_of_life(), drawn(["#...."]))
+  world.replace_field(drawn(["#5..."]))
+  expect world.tracks[0].sightings.map(sighting => sighting.mass) == [1.5]
+}
+
+test "identities outlast a forgotten history" {
+  var world = World.new(game_of_life(), drawn(["##..#..", "##.....", ".......", "......."]))
+  world.step()
+  world.forget_history()
+  expect world.events.is_empty() and world.tracks.keys() == [0]
+
+  world.step()
+  world.replace_field(drawn(["##..#..", "##.....", ".......", "......."]))
+  expect world.tracks[0].sightings.map(sighting => sighting.step) == [1, 2]
+  expect world.events.map(event => event.change) == [:born(2)]
+}
