@@ -11,6 +11,7 @@ import ./src/lineage
 import ./src/physics
 import ./src/problem
 import ./src/ring
+import ./src/stamp
 import ./src/track
 import ./src/world
 
@@ -18,6 +19,7 @@ import ./src/world
 pub type Field = field.Field
 pub type Grid = grid.Grid
 pub type Point = grid.Point
+pub type Stamp = stamp.Stamp
 
 // How they change.
 pub type Physics = physics.Physics

@@ -64,6 +64,12 @@ pub fn Field.set(edit self, x: Int, y: Int, value: F32, channel: Int = 0) fails 
   @planes[channel][@grid.cell_at(x, y)] = value
 }
 
+internal fn Field.put(edit self, channel: Size, cell: Size, value: F32) {
+  proved require is_shade(value)
+
+  @planes[channel][cell] = value
+}
+
 // Adds an amount to each cell of a row. A cell stops at empty or full.
 internal fn Field.add_to_row(edit self, channel: Size, y: Size, amounts: [F64]) {
   require amounts.size == @grid.width

@@ -7,6 +7,8 @@ pub type Problem =
   | no_such_channel(Int)
   | different_grid
   | different_channels
+  | bad_position
+  | bad_angle
   | bad_threshold
   | bad_time_step
   // These three hold the rule's position in the list, from 0.
@@ -23,6 +25,8 @@ Problem is Shown {
       :no_such_channel(channel) => "there is no channel {channel}"
       :different_grid => "the field must have the same width and height as the world's"
       :different_channels => "the number of channels must be the same as the field's"
+      :bad_position => "a stamp's position and anchor must be finite"
+      :bad_angle => "an angle must be finite"
       :bad_threshold => "the threshold must be finite, and not negative"
       :bad_time_step => "the time step must be finite and above 0"
       :bad_ring(rule) => "rule {rule}'s ring needs a radius from 0 to 2^20, finite peaks that "

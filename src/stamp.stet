@@ -1,0 +1,105 @@
+// A pattern that's apart from any world, and can be turned and placed on a field.
+import ./field { Field, nearest_shade }
+import ./grid { Point }
+import ./problem { Problem }
+
+// The picture's edges aren't joined. The anchor is the point of it that's aimed when it's placed.
+pub data Stamp { picture: Field, anchor: Point }
+
+// Makes a stamp whose anchor is the middle of its picture.
+pub fn Stamp.of(take picture: Field) -> Stamp {
+  grid = picture.grid
+  Stamp { picture, anchor: Point { x: F64(grid.width - 1) / 2.0, y: F64(grid.height - 1) / 2.0 } }
+}
+
+// Puts the anchor as near to the point as whole cells allow, and wraps at the field's edges. Each
+// cell keeps the greater of its own value and the stamp's, so empty parts of a stamp erase nothing.
+pub fn Stamp.place_on(self, edit field: Field, at: Point) fails Problem {
+  claim if fails { identical(field, old field) }
+  claim field.grid == old field.grid and field.channels() == (old field).channels()
+
+  if @picture.channels() != field.channels() { fail :different_channels }
+  left = corner(at.x - @anchor.x, field.grid.width) else fail :bad_position
+  top = corner(at.y - @anchor.y, field.grid.height) else fail :bad_position
+  grid = @picture.grid
+  for channel, plane in @picture.planes {
+    for cell, value in plane {
+      target = field.grid.cell_at(left + grid.column_of(cell), top + grid.row_of(cell))
+      field.put(channel, target, max(field.planes[channel][target], value))
+    }
+  }
+}
+
+// Returns none if the position isn't finite.
+fn corner(position: F64, length: Int) -> Int? {
+  position.round_half_ceiling().floor_mod(F64(length)).to_int()
+}
+
+// Turns the stamp clockwise, as it's seen with y growing downward. Whole quarter turns are exact.
+// Any other angle keeps the mass but blurs a little, so turn the original, and not a turned copy.
+pub fn Stamp.turned(self, degrees: F64) -> Stamp fails Problem {
+  if not degrees.is_finite() { fail :bad_angle }
+  angle = degrees.floor_mod(360.0)
+  quarters = (angle / 90.0).round().to_int() else panic("the angle is from 0 to 360")
+  var stamp = copy self
+  for _ in 0..quarters % 4 {
+    stamp = stamp.moved(point => Point { x: -point.y, y: point.x })
+  }
+
+  // Three shears make a rotation. A shear slides whole rows or columns, so it can't pile values up
+  // past 1 or lose any, as sampling a rotated picture would.
+  rest = (angle - 90.0 * F64(quarters)).to_radians()
+  if rest == 0.0 { return stamp }
+  sideways = -(rest / 2.0).tan()
+  downward = rest.sin()
+  stamp
+    .moved(point => Point { x: point.x + sideways * point.y, y: point.y })
+    .moved(point => Point { x: point.x, y: point.y + downward * point.x })
+    .moved(point => Point { x: point.x + sideways * point.y, y: point.y })
+}
+
+// Applies a linear map about the middle cell, onto a picture that's just large enough. A value that
+// lands between cells is shared among them.
+fn Stamp.moved(self, map: fn(Point) -> Point) -> Stamp fails Problem {
+  grid = @picture.grid
+  (middle_x, middle_y) = (F64(grid.width / 2), F64(grid.height / 2))
+  var landings = List<(Size, Point)>()
+  for cell, total in @picture.totals() {
+    from = Point { x: F64(grid.column_of(cell)) - middle_x, y: F64(grid.row_of(cell)) - middle_y }
+    if total > 0.0 { landings.push((cell, map(from))) }
+  }
+
+  (left, width) = covered(landings.map(landing => landing.1.x))
+  (top, height) = covered(landings.map(landing => landing.1.y))
+  var picture = Field.new(width, height, @picture.channels())
+  for (cell, point) in landings {
+    for channel, plane in @picture.planes {
+      share_out(edit picture, channel, Point { x: point.x - left, y: point.y - top }, plane[cell])
+    }
+  }
+
+  anchor = map(Point { x: @anchor.x - middle_x, y: @anchor.y - middle_y })
+  Stamp { picture, anchor: Point { x: anchor.x - left, y: anchor.y - top } }
+}
+
+// The first cell that these positions reach, and how many cells there are from it to the last. A
+// blank picture still needs one cell.
+fn covered(positions: [F64]) -> (F64, Int) {
+  first = (positions.min() else 0.0).floor()
+  last = (positions.max() else 0.0).ceil()
+  (first, whole(last - first) + 1)
+}
+
+fn share_out(edit picture: Field, channel: Size, point: Point, value: F64) {
+  for y in whole(point.y.floor())..=whole(point.y.ceil()) {
+    for x in whole(point.x.floor())..=whole(point.x.ceil()) {
+      share = (1.0 - (point.x - F64(x)).abs()) * (1.0 - (point.y - F64(y)).abs())
+      cell = y * picture.grid.width + x
+      picture.put(channel, cell, nearest_shade(picture.planes[channel][cell] + share * value))
+    }
+  }
+}
+
+fn whole(position: F64) -> Int {
+  position.to_int() else panic("a position in a picture is small")
+}
