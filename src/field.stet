@@ -70,6 +70,20 @@ internal fn Field.put(edit self, channel: Size, cell: Size, value: F32) {
   @planes[channel][cell] = value
 }
 
+// Empties these cells, in every channel.
+internal fn Field.erase(edit self, cells: [Size]) {
+  claim @grid == old @grid and @planes.size == old @planes.size
+  claim every channel, plane in @planes {
+    every cell, value in plane {
+      value == if cells.has(cell) { 0.0 } else { (old @planes)[channel][cell] }
+    }
+  }
+
+  for edit plane in @planes {
+    for cell in cells { plane[cell] = 0.0 }
+  }
+}
+
 // Adds an amount to each cell of a row. A cell stops at empty or full.
 internal fn Field.add_to_row(edit self, channel: Size, y: Size, amounts: [F64]) {
   require amounts.size == @grid.width

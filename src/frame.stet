@@ -34,6 +34,8 @@ pub fn Frame.first(take field: Field, threshold: F32) -> (Frame, List<Change>) {
 pub fn Frame.move_to(edit self, take field: Field) -> List<Change> {
   require field.grid == @field.grid
 
+  claim identical(@field, old field)
+
   found = blobs.find(field, @threshold)
   succession = lineage.follow(@blobs, @ids, @next_id, found)
   self = Frame {

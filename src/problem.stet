@@ -7,6 +7,8 @@ pub type Problem =
   | no_such_channel(Int)
   | different_grid
   | different_channels
+  | no_such_creature(Int)
+  | bad_margin
   | bad_position
   | bad_angle
   | bad_threshold
@@ -25,6 +27,8 @@ Problem is Shown {
       :no_such_channel(channel) => "there is no channel {channel}"
       :different_grid => "the field must have the same width and height as the world's"
       :different_channels => "the number of channels must be the same as the field's"
+      :no_such_creature(id) => "there is no living creature {id}"
+      :bad_margin => "a margin can't be negative"
       :bad_position => "a stamp's position and anchor must be finite"
       :bad_angle => "an angle must be finite"
       :bad_threshold => "the threshold must be finite, and not negative"

@@ -1,11 +1,17 @@
 // Steps a field, and keeps up with the creatures in it.
 import ./creature { Creature, measure }
+import ./cutting { footprint, stamp_of }
 import ./field { Field }
 import ./frame { Frame }
+import ./grid { Point }
 import ./lineage { Change, Id }
 import ./physics { Physics }
 import ./problem { Problem }
+import ./stamp { Stamp }
 import ./track { Track }
+
+// Enough for the soft edge of a creature whose ring has a radius of a dozen cells or so.
+const default_margin = 3
 
 // What led to an event: the starting field, a step, or a change made by hand between steps.
 pub type Cause = start | growth | by_hand
@@ -63,6 +69,55 @@ pub fn World.replace_field(edit self, take field: Field) fails Problem {
 
   if field.grid != @frame.field.grid { fail :different_grid }
   if field.channels() != @frame.field.channels() { fail :different_channels }
+  @move_to(field, :by_hand)
+}
+
+// Copies a living creature, with its center as the anchor. A soft creature may not survive without
+// the faint cells around it, so those within `margin` cells come too. Other creatures never do.
+pub fn World.copy_out(self, id: Id, margin: Int = default_margin) -> Stamp fails Problem {
+  @lift(id, margin).0
+}
+
+// Like copy_out, but it also empties the cells that it copied, so the creature dies.
+pub fn World.cut(edit self, id: Id, margin: Int = default_margin) -> Stamp fails Problem {
+  claim succeeds == ((old @frame.ids).has(id) and margin >= 0)
+  claim if fails { identical(self, old self) }
+  claim if succeeds { has_only_lost(old @frame, id, @frame.field) }
+
+  (stamp, cells) = @lift(id, margin)
+  var field = copy @frame.field
+  field.erase(cells)
+  @move_to(field, :by_hand)
+  stamp
+}
+
+// The creature's cells are empty, and every other creature's are as they were.
+spec fn has_only_lost(before: Frame, id: Id, after: Field) -> Bool {
+  after.grid == before.field.grid
+    and after.planes.size == before.field.planes.size
+    and every channel, plane in after.planes {
+      every cell, value in plane {
+        if before.blobs.owners[cell] is some(blob) {
+          value == if before.ids[blob] == id { 0.0 } else { before.field.planes[channel][cell] }
+        }
+      }
+    }
+}
+
+// A creature's stamp, and the cells that it was made from.
+fn World.lift(self, id: Id, margin: Int) -> (Stamp, List<Size>) fails Problem {
+  blob = @frame.ids.find(id) else fail :no_such_creature(id)
+  if margin < 0 { fail :bad_margin }
+  cells = footprint(@frame, blob, margin)
+  (stamp_of(@frame.field, cells, @creatures[blob].center), cells)
+}
+
+// Places a stamp as Stamp.place_on does, and matches the creatures again.
+pub fn World.place(edit self, stamp: Stamp, at: Point) fails Problem {
+  claim if fails { identical(self, old self) }
+
+  var field = copy @frame.field
+  stamp.place_on(edit field, at)
   @move_to(field, :by_hand)
 }
 

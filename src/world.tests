@@ -84,3 +84,34 @@ test "identities outlast a forgotten history" {
   expect world.tracks[0].sightings.map(sighting => sighting.step) == [1, 2]
   expect world.events.map(event => event.change) == [:born(2)]
 }
+
+test "a creature on the corner is cut out in one piece" {
+  var world = World.new(game_of_life(), drawn(["4...3", "..#..", ".....", "2...5"]))
+  stamp = world.cut(0)
+  expect stamp.picture == drawn(["52", "34"])
+  expect world.field() == drawn([".....", "..#..", ".....", "....."])
+  expect world.events[2..] == [Event { step: 0, cause: :by_hand, change: :died(0) }]
+  expect world.creatures.map(creature => creature.id) == [1]
+}
+
+test "the margin takes faint cells, and stops at a gap or another creature" {
+  world = World.new(game_of_life(), drawn(["1.111#1#1..."]), threshold: 0.5)
+  expect world.copy_out(0, margin: 0).picture == drawn(["#"])
+  expect world.copy_out(0, margin: 2).picture == drawn(["11#1"])
+  expect world.copy_out(0, margin: Int.max_value()).picture == drawn(["111#1"])
+}
+
+test "a creature that's cut, turned and placed is born again there" {
+  var world = World.new(game_of_life(), drawn(["4#4..", ".....", ".....", ".....", "....."]))
+  world.place(world.cut(0).turned(90.0), Point { x: 3.0, y: 4.0 })
+  expect world.field() == drawn(["...4.", ".....", ".....", "...4.", "...#."])
+  expect world.events.map(event => event.change) == [:born(0), :died(0), :born(1)]
+}
+
+test "only a living creature can be cut" {
+  var world = World.new(game_of_life(), drawn(["#.."]))
+  expect world.cut(0, margin: -1) fails :bad_margin
+  _ = world.cut(0)
+  expect world.cut(0) fails :no_such_creature(0)
+  expect world.copy_out(7) fails :no_such_creature(7)
+}

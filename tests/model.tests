@@ -110,3 +110,18 @@ test "identities, events, masses and tracks follow from the cells" (seed: u32) {
     }
   }
 }
+
+test "a cut takes just what it returns, and can be put back exactly" (seed: u32) {
+  var rng = random.new(seed), field = Field.new(width, height, 2)
+  for _ in 0..3 { field = scribbled(field, edit rng) }
+  var world = World.new(Physics.new([]), field, threshold: 0.5)
+  creature = rng.choice(world.creatures) else return
+  others = world.creatures.filter(other => other.id != creature.id)
+
+  stamp = world.cut(creature.id, margin: rng.below(4))
+  expect world.creatures == others
+  expect (world.field().mass() + stamp.picture.mass()).is_near(field.mass(), 1e-9)
+
+  world.place(stamp, creature.center)
+  expect world.field() == field
+}
