@@ -1,12 +1,13 @@
-// Separates the cells that are above a threshold into blobs of cells that touch.
+// Separates the cells that are above a threshold into blobs. Two cells are neighbors if they're
+// within the link distance, and a blob is all that can be reached from neighbor to neighbor.
 import ./field { Field }
-import ./grid { Grid, touching_is_mutual }
+import ./grid { Grid, nearness_is_mutual }
 
 // Blobs are numbered in the order of their first cells. `owners` has each cell's blob, if it has
 // one, and `members` has each blob's cells.
 pub data Blobs { owners: List<Size?>, members: List<List<Size>> }
 
-pub fn find(field: Field, threshold: F32) -> Blobs {
+pub fn find(field: Field, threshold: F32, link: Size) -> Blobs {
   claim result.owners.size == field.grid.size()
 
   // A cell has a blob exactly if it's above the threshold.
@@ -15,10 +16,10 @@ pub fn find(field: Field, threshold: F32) -> Blobs {
   }
 
   claim lists_match(result.owners, result.members)
-  claim keeps_neighbors_together(field.grid, result.owners)
-  claim every cells in result.members { is_one_piece(field.grid, cells) }
+  claim keeps_neighbors_together(field.grid, link, result.owners)
+  claim every cells in result.members { is_one_piece(field.grid, link, cells) }
 
-  separate(field.grid, field.totals().map(total => total > threshold))
+  separate(field.grid, link, field.totals().map(total => total > threshold))
 }
 
 // Each cell is listed by its owner, and by no other blob.
@@ -31,38 +32,38 @@ pub spec fn lists_match(owners: [Size?], members: [List<Size>]) -> Bool {
     }
 }
 
-// Cells that touch never belong to different blobs.
-pub spec fn keeps_neighbors_together(grid: Grid, owners: [Size?]) -> Bool {
+// Neighbors never belong to different blobs.
+pub spec fn keeps_neighbors_together(grid: Grid, link: Size, owners: [Size?]) -> Bool {
   every a in 0..owners.size {
     every b in 0..owners.size {
-      if grid.touches(a, b) and owners[a] is not none and owners[b] is not none {
+      if grid.are_near(a, b, link) and owners[a] is not none and owners[b] is not none {
         owners[a] == owners[b]
       }
     }
   }
 }
 
-// There's a first cell, and each later one is new and touches an earlier one.
-pub spec fn is_one_piece(grid: Grid, cells: [Size]) -> Bool {
+// There's a first cell, and each later one is new and is a neighbor of an earlier one.
+pub spec fn is_one_piece(grid: Grid, link: Size, cells: [Size]) -> Bool {
   cells.size > 0
     and (every i in 1..cells.size {
-      any j in 0..i { grid.touches(cells[j], cells[i]) }
+      any j in 0..i { grid.are_near(cells[j], cells[i], link) }
     })
     and every i in 0..cells.size {
       every j in 0..i { cells[j] != cells[i] }
     }
 }
 
-fn separate(grid: Grid, is_solid: [Bool]) -> Blobs {
+fn separate(grid: Grid, link: Size, is_solid: [Bool]) -> Blobs {
   require is_solid.size == grid.size()
 
   claim result.owners.size == is_solid.size
   claim every cell, owner in result.owners { (owner is not none) == is_solid[cell] }
   claim lists_match(result.owners, result.members)
-  claim keeps_neighbors_together(grid, result.owners)
-  claim every cells in result.members { is_one_piece(grid, cells) }
+  claim keeps_neighbors_together(grid, link, result.owners)
+  claim every cells in result.members { is_one_piece(grid, link, cells) }
 
-  proof touching_is_mutual(grid)
+  proof nearness_is_mutual(grid, link)
   var owners = List<Size?>.filled(is_solid.size, none), members = List<List<Size>>()
   for cell in 0..is_solid.size {
     invariant owners.size == is_solid.size
@@ -75,22 +76,24 @@ fn separate(grid: Grid, is_solid: [Bool]) -> Blobs {
     }
 
     invariant lists_match(owners, members)
-    invariant is_finished(grid, is_solid, owners)
-    invariant every cells in members { is_one_piece(grid, cells) }
+    invariant is_finished(grid, link, is_solid, owners)
+    invariant every cells in members { is_one_piece(grid, link, cells) }
 
     if is_solid[cell] and owners[cell] is none {
-      members.push(flood(grid, is_solid, edit owners, cell, members.size))
+      members.push(flood(grid, link, is_solid, edit owners, cell, members.size))
     }
   }
 
   Blobs { owners, members }
 }
 
-// Each blob so far has every solid cell that it touches.
-spec fn is_finished(grid: Grid, is_solid: [Bool], owners: [Size?]) -> Bool {
+// Each blob so far has all of its solid neighbors.
+spec fn is_finished(grid: Grid, link: Size, is_solid: [Bool], owners: [Size?]) -> Bool {
   owners.size == is_solid.size and every a in 0..owners.size {
     every b in 0..owners.size {
-      if grid.touches(a, b) and owners[a] is not none and is_solid[b] { owners[b] == owners[a] }
+      if grid.are_near(a, b, link) and owners[a] is not none and is_solid[b] {
+        owners[b] == owners[a]
+      }
     }
   }
 }
@@ -98,6 +101,7 @@ spec fn is_finished(grid: Grid, is_solid: [Bool], owners: [Size?]) -> Bool {
 // Gives the blob every solid cell that can be reached from the start, and returns those cells.
 fn flood(
   grid: Grid,
+  link: Size,
   is_solid: [Bool],
   edit owners: [Size?],
   start: Size,
@@ -106,29 +110,29 @@ fn flood(
   require is_solid.size == grid.size(), owners.size == is_solid.size
   require start < owners.size, is_solid[start], owners[start] is none
 
-  claim is_one_piece(grid, result) and result[0] == start
+  claim is_one_piece(grid, link, result) and result[0] == start
   claim has_only_taken(result, blob, is_solid, old owners, owners)
-  claim every cell in result { has_no_free_neighbor(grid, is_solid, owners, cell) }
+  claim every cell in result { has_no_free_neighbor(grid, link, is_solid, owners, cell) }
 
   owners[start] = blob
-  var cells: List<Size> = [start], done: Size = 0
+  var cells: List<Size> = [start], done: Size = 0, near = List<Size>()
   while done < cells.size {
     invariant done <= cells.size
-    invariant is_one_piece(grid, cells) and cells[0] == start
+    invariant is_one_piece(grid, link, cells) and cells[0] == start
     invariant has_only_taken(cells, blob, is_solid, old owners, owners)
-    invariant every i in 0..done { has_no_free_neighbor(grid, is_solid, owners, cells[i]) }
+    invariant every i in 0..done { has_no_free_neighbor(grid, link, is_solid, owners, cells[i]) }
     decreases owners.count(owner => owner is none) + cells.size - done
 
     cell = cells[done]
-    around = grid.around(cell)
+    grid.list_near(cell, link, edit near)
     spec left = owners.count(owner => owner is none) + cells.size
-    for at, other in around {
+    for at, other in near {
       invariant done < cells.size and cells[done] == cell
-      invariant is_one_piece(grid, cells) and cells[0] == start
+      invariant is_one_piece(grid, link, cells) and cells[0] == start
       invariant has_only_taken(cells, blob, is_solid, old owners, owners)
-      invariant every i in 0..done { has_no_free_neighbor(grid, is_solid, owners, cells[i]) }
+      invariant every i in 0..done { has_no_free_neighbor(grid, link, is_solid, owners, cells[i]) }
       invariant every i in 0..at {
-        if is_solid[around[i]] { owners[around[i]] is not none }
+        if is_solid[near[i]] { owners[near[i]] is not none }
       }
 
       invariant owners.count(owner => owner is none) + cells.size == left
@@ -161,8 +165,14 @@ spec fn has_only_taken(
     and every cell in 0..after.size { after[cell] == before[cell] or cells.has(cell) }
 }
 
-spec fn has_no_free_neighbor(grid: Grid, is_solid: [Bool], owners: [Size?], cell: Int) -> Bool {
+spec fn has_no_free_neighbor(
+  grid: Grid,
+  link: Size,
+  is_solid: [Bool],
+  owners: [Size?],
+  cell: Int,
+) -> Bool {
   owners.size == is_solid.size and every other in 0..owners.size {
-    if grid.touches(cell, other) and is_solid[other] { owners[other] is not none }
+    if grid.are_near(cell, other, link) and is_solid[other] { owners[other] is not none }
   }
 }

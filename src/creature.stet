@@ -16,7 +16,7 @@ pub data Creature {
   channel_masses: List<F64>,
 }
 
-// The cells have to be in one piece, and to have some mass.
+// The cells have to have some mass.
 pub fn measure(id: Id, step: Int, field: Field, cells: [Size]) -> Creature {
   grid = field.grid
   bounds = Bounds.around(grid, cells)
@@ -48,7 +48,6 @@ pub data Bounds { columns: Span, rows: Span }
 
 pub data Span { start: Size, size: Size }
 
-// The cells have to be in one piece.
 pub fn Bounds.around(grid: Grid, cells: [Size]) -> Bounds {
   Bounds {
     columns: span_of(cells.map(cell => grid.column_of(cell)), grid.width),
@@ -68,15 +67,23 @@ fn Span.offset_of(self, position: Size, length: Int) -> Size {
   if position >= @start { position - @start } else { position + length - @start }
 }
 
-// The positions of one piece leave at most one gap in the circle, and the span starts after it.
-// With no gap, it starts at 0.
+// Leaves out the widest gap in the circle of positions. With no gap, the span starts at 0.
 fn span_of(positions: [Size], length: Size) -> Span {
-  least = positions.min() else panic("a piece has a cell")
-  most = positions.max() else panic("a piece has a cell")
-  if least > 0 or most < length - 1 { return Span { start: least, size: most - least + 1 } }
+  least = positions.min() else panic("there's at least one cell")
+  most = positions.max() else panic("there's at least one cell")
+  var best = Span { start: least, size: most - least + 1 }
 
-  var is_used = List.filled(length, false)
+  // Then the gap across the edge is wider than any other could be.
+  if best.size <= length / 2 { return best }
+
+  var is_used = List.filled(length, false), previous = least
   for position in positions { is_used[position] = true }
-  gap_end = is_used.find_last_where(used => not used) else return Span { start: 0, size: length }
-  Span { start: gap_end + 1, size: is_used.count(used => used) }
+  for position in least + 1..=most {
+    if not is_used[position] { continue }
+    size = length - (position - previous - 1)
+    if size < best.size { best = Span { start: position, size } }
+    previous = position
+  }
+
+  best
 }

@@ -2,7 +2,7 @@ import ./blobs
 import ./helpers { drawn }
 
 fn only_creature(field: Field) -> Creature {
-  [cells] = blobs.find(field, 0.0).members else panic("the picture has one blob")
+  [cells] = blobs.find(field, 0.0, 2).members else panic("the picture has one blob")
   measure(0, 0, field, cells)
 }
 
@@ -19,6 +19,11 @@ test "a creature on the corner has its center there, and not in the middle of th
 
 test "a creature that's wider than half the grid is still measured in one piece" {
   expect only_creature(drawn(["####.##", "......."])).center.x == 0.5
+}
+
+test "a creature with gaps of its own is opened at the widest gap" {
+  expect only_creature(drawn([".#.#....#.#"])).center.x == 0.0
+  expect only_creature(drawn(["#.#.#.#.#...."])).center.x == 4.0
 }
 
 test "a band around the whole grid is measured from the left edge" {

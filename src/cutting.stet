@@ -19,12 +19,16 @@ pub fn footprint(frame: Frame, blob: Size, margin: Int) -> List<Size> {
     if owner == blob { result.has(cell) }
   }
 
-  var cells = copy frame.blobs.members[blob], fringe = Set<Size>(), done: Size = 0
+  var cells = copy frame.blobs.members[blob]
+  var fringe = Set<Size>()
+  var done: Size = 0
+  var near = List<Size>()
   for _ in 0..margin {
     reached = cells.size
     if done == reached { break }
     for at in done..reached {
-      for other in frame.field.grid.around(cells[at]) {
+      frame.field.grid.list_near(cells[at], 1, edit near)
+      for other in near {
         is_faint =
           frame.blobs.owners[other] is none and frame.field.planes.any(plane => plane[other] > 0.0)
         if is_faint and not fringe.has(other) {
@@ -40,7 +44,7 @@ pub fn footprint(frame: Frame, blob: Size, margin: Int) -> List<Size> {
   cells
 }
 
-// Copies cells that are in one piece, without the seam where they cross an edge. The anchor is a
+// Copies some cells, without the seam where they cross an edge. The anchor is a
 // point among them.
 pub fn stamp_of(field: Field, cells: [Size], anchor: Point) -> Stamp {
   grid = field.grid

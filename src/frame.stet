@@ -7,6 +7,7 @@ import ./lineage { Change, Id, are_issued }
 pub type Frame {
   pub readonly field: Field,
   pub readonly threshold: F32,
+  pub readonly link: Size,
   pub readonly blobs: Blobs,
   pub readonly ids: List<Id>,
   next_id: Id,
@@ -18,15 +19,23 @@ pub type Frame {
   }
   claim lists_match(@blobs.owners, @blobs.members) and are_issued(@ids, @next_id)
   // A creature is one whole blob.
-  claim keeps_neighbors_together(@field.grid, @blobs.owners)
-  claim every cells in @blobs.members { is_one_piece(@field.grid, cells) }
+  claim keeps_neighbors_together(@field.grid, @link, @blobs.owners)
+  claim every cells in @blobs.members { is_one_piece(@field.grid, @link, cells) }
 
 // Every creature of the first frame is born.
-pub fn Frame.first(take field: Field, threshold: F32) -> (Frame, List<Change>) {
+pub fn Frame.first(take field: Field, threshold: F32, link: Size) -> (Frame, List<Change>) {
   nothing = Blobs { owners: List<Size?>.filled(field.grid.size(), none), members: [] }
-  found = blobs.find(field, threshold)
+  found = blobs.find(field, threshold, link)
   succession = lineage.follow(nothing, [], 0, found)
-  frame = Frame { field, threshold, blobs: found, ids: succession.ids, next_id: succession.next_id }
+  frame = Frame {
+    field,
+    threshold,
+    link,
+    blobs: found,
+    ids: succession.ids,
+    next_id: succession.next_id,
+  }
+
   (frame, succession.changes)
 }
 
@@ -36,11 +45,12 @@ pub fn Frame.move_to(edit self, take field: Field) -> List<Change> {
 
   claim identical(@field, old field)
 
-  found = blobs.find(field, @threshold)
+  found = blobs.find(field, @threshold, @link)
   succession = lineage.follow(@blobs, @ids, @next_id, found)
   self = Frame {
     field,
     threshold: @threshold,
+    link: @link,
     blobs: found,
     ids: succession.ids,
     next_id: succession.next_id,

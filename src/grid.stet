@@ -19,47 +19,79 @@ pub fn Grid.column_of(self, cell: Size) -> Size { cell % @width }
 
 pub fn Grid.row_of(self, cell: Size) -> Size { cell / @width }
 
-// Whether two cells are the same, or meet at a side or a corner, perhaps across an edge.
-pub spec fn Grid.touches(self, a: Int, b: Int) -> Bool {
+// Whether two cells are at most `link` columns and `link` rows apart, perhaps across an edge.
+pub spec fn Grid.are_near(self, a: Int, b: Int, link: Int) -> Bool {
   opaque
-  are_close(a % @width, b % @width, @width) and are_close(a / @width, b / @width, @height)
+  apart(a % @width, b % @width, @width) <= link and apart(a / @width, b / @width, @height) <= link
 }
 
-pub proof fn touching_is_mutual(grid: Grid) {
+// The distance between two positions on a circle, the shorter way around.
+spec fn apart(a: Int, b: Int, length: Int) -> Int { min((a - b).abs(), length - (a - b).abs()) }
+
+pub proof fn nearness_is_mutual(grid: Grid, link: Int) {
   claim every a: Size {
-    every b: Size { grid.touches(a, b) == grid.touches(b, a) }
+    every b: Size { grid.are_near(a, b, link) == grid.are_near(b, a, link) }
   }
 }
 
-spec fn are_close(a: Int, b: Int, length: Int) -> Bool {
-  -1 <= a - b <= 1 or a - b == length - 1 or b - a == length - 1
-}
-
-// The cell and the eight around it. On a narrow grid, some of those are the same.
-pub fn Grid.around(self, cell: Size) -> [Int; 9] {
+// Replaces the list with the cells that are near this one, itself included. On a narrow grid, some
+// may come twice. The caller keeps the list, since this runs for every cell of every creature.
+pub fn Grid.list_near(self, cell: Size, link: Size, edit near: List<Size>) {
   require cell < @size()
 
-  claim every other in result { 0 <= other < @size() and @touches(cell, other) }
-  claim every other in 0..@size() {
-    if @touches(cell, other) { result.has(other) }
+  claim every other in near { other < @size() and @are_near(cell, other, link) }
+  claim every other: Size {
+    if other < @size() and @are_near(cell, other, link) { near.has(other) }
   }
 
-  x = @column_of(cell)
-  y = @row_of(cell)
-  left = if x == 0 { @width - 1 } else { x - 1 }
-  right = if x == @width - 1 { 0 } else { x + 1 }
-  above = @width * (if y == 0 { @height - 1 } else { y - 1 })
-  level = @width * y
-  below = @width * (if y == @height - 1 { 0 } else { y + 1 })
-  [
-    above + left,
-    above + x,
-    above + right,
-    level + left,
-    level + x,
-    level + right,
-    below + left,
-    below + x,
-    below + right,
-  ]
+  (x, y) = (@column_of(cell), @row_of(cell))
+  (across, down) = (min(link, @width / 2), min(link, @height / 2))
+  near.clear()
+  for row in y - down..y + down + 1 {
+    invariant every other in near { other < @size() and @are_near(cell, other, link) }
+    invariant every other: Size {
+      if is_within(other / @width, y - down, row, @height)
+          and other < @size()
+          and is_within(other % @width, x - across, x + across + 1, @width) {
+        near.has(other)
+      }
+    }
+
+    start = wrapped(row, @height) * @width
+    for column in x - across..x + across + 1 {
+      invariant every other in near { other < @size() and @are_near(cell, other, link) }
+      invariant every other: Size {
+        if is_within(other / @width, y - down, row, @height)
+            and other < @size()
+            and is_within(other % @width, x - across, x + across + 1, @width) {
+          near.has(other)
+        }
+      }
+
+      invariant every other: Size {
+        if other / @width == wrapped(row, @height)
+            and is_within(other % @width, x - across, column, @width) {
+          near.has(other)
+        }
+      }
+
+      near.push(start + wrapped(column, @width))
+    }
+  }
+}
+
+// Whether a position is in from..to, which may run less than one lap off the grid.
+spec fn is_within(position: Int, from: Int, to: Int, length: Int) -> Bool {
+  from <= position < to or from <= position - length < to or from <= position + length < to
+}
+
+// Brings back a position that's less than one lap off the grid, without a division.
+fn wrapped(position: Int, length: Int) -> Int {
+  if position < 0 {
+    position + length
+  } else if position >= length {
+    position - length
+  } else {
+    position
+  }
 }

@@ -12,6 +12,7 @@ pub type Problem =
   | bad_position
   | bad_angle
   | bad_threshold
+  | bad_link
   | bad_time_step
   // These three hold the rule's position in the list, from 0.
   | bad_ring(Int)
@@ -32,6 +33,7 @@ Problem is Shown {
       :bad_position => "a stamp's position and anchor must be finite"
       :bad_angle => "an angle must be finite"
       :bad_threshold => "the threshold must be finite, and not negative"
+      :bad_link => "the link distance must be at least 1"
       :bad_time_step => "the time step must be finite and above 0"
       :bad_ring(rule) => "rule {rule}'s ring needs a radius from 0 to 2^20, finite peaks that "
         + "aren't negative, a width above 0 if it's a bell, and some weight on at least one cell"

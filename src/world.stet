@@ -32,13 +32,23 @@ pub type World {
   pub readonly events: List<Event> = [],
 }
 
-// A cell belongs to a creature if its channels add up to more than the threshold.
-pub fn World.new(take physics: Physics, take field: Field, threshold: F32 = 0.1) -> World
-    fails Problem {
+// A cell belongs to a creature if its channels add up to more than the threshold. Two such cells
+// belong together if they're at most `link` columns and rows apart. With a link of 1 they have to
+// touch, and a soft glider would then split at each speck that it sheds.
+pub fn World.new(
+  take physics: Physics,
+  take field: Field,
+  threshold: F32 = 0.1,
+  link: Int = 2,
+) -> World fails Problem {
   // Below 0, empty cells would make a creature that has no mass, and so no center.
   if not (threshold.is_finite() and threshold >= 0.0) { fail :bad_threshold }
+  if link < 1 { fail :bad_link }
+
+  // Any link that spans the grid joins the same cells.
+  useful_link = min(link, max(field.grid.width, field.grid.height))
   physics.check_channels(field)
-  (frame, changes) = Frame.first(field, threshold)
+  (frame, changes) = Frame.first(field, threshold, useful_link)
   var world = World { physics, frame }
   world.record(changes, :start)
   world

@@ -29,7 +29,7 @@ test "a death is recorded at the step that shows it" {
 }
 
 test "a field that's painted by hand is matched at once, and takes no step" {
-  var world = World.new(game_of_life(), drawn(["#.#.."]))
+  var world = World.new(game_of_life(), drawn(["#.#.."]), link: 1)
   var painted = copy world.field()
   painted.set(1, 0, 0.5)
   world.replace_field(painted)
@@ -37,10 +37,12 @@ test "a field that's painted by hand is matched at once, and takes no step" {
   expect world.creature_at(0, 0) == 2 and world.steps == 0
 }
 
-test "a field or a threshold that doesn't fit is refused" {
+test "a field, a link or a threshold that doesn't fit is refused" {
   var world = World.new(game_of_life(), drawn(["#."]))
   expect world.replace_field(Field.new(1, 2)) fails :different_grid
   expect world.replace_field(Field.new(2, 1, channels: 2)) fails :different_channels
+
+  expect World.new(game_of_life(), drawn(["#."]), link: 0) fails :bad_link
 
   threshold = each(F32(-0.1), F32.nan(), F32.infinity())
   expect World.new(game_of_life(), drawn(["#."]), threshold) fails :bad_threshold
@@ -86,7 +88,7 @@ test "identities outlast a forgotten history" {
 }
 
 test "a creature on the corner is cut out in one piece" {
-  var world = World.new(game_of_life(), drawn(["4...3", "..#..", ".....", "2...5"]))
+  var world = World.new(game_of_life(), drawn(["4...3", "..#..", ".....", "2...5"]), link: 1)
   stamp = world.cut(0)
   expect stamp.picture == drawn(["52", "34"])
   expect world.field() == drawn([".....", "..#..", ".....", "....."])
@@ -95,7 +97,7 @@ test "a creature on the corner is cut out in one piece" {
 }
 
 test "the margin takes faint cells, and stops at a gap or another creature" {
-  world = World.new(game_of_life(), drawn(["1.111#1#1..."]), threshold: 0.5)
+  world = World.new(game_of_life(), drawn(["1.111#1#1..."]), threshold: 0.5, link: 1)
   expect world.copy_out(0, margin: 0).picture == drawn(["#"])
   expect world.copy_out(0, margin: 2).picture == drawn(["11#1"])
   expect world.copy_out(0, margin: Int.max_value()).picture == drawn(["111#1"])
@@ -114,4 +116,10 @@ test "only a living creature can be cut" {
   _ = world.cut(0)
   expect world.cut(0) fails :no_such_creature(0)
   expect world.copy_out(7) fails :no_such_creature(7)
+}
+
+test "by default, a speck that's one cell clear of a creature is still part of it" {
+  expect World.new(game_of_life(), drawn(["##.#..#..."])).creatures.map(creature => creature.area)
+    == [3, 1]
+  expect World.new(game_of_life(), drawn(["#..#.."]), link: Int.max_value()).creatures.size == 1
 }

@@ -63,7 +63,8 @@ test "identities, events, masses and tracks follow from the cells" (seed: u32) {
   var rng = random.new(seed)
   rule = Rule { ring: Ring { radius: 2.0 }, growth: :bell(0.2, 0.05) }
   physics = Physics.new([rule, Rule { ..rule, target: 1 }], 0.4)
-  var world = World.new(physics, Field.new(width, height, 2), threshold: 0.5)
+  var world =
+    World.new(physics, Field.new(width, height, 2), threshold: 0.5, link: 1 + rng.below(2))
   var ever_seen = Set<Id>()
   for _ in 0..30 {
     before = owners(world)
@@ -114,7 +115,7 @@ test "identities, events, masses and tracks follow from the cells" (seed: u32) {
 test "a cut takes just what it returns, and can be put back exactly" (seed: u32) {
   var rng = random.new(seed), field = Field.new(width, height, 2)
   for _ in 0..3 { field = scribbled(field, edit rng) }
-  var world = World.new(Physics.new([]), field, threshold: 0.5)
+  var world = World.new(Physics.new([]), field, threshold: 0.5, link: 1 + rng.below(2))
   creature = rng.choice(world.creatures) else return
   others = world.creatures.filter(other => other.id != creature.id)
 
