@@ -6,7 +6,7 @@ import ./grid { Point }
 import ./stamp { Stamp }
 
 // A blob's cells and its fringe: the faint cells, which aren't empty and have no creature, that can
-// be reached from it in at most `margin` moves.
+// be reached from it in at most `margin` moves without crossing another creature.
 pub fn footprint(frame: Frame, blob: Size, margin: Int) -> List<Size> {
   require blob < frame.blobs.members.size
 
@@ -19,29 +19,32 @@ pub fn footprint(frame: Frame, blob: Size, margin: Int) -> List<Size> {
     if owner == blob { result.has(cell) }
   }
 
-  var cells = copy frame.blobs.members[blob]
-  var fringe = Set<Size>()
-  var done: Size = 0
-  var near = List<Size>()
-  for _ in 0..margin {
-    reached = cells.size
-    if done == reached { break }
-    for at in done..reached {
-      frame.field.grid.list_near(cells[at], 1, edit near)
+  cells = frame.blobs.members[blob]
+  cells + free_cells_near(frame, cells, margin)
+    .filter(cell => frame.field.planes.any(plane => plane[cell] > 0.0))
+}
+
+// Spreads outward from the cells, a move at a time, over those that have no creature.
+fn free_cells_near(frame: Frame, cells: [Size], moves: Int) -> List<Size> {
+  claim every cell in result {
+    cell < frame.blobs.owners.size and frame.blobs.owners[cell] is none
+  }
+
+  var found = Set<Size>(), front = copy cells, near = List<Size>()
+  for _ in 0..moves {
+    if front.is_empty() { break }
+    for cell in replace(edit front, []) {
+      frame.field.grid.list_near(cell, 1, edit near)
       for other in near {
-        is_faint =
-          frame.blobs.owners[other] is none and frame.field.planes.any(plane => plane[other] > 0.0)
-        if is_faint and not fringe.has(other) {
-          fringe.add(other)
-          cells.push(other)
+        if frame.blobs.owners[other] is none and not found.has(other) {
+          found.add(other)
+          front.push(other)
         }
       }
     }
-
-    done = reached
   }
 
-  cells
+  found.keys()
 }
 
 // Copies some cells, without the seam where they cross an edge. The anchor is a

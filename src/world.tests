@@ -96,11 +96,12 @@ test "a creature on the corner is cut out in one piece" {
   expect world.creatures.map(creature => creature.id) == [1]
 }
 
-test "the margin takes faint cells, and stops at a gap or another creature" {
+test "the margin takes faint cells, even past a gap, and stops at another creature" {
   world = World.new(game_of_life(), drawn(["1.111#1#1..."]), threshold: 0.5, link: 1)
   expect world.copy_out(0, margin: 0).picture == drawn(["#"])
   expect world.copy_out(0, margin: 2).picture == drawn(["11#1"])
-  expect world.copy_out(0, margin: Int.max_value()).picture == drawn(["111#1"])
+  expect world.copy_out(0, margin: 5).picture == drawn(["1.111#1"])
+  expect world.copy_out(0, margin: Int.max_value()).picture.mass().is_near(1.6, 1e-6)
 }
 
 test "a creature that's cut, turned and placed is born again there" {

@@ -1,0 +1,74 @@
+// Sets one glider going, turns a copy of it around to meet it, and tells what comes of that.
+import creatures { Change, Field, Point, World }
+import creatures/orbium
+
+const shades = " .:-=+*#%@"
+
+fn main() {
+  var field = Field.new(72, 56)
+  orbium.stamp().place_on(edit field, Point { x: 10.0, y: 0.0 })
+  var world = World.new(orbium.physics(), field)
+  run(edit world, 20)
+
+  world.place(world.copy_out(0).turned(120.0), Point { x: 54.0, y: 28.0 })
+  draw(world)
+  for _ in 0..3 {
+    run(edit world, 25)
+    draw(world)
+  }
+
+  Console.print("Events")
+  for event in world.events {
+    Console.print("  step {event.step}: {describe(event.change)}")
+  }
+
+  Console.print("Tracks")
+  for id, track in world.tracks {
+    path = track.path()
+    (first, last) = (path[0], path[path.size - 1])
+    Console.print(
+      "  {id} was seen for {path.size.with_noun("step", "steps")}, from {place(first)} to {place(last)}"
+    )
+  }
+}
+
+fn run(edit world: World, steps: Int) {
+  for _ in 0..steps { world.step() }
+}
+
+// A character is about twice as tall as it's wide, so each one stands for two rows.
+fn draw(world: World) {
+  Console.print("Step {world.steps}")
+  field = world.field()
+  border = "+{"-".repeat(field.grid.width)}+"
+  Console.print(border)
+  for y in 0..field.grid.height by 2 {
+    var line = ""
+    for x in 0..field.grid.width {
+      value = (field.get(x, y) + field.get(x, y + 1)) / 2.0
+      line.push_char(Char(shades[(value * 9.0).ceil().to_int_clamped(0, 9)]))
+    }
+
+    Console.print("|{line}|")
+  }
+
+  Console.print(border)
+  for creature in world.creatures {
+    Console.print(
+      "  {creature.id} is at {place(creature.center)}, with mass {creature.mass.to_fixed(1)}"
+    )
+  }
+
+  Console.print("")
+}
+
+fn place(point: Point) -> Text { "({point.x.to_fixed(1)}, {point.y.to_fixed(1)})" }
+
+fn describe(change: Change) -> Text {
+  match change {
+    :born(id) => "{id} was born"
+    :died(id) => "{id} died"
+    :split(parent, children) => "{parent} split into {children}"
+    :merged(parents, child) => "{parents} merged into {child}"
+  }
+}

@@ -1,0 +1,55 @@
+// Runs the package on a real creature, whose behavior is known from Lenia.
+import creatures { Field, Point, World }
+import creatures/orbium
+
+fn world_with_orbium(at: Point) -> World {
+  var field = Field.new(48, 48)
+  orbium.stamp().place_on(edit field, at)
+  World.new(orbium.physics(), field)
+}
+
+fn run(edit world: World, steps: Int) {
+  for _ in 0..steps { world.step() }
+}
+
+// How far the only living creature went in its last 20 steps.
+fn recent_travel(world: World) -> Point {
+  path = world.tracks[world.creatures[0].id].path().last_items(21)
+  Point { x: path[20].x - path[0].x, y: path[20].y - path[0].y }
+}
+
+test "Orbium glides across the edges as one creature, at a steady mass" {
+  var world = world_with_orbium(Point { x: 40.0, y: 30.0 })
+  run(edit world, 100)
+  expect world.events.map(event => event.change) == [:born(0)]
+  expect world.tracks[0].sightings[20..].all(sighting => 66.0 < sighting.mass < 72.0)
+
+  // That's about half its ring's radius in each unit of time.
+  travel = recent_travel(world)
+  expect 11.5 < travel.x.hypot(travel.y) < 13.0 and travel.y > travel.x > 0.0
+}
+
+test "it behaves exactly the same on the corner as in the middle" {
+  var middle = world_with_orbium(Point { x: 24.0, y: 24.0 })
+  var corner = world_with_orbium(Point { x: 0.0, y: 0.0 })
+  run(edit middle, 10)
+  run(edit corner, 10)
+  expect middle.copy_out(0).picture == corner.copy_out(0).picture
+}
+
+test "once it's cut, turned and placed, it lives on and heads the new way" {
+  var world = world_with_orbium(Point { x: 40.0, y: 30.0 })
+  run(edit world, 40)
+  before = recent_travel(world)
+
+  degrees = each(37.0, 90.0, 225.0)
+  stamp = world.cut(0)
+  expect world.field().mass() == 0.0
+  world.place(stamp.turned(degrees), Point { x: 1.0, y: 1.0 })
+  run(edit world, 40)
+  expect world.creatures.size == 1 and 66.0 < world.creatures[0].mass < 72.0
+
+  after = recent_travel(world)
+  turn = (after.y.atan2(after.x) - before.y.atan2(before.x)).to_degrees().floor_mod(360.0)
+  expect turn.is_near(degrees, 3.0)
+}
