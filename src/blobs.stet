@@ -110,6 +110,7 @@ fn flood(
   require is_solid.size == grid.size(), owners.size == is_solid.size
   require start < owners.size, is_solid[start], owners[start] is none
 
+  claim terminates
   claim is_one_piece(grid, link, result) and result[0] == start
   claim has_only_taken(result, blob, is_solid, old owners, owners)
   claim every cell in result { has_no_free_neighbor(grid, link, is_solid, owners, cell) }
@@ -137,7 +138,8 @@ fn flood(
 
       invariant owners.count(owner => owner is none) + cells.size == left
 
-      if is_solid[other] and owners[other] is none {
+      // Either test alone is hard to predict, but both together are nearly always false.
+      if is_solid[other] & (owners[other] is none) {
         owners[other] = blob
         cells.push(other)
       }

@@ -36,7 +36,7 @@ pub proof fn nearness_is_mutual(grid: Grid, link: Int) {
 
 // Replaces the list with the cells that are near this one, itself included. On a narrow grid, some
 // may come twice. The caller keeps the list, since this runs for every cell of every creature.
-pub fn Grid.list_near(self, cell: Size, link: Size, edit near: List<Size>) {
+internal fn Grid.list_near(self, cell: Size, link: Size, edit near: List<Size>) {
   require cell < @size()
 
   claim every other in near { other < @size() and @are_near(cell, other, link) }
