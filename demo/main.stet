@@ -1,5 +1,5 @@
 // Sets one glider going, turns a copy of it around to meet it, and tells what comes of that.
-import creatures { Change, Field, Point, World }
+import creatures { Field, Point, World }
 import creatures/orbium
 
 const shades = " .:-=+*#%@"
@@ -18,9 +18,7 @@ fn main() {
   }
 
   Console.print("Events")
-  for event in world.events {
-    Console.print("  step {event.step}: {describe(event.change)}")
-  }
+  for event in world.events { Console.print("  {event}") }
 
   Console.print("Tracks")
   for id, track in world.tracks {
@@ -63,12 +61,3 @@ fn draw(world: World) {
 }
 
 fn place(point: Point) -> Text { "({point.x.to_fixed(1)}, {point.y.to_fixed(1)})" }
-
-fn describe(change: Change) -> Text {
-  match change {
-    :born(id) => "{id} was born"
-    :died(id) => "{id} died"
-    :split(parent, children) => "{parent} split into {children}"
-    :merged(parents, child) => "{parents} merged into {child}"
-  }
-}

@@ -14,6 +14,17 @@ pub type Change =
   | split(parent: Id, children: List<Id>)
   | merged(parents: List<Id>, child: Id)
 
+pub Change is Shown {
+  fn text(self) -> Text {
+    match self {
+      :born(id) => "{id} was born"
+      :died(id) => "{id} died"
+      :split(parent, children) => "{parent} split into {children}"
+      :merged(parents, child) => "{parents} merged into {child}"
+    }
+  }
+}
+
 // Whether this change is the last of a creature.
 pub fn Change.ends(self, id: Id) -> Bool {
   match self {

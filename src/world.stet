@@ -19,6 +19,12 @@ pub type Cause = start | growth | by_hand
 // `step` is how many steps had been taken when the change was first seen.
 pub data Event { step: Int, cause: Cause, change: Change }
 
+pub Event is Shown {
+  fn text(self) -> Text {
+    "step {@step}: {@change}{if @cause is :by_hand { ", by hand" } else { "" }}"
+  }
+}
+
 pub type World {
   physics: Physics,
   frame: Frame,

@@ -124,3 +124,10 @@ test "by default, a speck that's one cell clear of a creature is still part of i
     == [3, 1]
   expect World.new(game_of_life(), drawn(["#..#.."]), link: Int.max_value()).creatures.size == 1
 }
+
+test "an event prints as a sentence" {
+  var world = World.new(game_of_life(), drawn(["#####..."]))
+  world.replace_field(drawn(["#...#..."]))
+  expect world.events.map(event => "{event}")
+    == ["step 0: 0 was born", "step 0: 0 split into [1, 2], by hand"]
+}
