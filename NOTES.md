@@ -15,3 +15,17 @@ SPEC.md leaves these open. Each has the answer that the package gives today.
 5. No creature appears or disappears without an event that names it, and no event reports something that didn't happen.
 6. Cutting a creature out harms no other, and turning it neither adds nor loses mass, apart from rounding.
 7. A call that's refused changes nothing.
+
+## Other rules that a user would notice
+- A ring covers the cells that are strictly nearer than its radius, and its weights are scaled to add up to 1. One that gives no cell any weight is refused. One that's wider than the grid wraps around it.
+- Strengths are used as given, and aren't scaled to add up to 1. A channel that no rule targets stays as it is.
+- A field has at most 2^40 values, and a radius is at most 2^20. Memory runs out well before either.
+- The threshold can't be negative, since empty cells would then make a creature with no mass.
+- A creature's mass and center count only its own cells, and not the faint ones around it.
+- A creature that reaches all the way around the grid has no true center. It's measured, and cut, as if opened at its widest gap, or at the grid's edge if it has none.
+- Where several creatures trade cells in one frame, each old one with several successors has a split, and each new one with several predecessors has a merger. So a creature can be named by two events.
+- Within a frame, deaths and splits are listed before births and mergers. The starting field's creatures are born at step 0.
+- A change by hand takes no step. Creatures are matched again at once, and a survivor's sighting for that step is replaced.
+- A cut's margin can take faint cells that are also near another creature, but never that creature's own cells.
+- A stamp moves by whole cells, so its anchor lands within half a cell of the point, in x and in y. One that's larger than the field wraps onto itself.
+- Quarter turns are exact. Other angles blur a stamp slightly.

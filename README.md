@@ -1,3 +1,83 @@
 # creatures
 
-A Stet package that evolves smooth-valued cell fields, finds the blobs in them and follows those through splits and mergers. SPEC.md describes it.
+A Stet package for soft cellular creatures, in the manner of Lenia. You supply channels, ring shapes, growth curves and a starting field on a wrapping grid. It steps the field, separates it into creatures, and follows them through splits and mergers. You get their tracks, masses and family events, and can cut one out, turn it and place it elsewhere.
+
+Add it to your program with `stet add DIR lab/creatures`, where DIR is this folder.
+
+```stet
+import lab/creatures { Field, Physics, Point, Ring, Rule, World }
+import lab/creatures/orbium
+
+fn main() {
+  rule = Rule { ring: Ring { radius: 13.0 }, growth: :bell(0.15, 0.015) }
+  var field = Field.new(64, 64)
+  orbium.stamp().place_on(edit field, Point { x: 20.0, y: 20.0 })
+
+  var world = World.new(Physics.new([rule], time_step: 0.1), field)
+  for _ in 0..100 { world.step() }
+
+  glider = world.creatures[0]
+  path = world.tracks[glider.id].path()
+  Console.print("It weighs {glider.mass.to_fixed(0)}, and went {(path[100].y - path[0].y).to_fixed(0)} cells down.")
+
+  stamp = world.cut(glider.id)
+  world.place(stamp.turned(120.0), Point { x: 0.0, y: 0.0 })
+  for event in world.events { Console.print("{event}") }
+}
+```
+```text
+It weighs 69, and went 57 cells down.
+step 0: 0 was born
+step 100: 0 died, by hand
+step 100: 1 was born, by hand
+```
+
+demo/main.stet draws two gliders colliding, and prints their family history. Build it with `stet build demo/main.stet -o tmp/demo`, and run `tmp/demo`. The glider, Orbium, is Bert Chan's discovery.
+
+## The field and its rules
+A `Field` has a value from 0 to 1 for each cell in each channel. Make one with `Field.new(width, height, channels)` or `Field.from_rows`, and use `get` and `set`. x grows to the right, y grows downward, and both wrap. To draw it, `planes` has each channel's values, row by row.
+
+In a step, each `Rule` takes the mean of its `source` channel around each cell, weighted by its ring. It then adds `time_step × strength × growth(mean)` to the cell's `target` channel. Rules all see the field as it was before the step, and their sum is clipped to 0 and 1.
+
+| Part | Choices |
+|-|-|
+| `Ring { radius, peaks, profile }` | `peaks` has the height of each concentric band, from the inside out. A band's `profile` is `:smooth`, `:polynomial`, `:bell(width)` or `:flat`. |
+| `Growth` | `:bell(center, width)`, `:hump(center, width)`, `:window(center, width)`, or your own `:points([(mean, rate), …])`. |
+
+`physics.step(edit field)` steps a field without looking for creatures.
+
+## Creatures
+In `World.new(physics, field, threshold: 0.1, link: 2)`, a cell belongs to a creature if its channels add up to more than `threshold`. Two such cells belong together if they're at most `link` columns and rows apart. If your creatures keep losing their identities to specks that they shed, raise `link`.
+
+| Of a world | What it is |
+|-|-|
+| `step()`, `steps`, `field()` | Takes a step, how many have been taken, and the field now. |
+| `creatures` | The living: each one's `id`, `center`, `area`, `mass` and `channel_masses`. |
+| `creature_at(x, y)` | The identity of the creature that has a cell, if any does. |
+| `tracks[id]` | A creature's `sightings`, one for each step, and `ended_at`. Its `path()` has the centers without jumps at the edges. |
+| `events` | Each `:born(id)`, `:died(id)`, `:split(parent, children)` and `:merged(parents, child)`, with its step and cause. |
+| `cut(id)`, `copy_out(id)` | A creature as a `Stamp`, with the faint cells within `margin` (3) of it. |
+| `place(stamp, point)` | Puts a stamp's anchor there. Each cell keeps the greater value. `stamp.turned(degrees)` turns it clockwise first. |
+| `replace_field(field)` | Swaps in a field that you've painted. |
+| `forget_history()` | Frees the events and tracks, which otherwise grow for as long as the world runs. |
+
+A call that's given something unusable fails with a `Problem`, which prints as a sentence.
+
+## What's proved
+- Every value of every field is from 0 to 1, and is never NaN.
+- In every frame, each cell above the threshold belongs to exactly one creature, and no other cell belongs to any. Adding up a cell's channels is only tested.
+- Two such cells within the link distance have the same creature, even across an edge, and each creature is joined up by such links.
+- When two frames are matched, a creature keeps its identity exactly if its overlap is one-to-one. Any other gets an identity that's new, and no two share one.
+- Matching gives an event for each creature that comes or goes, and for none that stays. A birth or a death has no overlap, and a split or a merger names exactly the creatures that overlap. Copying those into the world's events and tracks is only tested.
+- A cut empties the creature's cells, and leaves every other creature's cells as they were.
+- A refused `set`, `step`, `place_on`, `place`, `cut` or `replace_field` changes nothing.
+
+## What's only tested
+- The arithmetic of a step, against the plain formula, Conway's glider and Orbium.
+- Masses, centers, tracks and the event log, by examples and against a model that works from the cells.
+- That a turn keeps the mass and goes by the right angle, and that a cut can be put back exactly.
+
+Indexes and integer sums that aren't proved are checked at run time.
+
+## Speed
+With Orbium's rule on four cores, a step of a 512 by 512 field takes about 3 ms, or 6 to 25 ms with tracking, as it gets more crowded. The time grows with the number of cells and rules, and with the square of the radius. bench/main.stet measures it.
