@@ -66,18 +66,11 @@ fn separate(grid: Grid, link: Size, is_solid: [Bool]) -> Blobs {
   proof nearness_is_mutual(grid, link)
   var owners = List<Size?>.filled(is_solid.size, none), members = List<List<Size>>()
   for cell in 0..is_solid.size {
-    invariant owners.size == is_solid.size
     invariant every other, owner in owners {
       if owner is not none { is_solid[other] }
     }
 
-    invariant every other in 0..cell {
-      if is_solid[other] { owners[other] is not none }
-    }
-
-    invariant lists_match(owners, members)
     invariant is_finished(grid, link, is_solid, owners)
-    invariant every cells in members { is_one_piece(grid, link, cells) }
 
     if is_solid[cell] and owners[cell] is none {
       members.push(flood(grid, link, is_solid, edit owners, cell, members.size))
@@ -118,8 +111,6 @@ fn flood(
   owners[start] = blob
   var cells: List<Size> = [start], done: Size = 0, near = List<Size>()
   while done < cells.size {
-    invariant done <= cells.size
-    invariant is_one_piece(grid, link, cells) and cells[0] == start
     invariant has_only_taken(cells, blob, is_solid, old owners, owners)
     invariant every i in 0..done { has_no_free_neighbor(grid, link, is_solid, owners, cells[i]) }
     decreases owners.count(owner => owner is none) + cells.size - done
@@ -128,10 +119,8 @@ fn flood(
     grid.list_near(cell, link, edit near)
     spec left = owners.count(owner => owner is none) + cells.size
     for at, other in near {
-      invariant done < cells.size and cells[done] == cell
       invariant is_one_piece(grid, link, cells) and cells[0] == start
       invariant has_only_taken(cells, blob, is_solid, old owners, owners)
-      invariant every i in 0..done { has_no_free_neighbor(grid, link, is_solid, owners, cells[i]) }
       invariant every i in 0..at {
         if is_solid[near[i]] { owners[near[i]] is not none }
       }

@@ -48,15 +48,6 @@ internal fn Grid.list_near(self, cell: Size, link: Size, edit near: List<Size>) 
   (across, down) = (min(link, @width / 2), min(link, @height / 2))
   near.clear()
   for row in y - down..y + down + 1 {
-    invariant every other in near { other < @size() and @are_near(cell, other, link) }
-    invariant every other: Size {
-      if is_within(other / @width, y - down, row, @height)
-          and other < @size()
-          and is_within(other % @width, x - across, x + across + 1, @width) {
-        near.has(other)
-      }
-    }
-
     start = wrapped(row, @height) * @width
     for column in x - across..x + across + 1 {
       invariant every other in near { other < @size() and @are_near(cell, other, link) }

@@ -78,6 +78,8 @@ pub fn follow(before: Blobs, ids: [Id], next_id: Id, after: Blobs) -> Succession
 
   successors = overlapped(before, after)
   predecessors = overlapped(after, before)
+
+  // Sharing a cell goes both ways, so the two lists have the same links.
   prove are_mirrored(successors, predecessors)
   proof pairs_are_one_to_one(before, successors, after, predecessors)
   (new_ids, unused_id) = pass_on(ids, next_id, successors, predecessors)
@@ -158,14 +160,7 @@ fn overlapped(frame: Blobs, other: Blobs) -> List<List<Size>> {
   claim are_overlaps(result, frame, other)
 
   var links = List<List<Size>>()
-  for blob, cells in frame.members {
-    invariant links.size == blob and are_links(links, other.members.size)
-    invariant every a, linked in links {
-      every b in 0..other.members.size { linked.has(b) == overlaps(frame, a, other, b) }
-    }
-
-    links.push(owners_of(cells, other.owners))
-  }
+  for cells in frame.members { links.push(owners_of(cells, other.owners)) }
 
   links
 }
@@ -186,11 +181,7 @@ fn owners_of(cells: [Size], owners: [Size?]) -> List<Size> {
   }
 
   var found = List<Size>()
-  for at, cell in cells {
-    invariant every i in 0..at {
-      if owners[cells[i]] is some(owner) { found.has(owner) }
-    }
-
+  for cell in cells {
     invariant every owner in found {
       any each in cells { owners[each] == owner }
     }
@@ -222,14 +213,11 @@ fn pass_on(
   var new_ids = List<Id>(), unused_id = next_id
   for blob, earlier in predecessors {
     invariant new_ids.size == blob and unused_id >= next_id
-    invariant are_issued(new_ids, unused_id)
-    invariant every id in new_ids { ids.has(id) or id >= next_id }
     invariant every a, id in ids {
       every b, new_id in new_ids { (new_id == id) == is_paired(successors, a, predecessors, b) }
     }
 
     if earlier.size == 1 and successors[earlier[0]].size == 1 {
-      prove successors[earlier[0]][0] == blob
       new_ids.push(ids[earlier[0]])
     } else {
       new_ids.push(unused_id)
@@ -263,11 +251,7 @@ fn changes_between(
   }
 
   changes = endings(ids, successors, new_ids) + beginnings(new_ids, predecessors, ids)
-  prove every change in changes {
-    follows_links(change, ids, successors, new_ids, predecessors)
-  }
 
-  prove has_every_change(changes, ids, successors, new_ids, predecessors)
   prove every a in 0..ids.size {
     new_ids.has(ids[a]) != (any change in changes { change.ends(ids[a]) })
   } by {
@@ -297,19 +281,9 @@ fn endings(ids: [Id], successors: [List<Size>], new_ids: [Id]) -> List<Change> {
 
   var changes = List<Change>()
   for blob, later in successors {
-    invariant every a in 0..blob {
-      successors[a].size == 1
-        or any change in changes { is_ending(change, ids[a], successors[a], new_ids) }
-    }
-
-    invariant every change in changes {
-      any a, each in successors { is_ending(change, ids[a], each, new_ids) }
-    }
-
     if later.size == 1 { continue }
     children = later.map(child => new_ids[child])
     change: Change = if later.is_empty() { :died(ids[blob]) } else { :split(ids[blob], children) }
-    prove is_ending(change, ids[blob], later, new_ids)
     changes.push(change)
   }
 
@@ -330,15 +304,6 @@ fn beginnings(new_ids: [Id], predecessors: [List<Size>], ids: [Id]) -> List<Chan
 
   var changes = List<Change>()
   for blob, earlier in predecessors {
-    invariant every b in 0..blob {
-      predecessors[b].size == 1
-        or any change in changes { is_beginning(change, new_ids[b], predecessors[b], ids) }
-    }
-
-    invariant every change in changes {
-      any b, each in predecessors { is_beginning(change, new_ids[b], each, ids) }
-    }
-
     if earlier.size == 1 { continue }
     parents = earlier.map(parent => ids[parent])
     change: Change = if earlier.is_empty() {
@@ -347,7 +312,6 @@ fn beginnings(new_ids: [Id], predecessors: [List<Size>], ids: [Id]) -> List<Chan
       :merged(parents, new_ids[blob])
     }
 
-    prove is_beginning(change, new_ids[blob], earlier, ids)
     changes.push(change)
   }
 

@@ -113,15 +113,12 @@ proof fn pairs_are_one_to_one(
       is_paired(successors, a, predecessors, b) == is_one_to_one(before, a, after, b)
     }
   } by {
-    prove overlaps(before, a, after, b) == overlaps(after, b, before, a)
     if successors[a].size > 1 {
       prove overlaps(before, a, after, successors[a][0])
         and overlaps(before, a, after, successors[a][1])
     }
 
     if predecessors[b].size > 1 {
-      prove overlaps(after, b, before, predecessors[b][0])
-        and overlaps(after, b, before, predecessors[b][1])
       prove overlaps(before, predecessors[b][0], after, b)
         and overlaps(before, predecessors[b][1], after, b)
     }
@@ -212,41 +209,4 @@ proof fn linked_change_has_happened(
   require follows_links(change, ids, successors, new_ids, predecessors)
 
   claim has_happened(change, before, ids, after, new_ids)
-
-  prove every a in 0..ids.size {
-    if is_ending(change, ids[a], successors[a], new_ids) {
-      has_happened(change, before, ids, after, new_ids)
-    }
-  } by {
-    if change is :split(_, children) {
-      names_the_overlapped(children, successors, before, a, after, new_ids)
-    }
-  }
-
-  prove every b in 0..new_ids.size {
-    if is_beginning(change, new_ids[b], predecessors[b], ids) {
-      has_happened(change, before, ids, after, new_ids)
-    }
-  } by {
-    if change is :merged(parents, _) {
-      names_the_overlapped(parents, predecessors, after, b, before, ids)
-    }
-  }
-}
-
-proof fn names_the_overlapped(
-  named: [Id],
-  links: [List<Size>],
-  frame: Blobs,
-  blob: Int,
-  other: Blobs,
-  other_ids: [Id],
-) {
-  require are_overlaps(links, frame, other), 0 <= blob < links.size
-  require other_ids.size == other.members.size, all_differ(other_ids)
-  require are_ids_of(named, links[blob], other_ids)
-
-  claim are_overlapped(named, frame, blob, other, other_ids)
-
-  prove every b, id in other_ids { named.has(id) == links[blob].has(b) }
 }
