@@ -3,6 +3,9 @@ import ./helpers { drawn }
 
 // Follows a single row of cells. The blobs before are 10, 11 and so on, and new ones start at 20.
 fn followed(before: Str, after: Str) -> (List<Id>, List<Change>) {
+  // Frames share a grid, since a world refuses a field of another size.
+  require before.size == after.size
+
   earlier = blobs.find(drawn([before]), 0.0, 1)
   ids = List.filled_by(earlier.members.size, blob => 10 + blob)
   next = follow(earlier, ids, 20, blobs.find(drawn([after]), 0.0, 1))
