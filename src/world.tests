@@ -131,3 +131,79 @@ test "an event prints as a sentence" {
   expect world.events.map(event => "{event}")
     == ["step 0: 0 was born", "step 0: 0 split into [1, 2], by hand"]
 }
+
+test "a creature that's cut across an edge is anchored at its center, and turns about it" {
+  rows = each(
+    ["#....", ".....", ".....", ".....", ".....", "#....", "#...."],
+    ["#....", "#....", ".....", ".....", ".....", ".....", "#...."],
+  )
+
+  var world = World.new(game_of_life(), drawn(rows))
+  stamp = world.cut(0)
+  expect stamp == Stamp { picture: drawn(["#", "#", "#"]), anchor: Point { x: 0.0, y: 1.0 } }
+
+  world.place(stamp.turned(90.0), Point { x: 0.0, y: 1.0 })
+  expect world.field() == drawn([".....", "##..#", ".....", ".....", ".....", ".....", "....."])
+  expect world.copy_out(1).anchor == Point { x: 1.0, y: 0.0 }
+}
+
+test "a path crosses each edge of a grid that isn't square, in either direction" {
+  var field = Field.new(9, 7)
+  (degrees, travel) = each((0.0, 12.0), (180.0, -12.0))
+  Stamp.of(drawn([".#.", "..#", "###"]))
+    .turned(degrees)
+    .place_on(edit field, Point { x: 4.0, y: 3.0 })
+  var world = World.new(game_of_life(), field)
+  for _ in 0..48 { world.step() }
+
+  path = world.tracks[0].path()
+  expect path.size == 49 and path[0] == world.tracks[0].sightings[0].center
+  expect (path[48].x - path[0].x).is_near(travel, 1e-9)
+  expect (path[48].y - path[0].y).is_near(travel, 1e-9)
+}
+
+test "what a placing brings about is recorded as by hand" {
+  var world = World.new(game_of_life(), drawn(["#....#......"]), link: 1)
+  world.place(Stamp.of(drawn(["#"])), Point { x: 8.0, y: 0.0 })
+  world.place(Stamp.of(drawn(["####"])), Point { x: 2.5, y: 0.0 })
+  expect world.events[2..] == [
+    Event { step: 0, cause: :by_hand, change: :born(2) },
+    Event { step: 0, cause: :by_hand, change: :merged([0, 1], 3) },
+  ]
+}
+
+test "the margin takes a cell that's faint in any one channel" {
+  field = Field.from_rows([[[0.0, 1.0, 0.25, 0.0, 0.0]], [[0.25, 0.0, 0.0, 0.0, 0.0]]])
+  var world = World.new(game_of_life(), field, threshold: 0.5)
+  expect world.cut(0).picture.planes == [[0.0, 1.0, 0.25], [0.25, 0.0, 0.0]]
+  expect world.field().mass() == 0.0
+}
+
+test "a link reaches just as far as it says, along the longer side of the grid too" {
+  link = each(1, 3, 4, 11)
+  apart = each(link, link + 1)
+  var field = if each(true, false) { Field.new(30, 1) } else { Field.new(1, 30) }
+  field.set(0, 0, 1.0)
+  field.set(apart, apart, 1.0)
+  expect World.new(game_of_life(), field, link: link).creatures.size == 1 + apart - link
+}
+
+test "the margin is 3 unless it's given" {
+  var world = World.new(game_of_life(), drawn(["11111#11111...."]), threshold: 0.5)
+  expect world.copy_out(0).picture == drawn(["111#111"])
+  expect world.cut(0).picture == drawn(["111#111"])
+  expect world.field() == drawn(["11.......11...."])
+}
+
+test "the threshold is 0.1 unless it's given" {
+  world = World.new(game_of_life(), Field.from_rows([[[0.1, 0.0, 0.0, 0.1001, 0.0, 0.0]]]))
+  expect world.creature_at(0, 0) is none and world.creature_at(3, 0) == 0
+}
+
+test "the tracks are in the order of their identities after a forgotten history" {
+  var world = World.new(game_of_life(), drawn(["....#...."]))
+  world.replace_field(drawn(["#...#...."]))
+  world.forget_history()
+  expect world.creatures.map(creature => creature.id) == [1, 0]
+  expect world.tracks.keys() == [0, 1]
+}
