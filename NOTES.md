@@ -27,5 +27,6 @@ SPEC.md leaves these open. Each has the answer that the package gives today.
 - Within a frame, deaths and splits are listed before births and mergers. The starting field's creatures are born at step 0.
 - A change by hand takes no step. Creatures are matched again at once, and a survivor's sighting for that step is replaced.
 - A cut's margin can take faint cells that are also near another creature, but never that creature's own cells.
+- In a stamp, each faint cell goes on the side of the creature that it's nearer to, or to the right or below on a tie. So a margin that reaches around the grid is opened opposite the creature, and never through it.
 - A stamp moves by whole cells, so its anchor lands within half a cell of the point, in x and in y. One that's larger than the field wraps onto itself.
 - Quarter turns are exact. Other angles blur a stamp slightly.

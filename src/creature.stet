@@ -43,16 +43,41 @@ pub fn measure(id: Id, step: Int, field: Field, cells: [Size]) -> Creature {
   Creature { id, step, center, area: cells.size, mass, channel_masses }
 }
 
-// The smallest rectangle around some cells. It may run over the right and bottom edges.
+// A rectangle of cells. It may run over the right and bottom edges.
 pub data Bounds { columns: Span, rows: Span }
 
 pub data Span { start: Size, size: Size }
 
+// The smallest rectangle around some cells.
 pub fn Bounds.around(grid: Grid, cells: [Size]) -> Bounds {
   Bounds {
     columns: span_of(cells.map(cell => grid.column_of(cell)), grid.width),
     rows: span_of(cells.map(cell => grid.row_of(cell)), grid.height),
   }
+}
+
+// Widens the rectangle to take in more cells, each on the side that it's nearer to. So even if they
+// reach all the way around the grid, what it held before is still in one piece.
+pub fn Bounds.widened(self, grid: Grid, cells: [Size]) -> Bounds {
+  Bounds {
+    columns: @columns.widened(cells.map(cell => grid.column_of(cell)), grid.width),
+    rows: @rows.widened(cells.map(cell => grid.row_of(cell)), grid.height),
+  }
+}
+
+fn Span.widened(self, positions: [Size], length: Int) -> Span {
+  var before = 0, after = 0
+  for position in positions {
+    offset = @offset_of(position, length)
+    (past_end, before_start) = (offset - @size + 1, length - offset)
+    if past_end <= before_start {
+      after = max(after, past_end)
+    } else {
+      before = max(before, before_start)
+    }
+  }
+
+  Span { start: (@start - before).floor_mod(length), size: before + @size + after }
 }
 
 // How far a cell is to the right of the top left corner, and below it.

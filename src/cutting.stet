@@ -47,11 +47,13 @@ fn free_cells_near(frame: Frame, cells: [Size], moves: Int) -> List<Size> {
   found.keys()
 }
 
-// Copies some cells, without the seam where they cross an edge. The anchor is a
-// point among them.
-pub fn stamp_of(field: Field, cells: [Size], anchor: Point) -> Stamp {
+// Copies the cells of a footprint, without the seam where they cross an edge. The body is those
+// that are the creature's own, and the anchor is a point among them.
+pub fn stamp_of(field: Field, cells: [Size], body: [Size], anchor: Point) -> Stamp {
   grid = field.grid
-  bounds = Bounds.around(grid, cells)
+
+  // The footprint's own widest gap could run through the body.
+  bounds = Bounds.around(grid, body).widened(grid, cells)
   var picture = Field.new(bounds.columns.size, bounds.rows.size, field.channels()) catch _ {
     panic("part of a field is no larger than the field")
   }

@@ -125,7 +125,8 @@ fn World.lift(self, id: Id, margin: Int) -> (Stamp, List<Size>) fails Problem {
   blob = @frame.ids.find(id) else fail :no_such_creature(id)
   if margin < 0 { fail :bad_margin }
   cells = footprint(@frame, blob, margin)
-  (stamp_of(@frame.field, cells, @creatures[blob].center), cells)
+  body = @frame.blobs.members[blob]
+  (stamp_of(@frame.field, cells, body, @creatures[blob].center), cells)
 }
 
 // Places a stamp as Stamp.place_on does, and matches the creatures again.

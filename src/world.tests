@@ -207,3 +207,16 @@ test "the tracks are in the order of their identities after a forgotten history"
   expect world.creatures.map(creature => creature.id) == [1, 0]
   expect world.tracks.keys() == [0, 1]
 }
+
+test "a margin that reaches around the grid doesn't tear the creature in two" {
+  (row, picture) = each(("#123456#", "456##123"), ("#.#1.2", "2#.#1"), ("#123", "3#12"))
+  world = World.new(game_of_life(), drawn([row]), threshold: 0.9)
+  expect world.copy_out(0).picture == drawn([picture])
+}
+
+test "a creature on the edge of a faint background is still one after it's cut, turned and placed" {
+  rows = List.filled_by(12, y => if y == 0 { "#111111#" } else { "........" })
+  var world = World.new(game_of_life(), drawn(rows), threshold: 0.5)
+  world.place(world.cut(0).turned(90.0), Point { x: 3.0, y: 5.5 })
+  expect world.creatures.map(creature => creature.center) == [Point { x: 3.0, y: 5.5 }]
+}
