@@ -1,29 +1,144 @@
 // Checks a world against SPEC.md's own words, using only what a caller can see.
-import creatures { Change, Field, Id, Physics, Ring, Rule, World }
+import creatures {
+  Cause, Change, Creature, Event, Field, Grid, Id, Physics, Point, Ring, Rule, Track, World,
+}
 import random
 
-const width = 7
-const height = 5
-
-fn owners(world: World) -> List<Id?> {
-  List.filled_by(width * height, cell => world.creature_at(cell % width, cell / width))
+// What a world should show, worked out slowly from its fields alone.
+type Model {
+  field: Field,
+  threshold: F32,
+  link: Int,
+  steps: Int = 0,
+  owners: List<Id?>,
+  next_id: Id = 0,
+  events: List<Event> = [],
+  sightings: Map<Id, List<Creature>> = Map(),
 }
 
-fn total_at(field: Field, cell: Int) -> F32 {
-  field.get(cell % width, cell / width, 0) + field.get(cell % width, cell / width, 1)
+fn Model.new(field: Field, threshold: F32, link: Int) -> Model {
+  var model = Model { field, threshold, link, owners: List<Id?>.filled(field.grid.size(), none) }
+  model.move_to(field, :start)
+  model
 }
 
-// The creatures of another frame that share a cell with this one.
-fn partners(id: Id, frame: [Id?], other: [Id?]) -> List<Id> {
-  var found = List<Id>()
-  for cell, owner in frame {
-    if owner == id and other[cell] is some(partner) { found.push_unique(partner) }
+fn Model.move_to(edit self, field: Field, cause: Cause) {
+  blobs = blobs_in(field, @threshold, @link)
+  var ids = List<Id>()
+  for blob in ids_in(blobs) {
+    parents = partners(blob, blobs, @owners)
+    if parents is [parent] and partners(parent, @owners, blobs).size == 1 {
+      ids.push(parent)
+    } else {
+      ids.push(@next_id)
+      @next_id += 1
+    }
   }
 
-  found.sorted()
+  owners = blobs.map(blob => blob.map(number => ids[number]))
+  for change in expected_changes(@owners, owners) {
+    @events.push(Event { step: @steps, cause, change })
+  }
+
+  (@field, @owners) = (field, owners)
+  for id in ids {
+    seen = @measured(id)
+    edit track = @sightings.get_or_insert(id, [])
+    track.retain(earlier => earlier.step < seen.step)
+    track.push(seen)
+  }
 }
 
-fn ids_in(frame: [Id?]) -> Set<Id> { Set.of(frame.filter_map(owner => owner)) }
+fn Model.forget_history(edit self) {
+  @events = []
+  @sightings = Map.of(ids_in(@owners), id => (id, List<Creature>.filled(1, @measured(id))))
+}
+
+fn Model.cells_of(self, id: Id) -> List<Int> {
+  all_cells(@field.grid).filter(cell => @owners[cell] == id)
+}
+
+fn Model.measured(self, id: Id) -> Creature {
+  cells = @cells_of(id)
+  channel_masses = @field.planes.map(plane => added_up(cells.map(cell => F64(plane[cell]))))
+  Creature {
+    id,
+    step: @steps,
+    center: center_of(@field, cells),
+    area: cells.size,
+    mass: added_up(channel_masses),
+    channel_masses,
+  }
+}
+
+fn all_cells(grid: Grid) -> List<Int> { List.filled_by(grid.size(), cell => Int(cell)) }
+
+fn added_up(values: [F64]) -> F64 {
+  var total = 0.0
+  for value in values { total += value }
+  total
+}
+
+fn is_solid(field: Field, cell: Int, threshold: F32) -> Bool {
+  var total = F32(0)
+  for plane in field.planes { total += plane[cell] }
+  total > threshold
+}
+
+// The greater of the distances in columns and in rows, each the shorter way around.
+fn distance(grid: Grid, a: Int, b: Int) -> Int {
+  across = (a % grid.width - b % grid.width).abs()
+  down = (a / grid.width - b / grid.width).abs()
+  max(min(across, grid.width - across), min(down, grid.height - down))
+}
+
+// Each cell's blob, numbered in the order of their first cells.
+fn blobs_in(field: Field, threshold: F32, link: Int) -> List<Id?> {
+  var blobs = List<Id?>.filled(field.grid.size(), none), count = 0
+  var left = all_cells(field.grid).filter(cell => is_solid(field, cell, threshold))
+  while left.first() is some(first) {
+    var found: List<Int> = [first]
+    while not found.is_empty() {
+      for cell in found { blobs[cell] = count }
+      left.retain(cell => blobs[cell] is none)
+      found = left.filter(cell => found.any(other => distance(field.grid, cell, other) <= link))
+    }
+
+    count += 1
+  }
+
+  blobs
+}
+
+fn center_of(field: Field, cells: [Int]) -> Point {
+  grid = field.grid
+  masses = cells.map(cell => added_up(field.planes.map(plane => F64(plane[cell]))))
+  Point {
+    x: mean_around(cells.map(cell => cell % grid.width), masses, grid.width),
+    y: mean_around(cells.map(cell => cell / grid.width), masses, grid.height),
+  }
+}
+
+// Tries opening the circle at each place, and takes the first that leaves the positions closest.
+fn mean_around(positions: [Int], masses: [F64], length: Int) -> F64 {
+  openings = List.filled_by(length, at => positions.map(x => if x < at { x + length } else { x }))
+  opened = openings.min_by(xs => (xs.max() else 0) - (xs.min() else 0)) else panic("there's one")
+  moment = added_up(List.filled_by(opened.size, i => F64(opened[i]) * masses[i]))
+  (moment / added_up(masses)).floor_mod(F64(length))
+}
+
+// The creatures of a frame, in the order of their first cells.
+fn ids_in(frame: [Id?]) -> List<Id> { Set.of(frame.filter_map(owner => owner)).keys() }
+
+// The creatures of another frame that share a cell with this one, in that frame's order.
+fn partners(id: Id, frame: [Id?], other: [Id?]) -> List<Id> {
+  var found = Set<Id>()
+  for cell, owner in frame {
+    if owner == id and other[cell] is some(partner) { found.add(partner) }
+  }
+
+  ids_in(other).filter(partner => found.has(partner))
+}
 
 fn expected_changes(before: [Id?], after: [Id?]) -> List<Change> {
   var changes = List<Change>()
@@ -42,78 +157,111 @@ fn expected_changes(before: [Id?], after: [Id?]) -> List<Change> {
   changes
 }
 
-fn with_sorted_ids(change: Change) -> Change {
-  match change {
-    :split(parent, children) => :split(parent, children.sorted())
-    :merged(parents, child) => :merged(parents.sorted(), child)
-    else => change
+// Whether two points are the same, apart from rounding and whole laps of the grid.
+fn are_same_place(grid: Grid, a: Point, b: Point) -> Bool {
+  laps = [(a.x - b.x) / F64(grid.width), (a.y - b.y) / F64(grid.height)]
+  laps.all(lap => lap.is_near(lap.round(), 1e-9))
+}
+
+fn expect_same_creatures(grid: Grid, actual: [Creature], expected: [Creature]) {
+  expect actual.map(one => (one.id, one.step, one.area, one.channel_masses.size))
+    == expected.map(one => (one.id, one.step, one.area, one.channel_masses.size))
+
+  for at, creature in actual {
+    expect 0.0 <= creature.center.x < F64(grid.width)
+      and 0.0 <= creature.center.y < F64(grid.height)
+    expect are_same_place(grid, creature.center, expected[at].center)
+    expect creature.mass.is_near(expected[at].mass, 1e-9)
+    for channel, mass in creature.channel_masses {
+      expect mass.is_near(expected[at].channel_masses[channel], 1e-9)
+    }
   }
 }
 
+// It starts at the first center, visits the others, and always goes the shorter way around.
+fn expect_right_path(grid: Grid, track: Track) {
+  path = track.path()
+  expect path.size == track.sightings.size and path[0] == track.sightings[0].center
+  for at in 1..path.size {
+    expect are_same_place(grid, path[at], track.sightings[at].center)
+    expect (path[at].x - path[at - 1].x).abs() <= F64(grid.width) / 2.0 + 1e-9
+    expect (path[at].y - path[at - 1].y).abs() <= F64(grid.height) / 2.0 + 1e-9
+  }
+}
+
+fn expect_agreement(world: World, model: Model) {
+  grid = model.field.grid
+  expect world.field() == model.field and world.steps == model.steps
+  expect all_cells(grid).map(cell => world.creature_at(cell % grid.width, cell / grid.width))
+    == model.owners
+  expect world.events == model.events
+  expect_same_creatures(grid, world.creatures, ids_in(model.owners).map(id => model.measured(id)))
+  expect world.creatures.all(creature => world.tracks[creature.id].sightings.last() == creature)
+
+  expect world.tracks.keys() == model.sightings.keys().sorted()
+  for id, track in world.tracks {
+    expect track.id == id
+    expect track.ended_at == model.events.first_where(event => event.change.ends(id))?.step
+    if model.events.first_where(event => event.change.begins(id)) is some(event) {
+      expect track.sightings[0].step == event.step
+    }
+
+    expect_same_creatures(grid, track.sightings, model.sightings[id])
+    expect_right_path(grid, track)
+  }
+}
+
+// Half of the values are eighths, so that cells are often empty, full or just at the threshold.
 fn scribbled(field: Field, edit rng: random.Rng) -> Field {
   var painted = copy field
   for _ in 0..rng.below(12) {
-    painted.set(rng.below(width), rng.below(height), F32(rng.float()), rng.below(2))
+    value = if rng.chance(0.5) { rng.float() } else { F64(rng.below(9)) / 8.0 }
+    (x, y) = (rng.below(field.grid.width), rng.below(field.grid.height))
+    painted.set(x, y, F32(value), rng.below(field.channels()))
   }
 
   painted
 }
 
-test "identities, events, masses and tracks follow from the cells" (seed: u32) {
+type Action = step | paint | forget
+
+test "identities, events, masses, centers and tracks follow from the cells" (seed: u32) {
   var rng = random.new(seed)
+  start = scribbled(Field.new(1 + rng.below(12), 1 + rng.below(9), 1 + rng.below(3)), edit rng)
   rule = Rule { ring: Ring { radius: 2.0 }, growth: :bell(0.2, 0.05) }
-  physics = Physics.new([rule, Rule { ..rule, target: 1 }], 0.4)
-  var world =
-    World.new(physics, Field.new(width, height, 2), threshold: 0.5, link: 1 + rng.below(2))
-  var ever_seen = Set<Id>()
+  physics = Physics.new([rule, Rule { ..rule, target: start.channels() - 1 }], 0.2)
+  threshold = rng.choice([F32(0), 0.25, 0.5, 0.5, 0.875]) else panic("there's a choice")
+  link = rng.choice([1, 1, 1, 2, 2, 3, 4, 100]) else panic("there's a choice")
+
+  var world = World.new(physics, start, threshold, link), model = Model.new(start, threshold, link)
+  expect_agreement(world, model)
   for _ in 0..30 {
-    before = owners(world)
-    logged = world.events.size
-    if rng.chance(0.5) {
-      world.step()
-    } else {
-      world.replace_field(scribbled(world.field(), edit rng))
-    }
-
-    after = owners(world)
-
-    for cell, owner in after {
-      expect (owner is not none) == (total_at(world.field(), cell) > 0.5)
-    }
-
-    expect world.events[logged..].map(event => with_sorted_ids(event.change))
-      == expected_changes(before, after)
-    expect world.events[logged..].all(event => event.step == world.steps)
-    expect world.creatures.map(creature => creature.id) == ids_in(after).keys()
-
-    for creature in world.creatures {
-      parents = partners(creature.id, after, before)
-      is_one_to_one = parents.size == 1 and partners(parents[0], before, after).size == 1
-      expect if is_one_to_one { creature.id == parents[0] } else { not ever_seen.has(creature.id) }
-      ever_seen.add(creature.id)
-
-      var mass = 0.0
-      for cell, owner in after {
-        if owner == creature.id { mass += total_at(world.field(), cell) }
+    action = rng.choice([Action.step, :step, :step, :paint, :paint, :paint, :forget])
+    match action else panic("there's a choice") {
+      :step => {
+        var field = copy model.field
+        physics.step(edit field)
+        model.steps += 1
+        model.move_to(field, :growth)
+        world.step()
       }
-
-      expect creature.mass.is_near(mass, 1e-5)
-        and creature.area == after.count(owner => owner == creature.id)
-      expect 0.0 <= creature.center.x < F64(width) and 0.0 <= creature.center.y < F64(height)
-      expect world.tracks[creature.id].sightings.last() == creature
+      :paint => {
+        field = scribbled(model.field, edit rng)
+        model.move_to(field, :by_hand)
+        world.replace_field(field)
+      }
+      :forget => {
+        model.forget_history()
+        world.forget_history()
+      }
     }
 
-    expect world.tracks.keys() == ever_seen.keys().sorted()
-    for id, track in world.tracks {
-      expect track.ended_at == world.events.first_where(event => event.change.ends(id))?.step
-      expect track.sightings[0].step
-        == world.events.first_where(event => event.change.begins(id))?.step
-    }
+    expect_agreement(world, model)
   }
 }
 
 test "a cut takes just what it returns, and can be put back exactly" (seed: u32) {
-  var rng = random.new(seed), field = Field.new(width, height, 2)
+  var rng = random.new(seed), field = Field.new(7, 5, 2)
   for _ in 0..3 { field = scribbled(field, edit rng) }
   var world = World.new(Physics.new([]), field, threshold: 0.5, link: 1 + rng.below(2))
   creature = rng.choice(world.creatures) else return
