@@ -1,6 +1,6 @@
 // Checks a world against SPEC.md's own words, using only what a caller can see.
 import creatures {
-  Cause, Change, Creature, Event, Field, Grid, Id, Physics, Point, Ring, Rule, Track, World,
+  Cause, Change, Creature, Event, Field, Grid, Id, Physics, Point, Ring, Rule, Stamp, Track, World,
 }
 import random
 
@@ -52,6 +52,20 @@ fn Model.move_to(edit self, field: Field, cause: Cause) {
 fn Model.forget_history(edit self) {
   @events = []
   @sightings = Map.of(ids_in(@owners), id => (id, List<Creature>.filled(1, @measured(id))))
+}
+
+// A creature's cells, and those without a creature that it can reach in so many moves.
+fn Model.reach_of(self, id: Id, moves: Int) -> List<Int> {
+  var reached = @cells_of(id)
+  for _ in 0..moves {
+    reached += all_cells(@field.grid).filter(cell => {
+      @owners[cell] is none
+        and not reached.has(cell)
+        and reached.any(other => distance(@field.grid, cell, other) == 1)
+    })
+  }
+
+  reached
 }
 
 fn Model.cells_of(self, id: Id) -> List<Int> {
@@ -125,6 +139,34 @@ fn mean_around(positions: [Int], masses: [F64], length: Int) -> F64 {
   opened = openings.min_by(xs => (xs.max() else 0) - (xs.min() else 0)) else panic("there's one")
   moment = added_up(List.filled_by(opened.size, i => F64(opened[i]) * masses[i]))
   (moment / added_up(masses)).floor_mod(F64(length))
+}
+
+// A copy of the field in which the other cells are empty.
+fn keeping_only(field: Field, is_kept: fn(Int) -> Bool) -> Field {
+  var kept = copy field
+  for cell in all_cells(field.grid).filter(cell => not is_kept(cell)) {
+    for channel in 0..field.channels() {
+      kept.set(cell % field.grid.width, cell / field.grid.width, 0.0, channel)
+    }
+  }
+
+  kept
+}
+
+fn with_stamp(field: Field, stamp: Stamp, at: Point) -> Field {
+  left = (at.x - stamp.anchor.x + 0.5).floor().to_int() else panic("it's finite")
+  top = (at.y - stamp.anchor.y + 0.5).floor().to_int() else panic("it's finite")
+  var placed = copy field
+  for channel in 0..field.channels() {
+    for y in 0..stamp.picture.grid.height {
+      for x in 0..stamp.picture.grid.width {
+        value = max(placed.get(left + x, top + y, channel), stamp.picture.get(x, y, channel))
+        placed.set(left + x, top + y, value, channel)
+      }
+    }
+  }
+
+  placed
 }
 
 // The creatures of a frame, in the order of their first cells.
@@ -211,6 +253,21 @@ fn expect_agreement(world: World, model: Model) {
   }
 }
 
+// The stamp has just what was taken, with the creature in one piece and the anchor at its center.
+fn expect_right_stamp(stamp: Stamp, taken: Field, center: Point, threshold: F32) {
+  expect with_stamp(keeping_only(taken, _ => false), stamp, center) == taken
+  expect stamp.picture.mass().is_near(taken.mass(), 1e-9)
+
+  // There's room here for any turn, so nothing wraps to close a tear.
+  (room, middle) = (Field.new(26, 26, taken.channels()), Point { x: 13.25, y: 12.75 })
+  for degrees in [0.0, 90.0] {
+    placed = with_stamp(room, stamp.turned(degrees), middle)
+    solid = all_cells(placed.grid).filter(cell => is_solid(placed, cell, threshold))
+    landed = center_of(placed, solid)
+    expect max((landed.x - middle.x).abs(), (landed.y - middle.y).abs()) <= 0.5 + 1e-9
+  }
+}
+
 // Half of the values are eighths, so that cells are often empty, full or just at the threshold.
 fn scribbled(field: Field, edit rng: random.Rng) -> Field {
   var painted = copy field
@@ -223,7 +280,12 @@ fn scribbled(field: Field, edit rng: random.Rng) -> Field {
   painted
 }
 
-type Action = step | paint | forget
+// Quarters of a cell give ties to round, and they go well beyond the edges.
+fn any_point(edit rng: random.Rng) -> Point {
+  Point { x: F64(rng.below(160) - 80) / 4.0, y: F64(rng.below(160) - 80) / 4.0 }
+}
+
+type Action = step | paint | cut | place | forget
 
 test "identities, events, masses, centers and tracks follow from the cells" (seed: u32) {
   var rng = random.new(seed)
@@ -235,8 +297,9 @@ test "identities, events, masses, centers and tracks follow from the cells" (see
 
   var world = World.new(physics, start, threshold, link), model = Model.new(start, threshold, link)
   expect_agreement(world, model)
-  for _ in 0..30 {
-    action = rng.choice([Action.step, :step, :step, :paint, :paint, :paint, :forget])
+  var held = Stamp.of(scribbled(Field.new(3, 2, start.channels()), edit rng))
+  for _ in 0..45 {
+    action = rng.choice([Action.step, :step, :step, :paint, :paint, :paint, :cut, :place, :forget])
     match action else panic("there's a choice") {
       :step => {
         var field = copy model.field
@@ -249,6 +312,29 @@ test "identities, events, masses, centers and tracks follow from the cells" (see
         field = scribbled(model.field, edit rng)
         model.move_to(field, :by_hand)
         world.replace_field(field)
+      }
+      :cut => {
+        // It may be dead, or not born yet.
+        id = rng.choice(ids_in(model.owners) + [rng.below(model.next_id + 1)]) else 0
+        margin = rng.below(6)
+        if model.owners.has(id) {
+          reach = model.reach_of(id, margin)
+          taken = keeping_only(model.field, cell => reach.has(cell))
+          center = world.tracks[id].sightings.last()?.center else panic("it has been seen")
+          copied = world.copy_out(id, margin)
+          held = world.cut(id, margin)
+          expect held == copied
+          expect_right_stamp(held, taken, center, threshold)
+          model.move_to(keeping_only(model.field, cell => not reach.has(cell)), :by_hand)
+        } else {
+          expect world.cut(id, margin) fails :no_such_creature(_)
+        }
+      }
+      :place => {
+        stamp = held.turned(15.0 * F64(rng.below(24)))
+        at = any_point(edit rng)
+        model.move_to(with_stamp(model.field, stamp, at), :by_hand)
+        world.place(stamp, at)
       }
       :forget => {
         model.forget_history()
