@@ -1,7 +1,7 @@
 // A field, together with the creatures in it.
 import ./blobs { Blobs, is_one_piece, keeps_neighbors_together, lists_match }
 import ./field { Field }
-import ./lineage { Change, Id, are_issued }
+import ./lineage { Change, Id, are_issued, has_happened, is_one_to_one }
 
 // `ids` has each blob's identity. These claims hold of every frame that a world ever shows.
 pub type Frame {
@@ -10,7 +10,7 @@ pub type Frame {
   pub readonly link: Size,
   pub readonly blobs: Blobs,
   pub readonly ids: List<Id>,
-  next_id: Id,
+  pub readonly next_id: Id,
 }
   claim @blobs.owners.size == @field.grid.size() and @ids.size == @blobs.members.size
   // Each cell above the threshold belongs to exactly one creature, and no other cell has one.
@@ -24,6 +24,11 @@ pub type Frame {
 
 // Every creature of the first frame is born.
 pub fn Frame.first(take field: Field, threshold: F32, link: Size) -> (Frame, List<Change>) {
+  claim identical(result.0.field, old field) and result.0.link == link
+  claim identical(result.0.threshold, threshold)
+  claim every id in result.0.ids { result.1.has(:born(id)) }
+  claim every change in result.1 { change is :born(id) and result.0.ids.has(id) }
+
   nothing = Blobs { owners: List<Size?>.filled(field.grid.size(), none), members: [] }
   found = blobs.find(field, threshold, link)
   succession = lineage.follow(nothing, [], 0, found)
@@ -44,6 +49,10 @@ pub fn Frame.move_to(edit self, take field: Field) -> List<Change> {
   require field.grid == @field.grid
 
   claim identical(@field, old field)
+    and identical(@threshold, old @threshold)
+    and @link == old @link
+  claim passes_on_identities(old self, self)
+  claim are_the_changes(result, old self, self)
 
   found = blobs.find(field, @threshold, @link)
   succession = lineage.follow(@blobs, @ids, @next_id, found)
@@ -59,8 +68,35 @@ pub fn Frame.move_to(edit self, take field: Field) -> List<Change> {
   succession.changes
 }
 
+// An identity is kept exactly through a one-to-one overlap. Any other has never been used before.
+pub spec fn passes_on_identities(before: Frame, after: Frame) -> Bool {
+  (every a, id in before.ids {
+    every b, new_id in after.ids {
+      (new_id == id) == is_one_to_one(before.blobs, a, after.blobs, b)
+    }
+  })
+    and (every id in after.ids { before.ids.has(id) or id >= before.next_id })
+    and after.next_id >= before.next_id
+}
+
+// Just those who come or go are named as coming or going, and each change really happened.
+pub spec fn are_the_changes(changes: [Change], before: Frame, after: Frame) -> Bool {
+  (every id in before.ids {
+    after.ids.has(id) != (any change in changes { change.ends(id) })
+  })
+    and (every id in after.ids {
+      before.ids.has(id) != (any change in changes { change.begins(id) })
+    })
+    and every change in changes {
+      has_happened(change, before.blobs, before.ids, after.blobs, after.ids)
+    }
+}
+
 pub fn Frame.creature_at(self, x: Int, y: Int) -> Id? {
   claim (result is not none) == (@field.totals()[@field.grid.cell_at(x, y)] > @threshold)
+  claim every blob, cells in @blobs.members {
+    (result == @ids[blob]) == cells.has(@field.grid.cell_at(x, y))
+  }
 
   @ids[try @blobs.owners[@field.grid.cell_at(x, y)]]
 }

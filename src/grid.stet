@@ -11,6 +11,7 @@ pub fn Grid.size(self) -> Int { @width * @height }
 // The number of the cell at (x, y), which may be any distance beyond an edge.
 pub fn Grid.cell_at(self, x: Int, y: Int) -> Size {
   claim result < @size()
+  claim result % @width == x.floor_mod(@width) and result / @width == y.floor_mod(@height)
 
   y.floor_mod(@height) * @width + x.floor_mod(@width)
 }
