@@ -2,8 +2,8 @@
 import ./creature { Creature, measure }
 import ./cutting { footprint, stamp_of }
 import ./field { Field }
-import ./frame { Frame }
-import ./grid { Point }
+import ./frame { Frame, are_the_changes, passes_on_identities }
+import ./grid { Grid, Point }
 import ./lineage { Change, Id }
 import ./physics { Physics }
 import ./problem { Problem }
@@ -37,6 +37,13 @@ pub type World {
   // Oldest first.
   pub readonly events: List<Event> = [],
 }
+  claim are_measured(@creatures, @frame, @steps)
+  // A method that's added later can't change the creatures without the events either.
+  claim every pub method except [forget_history] {
+    identical(self, old self)
+      or has_moved_on(old self, self, :growth)
+      or has_moved_on(old self, self, :by_hand)
+  }
 
 // A cell belongs to a creature if its channels add up to more than the threshold. Two such cells
 // belong together if they're at most `link` columns and rows apart. With a link of 1 they have to
@@ -47,6 +54,35 @@ pub fn World.new(
   threshold: F32 = 0.1,
   link: Int = 2,
 ) -> World fails Problem {
+  claim if succeeds {
+    identical(result.field(), old field)
+      and identical(result.frame.threshold, threshold)
+      and result.steps == 0
+  }
+
+  // The world's link joins just the cells that the given one does.
+  claim if succeeds {
+    grid = result.frame.field.grid
+    every a in 0..grid.size() {
+      every b in 0..grid.size() {
+        grid.are_near(a, b, result.frame.link) == grid.are_near(a, b, link)
+      }
+    }
+  }
+
+  // The events are the births of its creatures.
+  claim if succeeds {
+    every creature in result.creatures {
+      result.events.has(Event { step: 0, cause: :start, change: :born(creature.id) })
+    }
+  }
+
+  claim if succeeds {
+    every event in result.events {
+      event is Event { step: 0, cause: :start, change: :born(id) } and result.frame.ids.has(id)
+    }
+  }
+
   // Below 0, empty cells would make a creature that has no mass, and so no center.
   if not (threshold.is_finite() and threshold >= 0.0) { fail :bad_threshold }
   if link < 1 { fail :bad_link }
@@ -55,23 +91,37 @@ pub fn World.new(
   useful_link = min(link, max(field.grid.width, field.grid.height))
   physics.check_channels(field)
   (frame, changes) = Frame.first(field, threshold, useful_link)
-  var world = World { physics, frame }
-  world.record(changes, :start)
-  world
+  creatures = creatures_in(frame, 0)
+  var events = List<Event>(), tracks = Map<Id, Track>()
+  log(edit events, changes, 0, :start)
+  update_tracks(edit tracks, [], creatures, frame.field.grid, 0)
+  World { physics, frame, creatures, tracks, events }
 }
 
 pub fn World.field(self) -> read Field { @frame.field }
 
 // The creature that has this cell, if there is one. Coordinates wrap.
-pub fn World.creature_at(self, x: Int, y: Int) -> Id? { @frame.creature_at(x, y) }
+pub fn World.creature_at(self, x: Int, y: Int) -> Id? {
+  spec cell = @frame.field.grid.cell_at(x, y)
+
+  claim (result is not none) == (@field().totals()[cell] > @frame.threshold)
+  claim every blob, creature in @creatures {
+    (result == creature.id) == @frame.blobs.members[blob].has(cell)
+  }
+
+  claim if result is some(id) { @creatures.any(creature => creature.id == id) }
+
+  @frame.creature_at(x, y)
+}
 
 pub fn World.step(edit self) {
+  claim has_moved_on(old self, self, :growth)
+
   var field = copy @frame.field
   @physics.step(edit field) catch _ {
     panic("a world's field has the channels that its rules name")
   }
 
-  @steps += 1
   @move_to(field, :growth)
 }
 
@@ -82,6 +132,9 @@ pub fn World.replace_field(edit self, take field: Field) fails Problem {
     == (old field.grid == old @frame.field.grid
       and (old field).channels() == (old @frame.field).channels())
   claim if fails { identical(self, old self) }
+  claim if succeeds {
+    identical(@field(), old field) and has_moved_on(old self, self, :by_hand)
+  }
 
   if field.grid != @frame.field.grid { fail :different_grid }
   if field.channels() != @frame.field.channels() { fail :different_channels }
@@ -99,6 +152,7 @@ pub fn World.cut(edit self, id: Id, margin: Int = default_margin) -> Stamp fails
   claim succeeds == ((old @frame.ids).has(id) and margin >= 0)
   claim if fails { identical(self, old self) }
   claim if succeeds { has_only_lost(old @frame, id, @frame.field) }
+  claim if succeeds { has_moved_on(old self, self, :by_hand) }
 
   (stamp, cells) = @lift(id, margin)
   var field = copy @frame.field
@@ -132,34 +186,88 @@ fn World.lift(self, id: Id, margin: Int) -> (Stamp, List<Size>) fails Problem {
 // Places a stamp as Stamp.place_on does, and matches the creatures again.
 pub fn World.place(edit self, stamp: Stamp, at: Point) fails Problem {
   claim if fails { identical(self, old self) }
+  claim if succeeds { has_moved_on(old self, self, :by_hand) }
 
   var field = copy @frame.field
   stamp.place_on(edit field, at)
   @move_to(field, :by_hand)
 }
 
+// Every change of field comes through here. Only growth takes a step.
 fn World.move_to(edit self, take field: Field, cause: Cause) {
-  changes = @frame.move_to(field)
-  @record(changes, cause)
+  claim identical(@frame.field, old field)
+  claim has_moved_on(old self, self, cause)
+
+  if cause is :growth { @steps += 1 }
+  log(edit @events, @frame.move_to(field), @steps, cause)
+  earlier = replace(edit @creatures, creatures_in(@frame, @steps))
+  update_tracks(edit @tracks, earlier, @creatures, @frame.field.grid, @steps)
 }
 
-fn World.record(edit self, take changes: List<Change>, cause: Cause) {
-  for change in take changes { @events.push(Event { step: @steps, cause, change }) }
+// All that happens to a world when its field changes.
+spec fn has_moved_on(before: World, after: World, cause: Cause) -> Bool {
+  after.steps == before.steps + (if cause is :growth { 1 } else { 0 })
+    and identical(after.physics, before.physics)
+    and identical(after.frame.threshold, before.frame.threshold)
+    and after.frame.link == before.frame.link
+    and passes_on_identities(before.frame, after.frame)
+    and has_logged(before.events, after.events, after.steps, cause)
+    and are_the_changes(changes_since(before.events, after.events), before.frame, after.frame)
+}
 
-  living = Set.of(@frame.ids)
-  for creature in @creatures {
-    if not living.has(creature.id) { @tracks[creature.id].end(@steps) }
+// The earlier events are still there, and any later ones have this step and cause.
+spec fn has_logged(before: [Event], after: [Event], step: Int, cause: Cause) -> Bool {
+  before.is_prefix_of(after)
+    and every event in after[before.size..] { event.step == step and event.cause == cause }
+}
+
+spec fn changes_since(before: [Event], after: [Event]) -> [Change] {
+  after[min(before.size, after.size)..].map(event => event.change)
+}
+
+fn log(edit events: List<Event>, take changes: List<Change>, step: Int, cause: Cause) {
+  claim has_logged(old events, events, step, cause)
+  claim changes_since(old events, events) == old changes
+
+  for change in take changes { events.push(Event { step, cause, change }) }
+}
+
+fn creatures_in(frame: Frame, step: Int) -> List<Creature> {
+  claim are_measured(result, frame, step)
+
+  List.filled_by(frame.ids.size, blob => {
+    measure(frame.ids[blob], step, frame.field, frame.blobs.members[blob])
+  })
+}
+
+// There's a creature for each blob, with its identity, and it was measured from that blob's cells.
+spec fn are_measured(creatures: [Creature], frame: Frame, step: Int) -> Bool {
+  creatures.size == frame.ids.size and every blob, creature in creatures {
+    cells = frame.blobs.members[blob]
+    creature.id == frame.ids[blob]
+      and creature.step == step
+      and creature.area == cells.size
+      and identical(creature, measure(creature.id, step, frame.field, cells))
+  }
+}
+
+fn update_tracks(
+  edit tracks: Map<Id, Track>,
+  earlier: [Creature],
+  creatures: [Creature],
+  grid: Grid,
+  step: Int,
+) {
+  living = Set.of(creatures.map(creature => creature.id))
+  for creature in earlier {
+    if not living.has(creature.id) { tracks[creature.id].end(step) }
   }
 
-  @creatures = List.filled_by(@frame.ids.size, blob => {
-    measure(@frame.ids[blob], @steps, @frame.field, @frame.blobs.members[blob])
-  })
-
-  for creature in @creatures {
-    if edit @tracks.get(creature.id) is some(track) {
+  for creature in creatures {
+    if edit tracks.get(creature.id) is some(track) {
       track.add(creature)
     } else {
-      @tracks[creature.id] = Track.new(@frame.field.grid, creature)
+      tracks[creature.id] = Track.new(grid, creature)
     }
   }
 }
@@ -167,6 +275,8 @@ fn World.record(edit self, take changes: List<Change>, cause: Cause) {
 // Frees the memory that a long run builds up. It drops the events and the tracks of the dead, and
 // starts each living creature's track again from now. Identities and the step count carry on.
 pub fn World.forget_history(edit self) {
+  claim identical(self, World { ..old self, events: [], tracks: @tracks })
+
   @events = []
   newest = @creatures.sorted_by(creature => creature.id)
   @tracks = Map.of(newest, creature => (creature.id, Track.new(@frame.field.grid, creature)))
