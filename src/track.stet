@@ -9,15 +9,25 @@ pub type Track {
   pub readonly sightings: List<Creature>,
   // The step of the event that ended it, or none while it lives.
   pub readonly ended_at: Int? = none,
-  grid: Grid,
+  internal readonly grid: Grid,
 } where sightings.size > 0
+  // Every sighting is of this creature, and no step is skipped or shown twice.
+  claim every at, sighting in @sightings {
+    sighting.id == @id and sighting.step == @sightings[0].step + at
+  }
+
+internal spec fn Track.latest(self) -> Creature { @sightings[@sightings.size - 1] }
 
 internal fn Track.new(grid: Grid, take first: Creature) -> Track {
   Track { id: first.id, sightings: [first], grid }
 }
 
 // A change by hand shows a creature twice in one step, and the later sighting is the one to keep.
-internal fn Track.add(edit self, take sighting: Creature) {
+fn Track.add(edit self, take sighting: Creature) {
+  proved require sighting.id == @id and 0 <= sighting.step - @latest().step <= 1
+
+  claim @carries_on(old self, old sighting)
+
   last = @sightings.size - 1
   if @sightings[last].step == sighting.step {
     @sightings[last] = sighting
@@ -26,7 +36,7 @@ internal fn Track.add(edit self, take sighting: Creature) {
   }
 }
 
-internal fn Track.end(edit self, step: Int) { @ended_at = step }
+fn Track.end(edit self, step: Int) { @ended_at = step }
 
 // The centers, with the wrapping undone: the path carries on past an edge, and doesn't jump back.
 // Each move is taken to have gone the shorter way around.
@@ -47,4 +57,110 @@ pub fn Track.path(self) -> List<Point> {
 // Adds as many whole laps to a position as bring it nearest to the previous one.
 fn nearest_lap(position: F64, previous: F64, lap: F64) -> F64 {
   position + lap * ((previous - position) / lap).round()
+}
+
+// Brings the tracks up to date, given the creatures of the last frame and of this one.
+internal fn update_tracks(
+  edit tracks: Map<Id, Track>,
+  earlier: [Creature],
+  creatures: [Creature],
+  grid: Grid,
+  step: Int,
+) {
+  proved require every i, creature in creatures {
+    every j in 0..i { creatures[j].id != creature.id }
+  }
+
+  proved require every id, track in tracks {
+    track.id == id and (track.ended_at is none) == (any creature in earlier { creature.id == id })
+  }
+
+  proved require every creature in creatures {
+    if tracks.get(creature.id) is some(track) { 0 <= creature.step - track.latest().step <= 1 }
+  }
+
+  claim has_tracked(old tracks, tracks, creatures, grid, step)
+
+  living = Set.of(creatures.map(creature => creature.id))
+  for at, creature in earlier {
+    invariant every id: Id {
+      if not living.has(id) and (any i in 0..at { earlier[i].id == id }) {
+        has_ended(old tracks, tracks, id, step)
+      } else {
+        identical(tracks.get(id), (old tracks).get(id))
+      }
+    }
+
+    if not living.has(creature.id) { tracks[creature.id].end(step) }
+  }
+
+  for at, creature in creatures {
+    invariant every id: Id { living.has(id) or has_ended(old tracks, tracks, id, step) }
+    invariant every i in 0..at { is_tracked(old tracks, tracks, creatures[i], grid) }
+    invariant every i in at..creatures.size {
+      identical(tracks.get(creatures[i].id), (old tracks).get(creatures[i].id))
+    }
+
+    if edit tracks.get(creature.id) is some(track) {
+      track.add(creature)
+    } else {
+      tracks[creature.id] = Track.new(grid, creature)
+    }
+  }
+}
+
+// Each creature carries on its track or begins one. Any other track ends now, unless it had ended.
+internal spec fn has_tracked(
+  before: Map<Id, Track>,
+  after: Map<Id, Track>,
+  creatures: [Creature],
+  grid: Grid,
+  step: Int,
+) -> Bool {
+  (every creature in creatures { is_tracked(before, after, creature, grid) }) and every id: Id {
+    (any creature in creatures { creature.id == id }) or has_ended(before, after, id, step)
+  }
+}
+
+spec fn is_tracked(
+  before: Map<Id, Track>,
+  after: Map<Id, Track>,
+  creature: Creature,
+  grid: Grid,
+) -> Bool {
+  track = after.get(creature.id) else return false
+  earlier = before.get(creature.id) else return track.begins_with(creature, grid)
+  track.carries_on(earlier, creature)
+}
+
+spec fn has_ended(before: Map<Id, Track>, after: Map<Id, Track>, id: Id, step: Int) -> Bool {
+  earlier = before.get(id) else return not after.has(id)
+  after.get(id) is some(track) and track.is_end_of(earlier, earlier.ended_at else step)
+}
+
+// This is the earlier track with a new latest sighting. Those of earlier steps are as they were.
+spec fn Track.carries_on(self, earlier: Track, sighting: Creature) -> Bool {
+  @id == earlier.id
+    and @grid == earlier.grid
+    and @ended_at == earlier.ended_at
+    and identical(@latest(), sighting)
+    and @sightings[0].step == earlier.sightings[0].step
+    and every at in 0..@sightings.size - 1 {
+      at < earlier.sightings.size and identical(@sightings[at], earlier.sightings[at])
+    }
+}
+
+spec fn Track.begins_with(self, sighting: Creature, grid: Grid) -> Bool {
+  @id == sighting.id
+    and @grid == grid
+    and @ended_at is none
+    and @sightings.size == 1
+    and identical(@latest(), sighting)
+}
+
+spec fn Track.is_end_of(self, earlier: Track, step: Int) -> Bool {
+  @id == earlier.id
+    and @grid == earlier.grid
+    and @ended_at == step
+    and identical(@sightings, earlier.sightings)
 }

@@ -3,12 +3,12 @@ import ./creature { Creature, measure }
 import ./cutting { footprint, stamp_of }
 import ./field { Field }
 import ./frame { Frame, are_the_changes, passes_on_identities }
-import ./grid { Grid, Point }
+import ./grid { Point }
 import ./lineage { Change, Id }
 import ./physics { Physics }
 import ./problem { Problem }
 import ./stamp { Stamp }
-import ./track { Track }
+import ./track { Track, has_tracked, update_tracks }
 
 // Enough for the soft edge of a creature whose ring has a radius of a dozen cells or so.
 const default_margin = 3
@@ -38,6 +38,17 @@ pub type World {
   pub readonly events: List<Event> = [],
 }
   claim are_measured(@creatures, @frame, @steps)
+  // A track is open exactly while its creature lives, and then its latest sighting is that
+  // creature.
+  claim every id, track in @tracks {
+    track.id == id
+      and id < @frame.next_id
+      and track.grid == @frame.field.grid
+      and (track.ended_at is none) == @frame.ids.has(id)
+  }
+  claim every creature in @creatures {
+    @tracks.get(creature.id) is some(track) and identical(track.latest(), creature)
+  }
   // A method that's added later can't change the creatures without the events either.
   claim every pub method except [forget_history] {
     identical(self, old self)
@@ -195,6 +206,8 @@ pub fn World.place(edit self, stamp: Stamp, at: Point) fails Problem {
 
 // Every change of field comes through here. Only growth takes a step.
 fn World.move_to(edit self, take field: Field, cause: Cause) {
+  proved require field.grid == @frame.field.grid
+
   claim identical(@frame.field, old field)
   claim has_moved_on(old self, self, cause)
 
@@ -209,10 +222,14 @@ spec fn has_moved_on(before: World, after: World, cause: Cause) -> Bool {
   after.steps == before.steps + (if cause is :growth { 1 } else { 0 })
     and identical(after.physics, before.physics)
     and identical(after.frame.threshold, before.frame.threshold)
+    and after.frame.field.grid == before.frame.field.grid
     and after.frame.link == before.frame.link
     and passes_on_identities(before.frame, after.frame)
     and has_logged(before.events, after.events, after.steps, cause)
     and are_the_changes(changes_since(before.events, after.events), before.frame, after.frame)
+    and has_tracked(
+      before.tracks, after.tracks, after.creatures, after.frame.field.grid, after.steps,
+    )
 }
 
 // The earlier events are still there, and any later ones have this step and cause.
@@ -251,31 +268,11 @@ spec fn are_measured(creatures: [Creature], frame: Frame, step: Int) -> Bool {
   }
 }
 
-fn update_tracks(
-  edit tracks: Map<Id, Track>,
-  earlier: [Creature],
-  creatures: [Creature],
-  grid: Grid,
-  step: Int,
-) {
-  living = Set.of(creatures.map(creature => creature.id))
-  for creature in earlier {
-    if not living.has(creature.id) { tracks[creature.id].end(step) }
-  }
-
-  for creature in creatures {
-    if edit tracks.get(creature.id) is some(track) {
-      track.add(creature)
-    } else {
-      tracks[creature.id] = Track.new(grid, creature)
-    }
-  }
-}
-
 // Frees the memory that a long run builds up. It drops the events and the tracks of the dead, and
 // starts each living creature's track again from now. Identities and the step count carry on.
 pub fn World.forget_history(edit self) {
   claim identical(self, World { ..old self, events: [], tracks: @tracks })
+  claim every _, track in @tracks { track.ended_at is none and track.sightings.size == 1 }
 
   @events = []
   newest = @creatures.sorted_by(creature => creature.id)
