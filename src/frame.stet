@@ -87,9 +87,18 @@ pub spec fn are_the_changes(changes: [Change], before: Frame, after: Frame) -> B
     and (every id in after.ids {
       before.ids.has(id) != (any change in changes { change.begins(id) })
     })
+    and (every change in changes { names_only_movers(change, before.ids, after.ids) })
     and every change in changes {
       has_happened(change, before.blobs, before.ids, after.blobs, after.ids)
     }
+}
+
+// Whoever it ends was there and has gone, and whoever it begins is there and is new.
+pub spec fn names_only_movers(change: Change, before: [Id], after: [Id]) -> Bool {
+  every id: Id {
+    (if change.ends(id) { before.has(id) and not after.has(id) })
+      and (if change.begins(id) { after.has(id) and not before.has(id) })
+  }
 }
 
 pub fn Frame.creature_at(self, x: Int, y: Int) -> Id? {

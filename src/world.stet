@@ -49,12 +49,35 @@ pub type World {
   claim every creature in @creatures {
     @tracks.get(creature.id) is some(track) and identical(track.latest(), creature)
   }
+  // The log and the tracks tell one story: no track ends without an event at that step, and no
+  // event ends a creature that's still there.
+  claim every id, track in @tracks {
+    if track.ended_at is some(step) {
+      any event in @events { event.step == step and event.change.ends(id) }
+    }
+  }
+  claim every event in @events { agrees_with(event, @tracks) }
+  claim every at, event in @events {
+    event.step <= @steps and (at == 0 or @events[at - 1].step <= event.step)
+  }
   // A method that's added later can't change the creatures without the events either.
   claim every pub method except [forget_history] {
     identical(self, old self)
       or has_moved_on(old self, self, :growth)
       or has_moved_on(old self, self, :by_hand)
   }
+
+// Each creature that the event names has a track, which ends or begins at its step.
+spec fn agrees_with(event: Event, tracks: Map<Id, Track>) -> Bool {
+  every id: Id {
+    (if event.change.ends(id) {
+      tracks.get(id) is some(track) and track.ended_at == event.step
+    })
+      and (if event.change.begins(id) {
+        tracks.get(id) is some(track) and track.sightings[0].step == event.step
+      })
+  }
+}
 
 // A cell belongs to a creature if its channels add up to more than the threshold. Two such cells
 // belong together if they're at most `link` columns and rows apart. With a link of 1 they have to
