@@ -1,7 +1,7 @@
 // A field, together with the creatures in it.
 import ./blobs { Blobs, is_one_piece, keeps_neighbors_together, lists_match }
 import ./field { Field }
-import ./lineage { Change, Id, are_issued, has_happened, is_one_to_one }
+import ./lineage { Change, Id, are_issued, has_happened, is_one_to_one, new_ones_rise }
 
 // `ids` has each blob's identity. These claims hold of every frame that a world ever shows.
 pub type Frame {
@@ -26,6 +26,7 @@ pub type Frame {
 pub fn Frame.first(take field: Field, threshold: F32, link: Size) -> (Frame, List<Change>) {
   claim identical(result.0.field, old field) and result.0.link == link
   claim identical(result.0.threshold, threshold)
+  claim new_ones_rise(result.0.ids, 0) and every id in result.0.ids { id >= 0 }
   claim every id in result.0.ids { result.1.has(:born(id)) }
   claim every change in result.1 { change is :born(id) and result.0.ids.has(id) }
 
@@ -76,6 +77,7 @@ pub spec fn passes_on_identities(before: Frame, after: Frame) -> Bool {
     }
   })
     and (every id in after.ids { before.ids.has(id) or id >= before.next_id })
+    and new_ones_rise(after.ids, before.next_id)
     and after.next_id >= before.next_id
 }
 

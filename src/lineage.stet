@@ -63,6 +63,7 @@ pub fn follow(before: Blobs, ids: [Id], next_id: Id, after: Blobs) -> Succession
   // No identity is shared, and none comes back.
   claim are_issued(result.ids, result.next_id) and result.next_id >= next_id
   claim every id in result.ids { ids.has(id) or id >= next_id }
+  claim new_ones_rise(result.ids, next_id)
 
   // Nobody comes or goes without an event, and nobody who stays is said to have come or gone.
   claim every id in ids {
@@ -111,6 +112,13 @@ pub spec fn is_one_to_one(before: Blobs, a: Int, after: Blobs, b: Int) -> Bool {
 // The identities all differ, and are below the next one to be given out.
 pub spec fn are_issued(ids: [Id], next_id: Int) -> Bool {
   all_differ(ids) and every id in ids { id < next_id }
+}
+
+// The identities from `first_new` on were given out in order.
+pub spec fn new_ones_rise(ids: [Id], first_new: Int) -> Bool {
+  every i, id in ids {
+    every j in 0..i { id < first_new or ids[j] < id }
+  }
 }
 
 pub spec fn all_differ(ids: [Id]) -> Bool {
@@ -208,6 +216,7 @@ fn pass_on(
   claim result.0.size == predecessors.size and result.1 >= next_id
   claim are_issued(result.0, result.1)
   claim every id in result.0 { ids.has(id) or id >= next_id }
+  claim new_ones_rise(result.0, next_id)
   claim keeps_paired_ids(ids, successors, result.0, predecessors)
 
   var new_ids = List<Id>(), unused_id = next_id

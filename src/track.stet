@@ -79,6 +79,14 @@ internal fn update_tracks(
     if tracks.get(creature.id) is some(track) { 0 <= creature.step - track.latest().step <= 1 }
   }
 
+  // A new track goes at the end, so its identity has to be the greatest yet.
+  proved require are_in_order(tracks) and every i, creature in creatures {
+    tracks.has(creature.id)
+      or ((every id, _ in tracks { id < creature.id })
+        and every j in 0..i { creatures[j].id < creature.id })
+  }
+
+  claim are_in_order(tracks)
   claim has_tracked(old tracks, tracks, creatures, grid, step)
 
   living = Set.of(creatures.map(creature => creature.id))
@@ -96,6 +104,11 @@ internal fn update_tracks(
 
   for at, creature in creatures {
     invariant every id: Id { living.has(id) or has_ended(old tracks, tracks, id, step) }
+    invariant are_in_order(tracks)
+    invariant every id, _ in tracks {
+      (old tracks).has(id) or any i in 0..at { creatures[i].id == id }
+    }
+
     invariant every i in 0..at { is_tracked(old tracks, tracks, creatures[i], grid) }
     invariant every i in at..creatures.size {
       identical(tracks.get(creatures[i].id), (old tracks).get(creatures[i].id))
@@ -106,6 +119,12 @@ internal fn update_tracks(
     } else {
       tracks[creature.id] = Track.new(grid, creature)
     }
+  }
+}
+
+internal spec fn are_in_order(tracks: Map<Id, Track>) -> Bool {
+  every i in 0..tracks.size {
+    every j in 0..i { tracks.key_at(j) < tracks.key_at(i) }
   }
 }
 

@@ -8,7 +8,7 @@ import ./lineage { Change, Id }
 import ./physics { Physics }
 import ./problem { Problem }
 import ./stamp { Stamp }
-import ./track { Track, has_tracked, update_tracks }
+import ./track { Track, are_in_order, has_tracked, update_tracks }
 
 // Enough for the soft edge of a creature whose ring has a radius of a dozen cells or so.
 const default_margin = 3
@@ -49,6 +49,7 @@ pub type World {
   claim every creature in @creatures {
     @tracks.get(creature.id) is some(track) and identical(track.latest(), creature)
   }
+  claim are_in_order(@tracks)
   // The log and the tracks tell one story: no track ends without an event at that step, and no
   // event ends a creature that's still there.
   claim every id, track in @tracks {
