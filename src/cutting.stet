@@ -16,26 +16,103 @@ pub fn footprint(frame: Frame, blob: Size, margin: Int) -> List<Size> {
   }
 
   claim every cell, owner in frame.blobs.owners {
-    if owner == blob { result.has(cell) }
+    result.has(cell)
+      == (owner == blob or (reaches(frame, blob, cell, margin) and not is_blank(frame.field, cell)))
   }
 
   cells = frame.blobs.members[blob]
-  cells + free_cells_near(frame, cells, margin)
+  cells + free_cells_near(frame, blob, margin)
     .filter(cell => frame.field.planes.any(plane => plane[cell] > 0.0))
 }
 
-// Spreads outward from the cells, a move at a time, over those that have no creature.
-fn free_cells_near(frame: Frame, cells: [Size], moves: Int) -> List<Size> {
+// Whether the cell is the blob's own, or can be reached from it in at most so many moves. A move is
+// to one of the eight cells around, and only to one that has no creature.
+pub spec fn reaches(frame: Frame, blob: Int, cell: Int, moves: Int) -> Bool {
+  decreases max(moves, 0)
+
+  owners = frame.blobs.owners
+  if not 0 <= cell < owners.size { return false }
+  if owners[cell] is some(owner) { return owner == blob }
+  moves > 0 and any from in 0..owners.size {
+    frame.field.grid.are_near(from, cell, 1) and reaches(frame, blob, from, moves - 1)
+  }
+}
+
+spec fn is_blank(field: Field, cell: Int) -> Bool {
+  every plane in field.planes { plane.get(cell) == 0.0 }
+}
+
+// Spreads outward from the blob, a move at a time, over the cells that have no creature.
+fn free_cells_near(frame: Frame, blob: Size, moves: Int) -> List<Size> {
+  require blob < frame.blobs.members.size
+
   claim every cell in result {
     cell < frame.blobs.owners.size and frame.blobs.owners[cell] is none
   }
 
-  var found = Set<Size>(), front = copy cells, near = List<Size>()
-  for _ in 0..moves {
-    if front.is_empty() { break }
-    for cell in replace(edit front, []) {
+  claim every cell, owner in frame.blobs.owners {
+    if owner is none { result.has(cell) == reaches(frame, blob, cell, moves) }
+  }
+
+  spec owners = frame.blobs.owners
+  var found = Set<Size>(), front = copy frame.blobs.members[blob], near = List<Size>()
+  for made in 0..moves {
+    invariant every cell in found { cell < owners.size and owners[cell] is none }
+    invariant every cell, owner in owners {
+      if owner is none { found.has(cell) == reaches(frame, blob, cell, made) }
+    }
+
+    invariant every cell in front { reaches(frame, blob, cell, made) }
+    invariant every cell in 0..owners.size {
+      if reaches(frame, blob, cell, made) {
+        front.has(cell) or (made > 0 and reaches(frame, blob, cell, made - 1))
+      }
+    }
+
+    if front.is_empty() {
+      proof reach_has_stopped(frame, blob, made, moves)
+      break
+    }
+
+    proof reach_grows(frame, blob, made)
+    last_front = replace(edit front, [])
+    for at, cell in last_front {
+      invariant every other in front {
+        other < owners.size and owners[other] is none and reaches(frame, blob, other, made + 1)
+      }
+
+      invariant every other: Size {
+        found.has(other)
+          == (front.has(other)
+            or (other < owners.size
+              and owners[other] is none
+              and reaches(frame, blob, other, made)))
+      }
+
+      invariant every i in 0..at {
+        every other, owner in owners {
+          if owner is none and frame.field.grid.are_near(last_front[i], other, 1) {
+            found.has(other)
+          }
+        }
+      }
+
       frame.field.grid.list_near(cell, 1, edit near)
-      for other in near {
+      spec found_before = found
+      for next, other in near {
+        invariant every each in front {
+          each < owners.size and owners[each] is none and reaches(frame, blob, each, made + 1)
+        }
+
+        invariant every each: Size {
+          found.has(each)
+            == (front.has(each)
+              or (each < owners.size and owners[each] is none and reaches(frame, blob, each, made)))
+        }
+
+        invariant every each in found_before { found.has(each) }
+        invariant every i in 0..next { owners[near[i]] is not none or found.has(near[i]) }
+
         if frame.blobs.owners[other] is none and not found.has(other) {
           found.add(other)
           front.push(other)
@@ -45,6 +122,33 @@ fn free_cells_near(frame: Frame, cells: [Size], moves: Int) -> List<Size> {
   }
 
   found.keys()
+}
+
+proof fn reach_grows(frame: Frame, blob: Int, moves: Int) {
+  require moves >= 0
+
+  claim every cell in 0..frame.blobs.owners.size {
+    if reaches(frame, blob, cell, moves) { reaches(frame, blob, cell, moves + 1) }
+  }
+
+  if moves > 0 { reach_grows(frame, blob, moves - 1) }
+}
+
+// Once a move has reached nothing new, no later one does.
+proof fn reach_has_stopped(frame: Frame, blob: Int, made: Int, moves: Int) {
+  require 0 <= made <= moves
+  require every cell in 0..frame.blobs.owners.size {
+    if reaches(frame, blob, cell, made) { made > 0 and reaches(frame, blob, cell, made - 1) }
+  }
+
+  claim every cell in 0..frame.blobs.owners.size {
+    reaches(frame, blob, cell, moves) == reaches(frame, blob, cell, made)
+  }
+
+  if moves > made {
+    reach_has_stopped(frame, blob, made, moves - 1)
+    reach_grows(frame, blob, made)
+  }
 }
 
 // Copies the cells of a footprint, without the seam where they cross an edge. The body is those

@@ -1,6 +1,6 @@
 // Steps a field, and keeps up with the creatures in it.
 import ./creature { Creature, measure }
-import ./cutting { footprint, stamp_of }
+import ./cutting { footprint, reaches, stamp_of }
 import ./field { Field }
 import ./frame { Frame, are_the_changes, passes_on_identities }
 import ./grid { Point }
@@ -187,6 +187,7 @@ pub fn World.cut(edit self, id: Id, margin: Int = default_margin) -> Stamp fails
   claim succeeds == ((old @frame.ids).has(id) and margin >= 0)
   claim if fails { identical(self, old self) }
   claim if succeeds { has_only_lost(old @frame, id, @frame.field) }
+  claim if succeeds { has_lost_margin(old @frame, id, margin, @frame.field) }
   claim if succeeds { has_moved_on(old self, self, :by_hand) }
 
   (stamp, cells) = @lift(id, margin)
@@ -204,6 +205,25 @@ spec fn has_only_lost(before: Frame, id: Id, after: Field) -> Bool {
       every cell, value in plane {
         if before.blobs.owners[cell] is some(blob) {
           value == if before.ids[blob] == id { 0.0 } else { before.field.planes[channel][cell] }
+        }
+      }
+    }
+}
+
+// A cell that has no creature is emptied if it's within the margin, and is otherwise as it was.
+spec fn has_lost_margin(before: Frame, id: Id, margin: Int, after: Field) -> Bool {
+  blob = before.ids.find(id) else return false
+  after.grid == before.field.grid
+    and after.planes.size == before.field.planes.size
+    and every channel, plane in after.planes {
+      every cell, value in plane {
+        if before.blobs.owners[cell] is none {
+          value
+            == if reaches(before, blob, cell, margin) {
+              0.0
+            } else {
+              before.field.planes[channel][cell]
+            }
         }
       }
     }
