@@ -1,6 +1,6 @@
 // A pattern that's apart from any world, and can be turned and placed on a field.
 import ./field { Field, nearest_shade }
-import ./grid { Point }
+import ./grid { Grid, Point }
 import ./problem { Problem }
 
 // The picture's edges aren't joined. The anchor is the point of it that's aimed when it's placed.
@@ -17,21 +17,82 @@ pub fn Stamp.of(take picture: Field) -> Stamp {
 pub fn Stamp.place_on(self, edit field: Field, at: Point) fails Problem {
   claim if fails { identical(field, old field) }
   claim field.grid == old field.grid and field.channels() == (old field).channels()
+  claim succeeds == @fits(old field, at)
+  claim if succeeds { @is_placed(at, old field, field) }
 
   if @picture.channels() != field.channels() { fail :different_channels }
   left = corner(at.x - @anchor.x, field.grid.width) else fail :bad_position
   top = corner(at.y - @anchor.y, field.grid.height) else fail :bad_position
   grid = @picture.grid
+  spec placement = Placement { from: grid, onto: field.grid, left, top }
   for channel, plane in @picture.planes {
+    invariant field.grid == old field.grid and field.planes.size == @picture.planes.size
+    invariant every each, after in field.planes {
+      if each < channel {
+        is_overlaid(@picture.planes[each], placement, (old field).planes[each], after)
+      } else {
+        identical(after, (old field).planes[each])
+      }
+    }
+
+    spec before = field.planes
     for cell, value in plane {
+      invariant field.grid == old field.grid and field.planes.size == @picture.planes.size
+      invariant every each, after in field.planes {
+        each == channel or identical(after, before[each])
+      }
+
+      invariant is_overlaid(plane[..cell], placement, before[channel], field.planes[channel])
+
       target = field.grid.cell_at(left + grid.column_of(cell), top + grid.row_of(cell))
       field.put(channel, target, max(field.planes[channel][target], value))
     }
   }
 }
 
+// Whether it has the field's channels, and the position is finite.
+internal spec fn Stamp.fits(self, field: Field, at: Point) -> Bool {
+  @picture.planes.size == field.planes.size
+    and corner(at.x - @anchor.x, field.grid.width) is not none
+    and corner(at.y - @anchor.y, field.grid.height) is not none
+}
+
+internal spec fn Stamp.is_placed(self, at: Point, before: Field, after: Field) -> Bool {
+  left = corner(at.x - @anchor.x, before.grid.width) else return false
+  top = corner(at.y - @anchor.y, before.grid.height) else return false
+  placement = Placement { from: @picture.grid, onto: before.grid, left, top }
+  after.grid == before.grid
+    and after.planes.size == before.planes.size
+    and @picture.planes.size == before.planes.size
+    and every channel, plane in @picture.planes {
+      is_overlaid(plane, placement, before.planes[channel], after.planes[channel])
+    }
+}
+
+// Each cell has the greatest of its own value and those that land on it. So nothing is dimmed, and
+// a cell on which nothing lands is as it was.
+spec fn is_overlaid(values: [F32], placement: Placement, before: [F32], after: [F32]) -> Bool {
+  after.size == before.size and every target, value in after {
+    value >= before[target]
+      and (every cell, stamped in values { placement.landing(cell) != target or value >= stamped })
+      and (value == before[target]
+        or any cell, stamped in values { placement.landing(cell) == target and value == stamped })
+  }
+}
+
+// A picture's top left cell is put at (left, top).
+spec data Placement { from: Grid, onto: Grid, left: Int, top: Int }
+
+spec fn Placement.landing(self, cell: Int) -> Int {
+  x = (@left + cell % @from.width).floor_mod(@onto.width)
+  y = (@top + cell / @from.width).floor_mod(@onto.height)
+  y * @onto.width + x
+}
+
 // Returns none if the position isn't finite.
 fn corner(position: F64, length: Int) -> Int? {
+  tested claim if 1 <= length <= 1 << 48 { (result is not none) == position.is_finite() }
+
   position.round_half_ceiling().floor_mod(F64(length)).to_int()
 }
 

@@ -65,5 +65,6 @@ test "an angle, a position or channels that don't fit are refused" {
   var field = Field.new(2, 2), layered = Field.new(2, 2, channels: 2)
   expect stamp.turned(bad) fails :bad_angle
   expect stamp.place_on(edit field, Point { x: 0.0, y: bad }) fails :bad_position
+  expect stamp.place_on(edit field, Point { x: bad, y: 0.0 }) fails :bad_position
   expect stamp.place_on(edit layered, Point { x: 0.0, y: 0.0 }) fails :different_channels
 }

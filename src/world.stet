@@ -241,6 +241,8 @@ fn World.lift(self, id: Id, margin: Int) -> (Stamp, List<Size>) fails Problem {
 // Places a stamp as Stamp.place_on does, and matches the creatures again.
 pub fn World.place(edit self, stamp: Stamp, at: Point) fails Problem {
   claim if fails { identical(self, old self) }
+  claim succeeds == stamp.fits(old @frame.field, at)
+  claim if succeeds { stamp.is_placed(at, old @frame.field, @field()) }
   claim if succeeds { has_moved_on(old self, self, :by_hand) }
 
   var field = copy @frame.field
