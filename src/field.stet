@@ -49,7 +49,9 @@ pub fn Field.channels(self) -> Size { @planes.size }
 // Coordinates wrap, so (-1, -1) is the bottom right cell.
 pub fn Field.get(self, x: Int, y: Int, channel: Int = 0) -> F32 fails Problem {
   claim succeeds == (0 <= channel < @planes.size)
-  claim if succeeds { 0.0 <= result <= 1.0 }
+  claim if succeeds {
+    0.0 <= result <= 1.0 and result == @planes[channel][@grid.cell_at(x, y)]
+  }
 
   plane = @planes.get(channel) else fail :no_such_channel(channel)
   plane[@grid.cell_at(x, y)]
@@ -58,6 +60,19 @@ pub fn Field.get(self, x: Int, y: Int, channel: Int = 0) -> F32 fails Problem {
 pub fn Field.set(edit self, x: Int, y: Int, value: F32, channel: Int = 0) fails Problem {
   claim succeeds == (0 <= channel < old @planes.size and is_shade(value))
   claim if fails { identical(self, old self) }
+  claim @grid == old @grid and @planes.size == old @planes.size
+  claim if succeeds {
+    every each, plane in @planes {
+      every cell, now in plane {
+        now
+          == if each == channel and cell == @grid.cell_at(x, y) {
+            value
+          } else {
+            (old @planes)[each][cell]
+          }
+      }
+    }
+  }
 
   if not 0 <= channel < @planes.size { fail :no_such_channel(channel) }
   if not 0.0 <= value <= 1.0 { fail :bad_value(value) }
@@ -103,13 +118,31 @@ pub fn nearest_shade(value: F64) -> F32 {
 // Each cell's channels added up, in the grid's order. The threshold is compared with these.
 pub fn Field.totals(self) -> List<F32> {
   claim result.size == @grid.size()
+  claim every cell, total in result { identical(total, total_of(@planes, cell, @planes.size)) }
 
   var totals = copy @planes[0]
-  for plane in @planes[1..] {
-    for cell, value in plane { totals[cell] += value }
+  for added, plane in @planes[1..] {
+    invariant every cell, total in totals { identical(total, total_of(@planes, cell, added + 1)) }
+
+    for cell, value in plane {
+      invariant every each, total in totals {
+        identical(total, total_of(@planes, each, if each < cell { added + 2 } else { added + 1 }))
+      }
+
+      totals[cell] += value
+    }
   }
 
   totals
+}
+
+// A cell's first channels, added up in order.
+pub spec fn total_of(planes: [List<F32>], cell: Int, channels: Int) -> F32 {
+  decreases max(channels, 0)
+
+  plane = planes.get(channels - 1) else return 0.0
+  value = plane.get(cell) else return 0.0
+  if channels == 1 { value } else { total_of(planes, cell, channels - 1) + value }
 }
 
 // The sum of every value in every channel.

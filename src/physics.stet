@@ -28,17 +28,26 @@ pub fn Physics.new(rules: [Rule], time_step: F64 = 0.1) -> Physics fails Problem
   Physics { rules: ready, time_step }
 }
 
-// Fails unless the field has every channel that the rules name.
+// Whether a field with so many channels has every one that the rules name.
+internal spec fn Physics.suits(self, channels: Int) -> Bool {
+  every ready in @rules {
+    0 <= ready.rule.source < channels and 0 <= ready.rule.target < channels
+  }
+}
+
 internal fn Physics.check_channels(self, field: Field) fails Problem {
+  claim succeeds == @suits(field.channels())
+
   for ready in @rules {
-    for channel in [ready.rule.source, ready.rule.target] {
-      if not 0 <= channel < field.channels() { fail :no_such_channel(channel) }
-    }
+    (source, target) = (ready.rule.source, ready.rule.target)
+    if not 0 <= source < field.channels() { fail :no_such_channel(source) }
+    if not 0 <= target < field.channels() { fail :no_such_channel(target) }
   }
 }
 
 // Moves the field on by one time step. Every rule senses the field as it was before the step.
 pub fn Physics.step(self, edit field: Field) fails Problem {
+  claim succeeds == @suits((old field).channels())
   claim if fails { identical(field, old field) }
   claim field.grid == old field.grid and field.channels() == (old field).channels()
 

@@ -2,7 +2,7 @@
 import ./creature { Creature, measure }
 import ./cutting { footprint, reaches, stamp_of }
 import ./field { Field }
-import ./frame { Frame, are_the_changes, passes_on_identities }
+import ./frame { Frame, are_the_changes, names_only_movers, passes_on_identities }
 import ./grid { Point }
 import ./lineage { Change, Id }
 import ./physics { Physics }
@@ -37,6 +37,7 @@ pub type World {
   // Oldest first.
   pub readonly events: List<Event> = [],
 }
+  claim @frame.threshold >= 0.0 and @physics.suits(@frame.field.planes.size)
   claim are_measured(@creatures, @frame, @steps)
   // A track is open exactly while its creature lives, and then its latest sighting is that
   // creature.
@@ -89,8 +90,14 @@ pub fn World.new(
   threshold: F32 = 0.1,
   link: Int = 2,
 ) -> World fails Problem {
+  claim succeeds
+    == (threshold.is_finite()
+      and threshold >= 0.0
+      and link >= 1
+      and (old physics).suits((old field).channels()))
   claim if succeeds {
     identical(result.field(), old field)
+      and identical(result.physics, old physics)
       and identical(result.frame.threshold, threshold)
       and result.steps == 0
   }
@@ -179,6 +186,8 @@ pub fn World.replace_field(edit self, take field: Field) fails Problem {
 // Copies a living creature, with its center as the anchor. A soft creature may not survive without
 // the faint cells around it, so those within `margin` cells come too. Other creatures never do.
 pub fn World.copy_out(self, id: Id, margin: Int = default_margin) -> Stamp fails Problem {
+  claim succeeds == (@frame.ids.has(id) and margin >= 0)
+
   @lift(id, margin).0
 }
 
@@ -252,7 +261,7 @@ pub fn World.place(edit self, stamp: Stamp, at: Point) fails Problem {
 
 // Every change of field comes through here. Only growth takes a step.
 fn World.move_to(edit self, take field: Field, cause: Cause) {
-  proved require field.grid == @frame.field.grid
+  proved require field.grid == @frame.field.grid and field.channels() == @frame.field.channels()
 
   claim identical(@frame.field, old field)
   claim has_moved_on(old self, self, cause)
@@ -261,6 +270,32 @@ fn World.move_to(edit self, take field: Field, cause: Cause) {
   log(edit @events, @frame.move_to(field), @steps, cause)
   earlier = replace(edit @creatures, creatures_in(@frame, @steps))
   update_tracks(edit @tracks, earlier, @creatures, @frame.field.grid, @steps)
+
+  // These shorten the search for why the log and the tracks still agree.
+  spec logged = (old @events).size
+  prove every id in old @frame.ids {
+    @frame.ids.has(id) or any i in logged..@events.size { @events[i].change.ends(id) }
+  }
+
+  prove every i in logged..@events.size {
+    names_only_movers(@events[i].change, old @frame.ids, @frame.ids)
+  }
+
+  prove every id in old @frame.ids {
+    @frame.ids.has(id) or (@tracks.get(id) is some(track) and track.ended_at == @steps)
+  }
+
+  prove every creature in @creatures {
+    (old @frame.ids).has(creature.id) or not (old @tracks).has(creature.id)
+  }
+
+  prove every creature in @creatures {
+    (old @frame.ids).has(creature.id)
+      or (@tracks.get(creature.id) is some(track) and track.sightings[0].step == @steps)
+  }
+
+  prove every i in 0..logged { agrees_with(@events[i], @tracks) }
+  prove every i in logged..@events.size { agrees_with(@events[i], @tracks) }
 }
 
 // All that happens to a world when its field changes.
