@@ -1,8 +1,12 @@
 // Takes a creature out of a frame, as a stamp.
+part cutting_proofs
+
+import ./blobs { is_one_piece, keeps_neighbors_together }
 import ./creature { Bounds }
-import ./field { Field }
-import ./frame { Frame }
-import ./grid { Point }
+import ./field { Field, total_of }
+import ./frame { Frame, are_the_changes, passes_on_identities }
+import ./grid { Grid, Point }
+import ./lineage { Change, Id, is_one_to_one, overlaps }
 import ./stamp { Stamp }
 
 // A blob's cells and its fringe: the faint cells, which aren't empty and have no creature, that can
@@ -124,33 +128,6 @@ fn free_cells_near(frame: Frame, blob: Size, moves: Int) -> List<Size> {
   found.keys()
 }
 
-proof fn reach_grows(frame: Frame, blob: Int, moves: Int) {
-  require moves >= 0
-
-  claim every cell in 0..frame.blobs.owners.size {
-    if reaches(frame, blob, cell, moves) { reaches(frame, blob, cell, moves + 1) }
-  }
-
-  if moves > 0 { reach_grows(frame, blob, moves - 1) }
-}
-
-// Once a move has reached nothing new, no later one does.
-proof fn reach_has_stopped(frame: Frame, blob: Int, made: Int, moves: Int) {
-  require 0 <= made <= moves
-  require every cell in 0..frame.blobs.owners.size {
-    if reaches(frame, blob, cell, made) { made > 0 and reaches(frame, blob, cell, made - 1) }
-  }
-
-  claim every cell in 0..frame.blobs.owners.size {
-    reaches(frame, blob, cell, moves) == reaches(frame, blob, cell, made)
-  }
-
-  if moves > made {
-    reach_has_stopped(frame, blob, made, moves - 1)
-    reach_grows(frame, blob, made)
-  }
-}
-
 // Copies the cells of a footprint, without the seam where they cross an edge. The body is those
 // that are the creature's own, and the anchor is a point among them.
 pub fn stamp_of(field: Field, cells: [Size], body: [Size], anchor: Point) -> Stamp {
@@ -176,4 +153,53 @@ pub fn stamp_of(field: Field, cells: [Size], body: [Size], anchor: Point) -> Sta
       y: (anchor.y - F64(bounds.rows.start)).floor_mod(F64(grid.height)),
     },
   }
+}
+
+// The creature's cells are empty, and every other creature's are as they were.
+pub spec fn has_only_lost(before: Frame, id: Id, after: Field) -> Bool {
+  after.grid == before.field.grid
+    and after.planes.size == before.field.planes.size
+    and every channel, plane in after.planes {
+      every cell, value in plane {
+        if before.blobs.owners[cell] is some(blob) {
+          identical(
+            value,
+            if before.ids[blob] == id { 0.0 } else { before.field.planes[channel][cell] },
+          )
+        }
+      }
+    }
+}
+
+// A cell that has no creature is emptied if it's within the margin, and is otherwise as it was.
+pub spec fn has_lost_margin(before: Frame, id: Id, margin: Int, after: Field) -> Bool {
+  blob = before.ids.find(id) else return false
+  after.grid == before.field.grid
+    and after.planes.size == before.field.planes.size
+    and every channel, plane in after.planes {
+      every cell, value in plane {
+        if before.blobs.owners[cell] is none {
+          value
+            == if reaches(before, blob, cell, margin) {
+              0.0
+            } else {
+              before.field.planes[channel][cell]
+            }
+        }
+      }
+    }
+}
+
+// The creature has gone, and every other cell belongs to the creature that it did.
+pub spec fn others_live_on(before: Frame, id: Id, after: Frame) -> Bool {
+  (every other: Id {
+    after.ids.has(other) == (other != id and before.ids.has(other))
+  })
+    and every cell in 0..before.blobs.owners.size {
+      id_at(after, cell) == if id_at(before, cell) == id { none } else { id_at(before, cell) }
+    }
+}
+
+spec fn id_at(frame: Frame, cell: Int) -> Id? {
+  if frame.blobs.owners.get(cell) is some(some(blob)) { frame.ids[blob] } else { none }
 }

@@ -90,7 +90,7 @@ internal fn Field.erase(edit self, cells: [Size]) {
   claim @grid == old @grid and @planes.size == old @planes.size
   claim every channel, plane in @planes {
     every cell, value in plane {
-      value == if cells.has(cell) { 0.0 } else { (old @planes)[channel][cell] }
+      identical(value, if cells.has(cell) { 0.0 } else { (old @planes)[channel][cell] })
     }
   }
 

@@ -1,6 +1,6 @@
 // Steps a field, and keeps up with the creatures in it.
 import ./creature { Creature, measure }
-import ./cutting { footprint, reaches, stamp_of }
+import ./cutting { footprint, has_lost_margin, has_only_lost, others_live_on, stamp_of }
 import ./field { Field }
 import ./frame { Frame, are_the_changes, names_only_movers, passes_on_identities }
 import ./grid { Point }
@@ -197,45 +197,22 @@ pub fn World.cut(edit self, id: Id, margin: Int = default_margin) -> Stamp fails
   claim if fails { identical(self, old self) }
   claim if succeeds { has_only_lost(old @frame, id, @frame.field) }
   claim if succeeds { has_lost_margin(old @frame, id, margin, @frame.field) }
+
+  // Every other creature lives on with the same cells, and nothing happens but this one's death.
+  claim if succeeds { others_live_on(old @frame, id, @frame) }
+  claim if succeeds {
+    @events.size > (old @events).size
+      and every event in @events[(old @events).size..] { event.change == :died(id) }
+  }
+
   claim if succeeds { has_moved_on(old self, self, :by_hand) }
 
   (stamp, cells) = @lift(id, margin)
   var field = copy @frame.field
   field.erase(cells)
   @move_to(field, :by_hand)
+  proof cutting.is_harmless(old @frame, id, @frame, changes_since(old @events, @events))
   stamp
-}
-
-// The creature's cells are empty, and every other creature's are as they were.
-spec fn has_only_lost(before: Frame, id: Id, after: Field) -> Bool {
-  after.grid == before.field.grid
-    and after.planes.size == before.field.planes.size
-    and every channel, plane in after.planes {
-      every cell, value in plane {
-        if before.blobs.owners[cell] is some(blob) {
-          value == if before.ids[blob] == id { 0.0 } else { before.field.planes[channel][cell] }
-        }
-      }
-    }
-}
-
-// A cell that has no creature is emptied if it's within the margin, and is otherwise as it was.
-spec fn has_lost_margin(before: Frame, id: Id, margin: Int, after: Field) -> Bool {
-  blob = before.ids.find(id) else return false
-  after.grid == before.field.grid
-    and after.planes.size == before.field.planes.size
-    and every channel, plane in after.planes {
-      every cell, value in plane {
-        if before.blobs.owners[cell] is none {
-          value
-            == if reaches(before, blob, cell, margin) {
-              0.0
-            } else {
-              before.field.planes[channel][cell]
-            }
-        }
-      }
-    }
 }
 
 // A creature's stamp, and the cells that it was made from.
