@@ -29,6 +29,7 @@ expect Field.new(1, -1) fails :bad_size
 expect Field.new(1, 1, channels: 0) fails :bad_size
 expect Field.new(Int.max_value(), Int.max_value()) fails :bad_size
 expect Field.from_rows([]) fails :bad_size
+expect Field.from_rows([[]]) fails :bad_size
 expect Field.from_rows([[[]]]) fails :bad_size
 expect Field.from_rows([[[0.0], [0.0, 0.0]]]) fails :ragged_rows
 expect Field.from_rows([[[0.0]], [[0.0], [0.0]]]) fails :ragged_rows

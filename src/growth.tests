@@ -24,6 +24,8 @@ test "points are joined by straight lines, and level at the ends" {
     == [-1.0, -1.0, 0.0, 1.0, 0.5, 0.0]
 }
 
+expect Growth.points([(0.0, -1.0), (1.0, 1.0)]).is_valid()
+
 test "a curve that has no shape isn't valid" {
   curve = each(
     Growth.bell(0.3, 0.0),

@@ -82,3 +82,13 @@ test "a bad rule is refused, by its position" {
   expect Physics.new([Rule { ..good, source: 1 }]).step(edit field) fails :no_such_channel(1)
   expect Physics.new([Rule { ..good, target: -1 }]).step(edit field) fails :no_such_channel(-1)
 }
+
+test "a band whose peak is 0 is allowed, and isn't sensed" {
+  ring = Ring { radius: 3.0, peaks: [0.0, 1.0], profile: :flat }
+  var field = Field.new(7, 7)
+  field.set(3, 3, 1.0)
+  Physics.new([Rule { ring, growth: :points([(0.0, 0.0), (0.01, 1.0)]) }], 0.5).step(edit field)
+  expect [0, 1, 2].map(x => field.get(x, 3)) == [0.0, 0.5, 0.0]
+}
+
+expect Physics.new([]).time_step == 0.1

@@ -5,6 +5,7 @@ test "each band reaches its peak midway, and nothing counts from the radius on" 
   expect [2.0, 6.0, 8.0, 9.0].map(distance => ring.weight(distance)) == [0.25, 1.0, 0.0, 0.0]
 }
 
+expect Ring { radius: 1_048_576.0 }.is_valid() and not Ring { radius: 1_048_577.0 }.is_valid()
 expect Ring { radius: 4.0 }.weight(0.0) == 0.0
 expect Ring { radius: 4.0 }.weight(1.0).is_near(0.2635971381, 1e-9)
 expect Ring { radius: 4.0, profile: :polynomial }.weight(1.0) == 81.0 / 256.0

@@ -41,6 +41,17 @@ test "any turn keeps each channel's mass, and swings it about the anchor by that
   expect after.y.is_near(before.x * sin + before.y * cos, 1e-4)
 }
 
+test "a turn that's nearly a quarter hardly blurs a stamp" {
+  degrees = each(89.0, 91.0, 179.0, -1.0)
+  turned = Stamp.of(drawn(["#...#", ".....", "#...."])).turned(degrees)
+  expect turned.picture.planes[0].count(value => value > 0.9) == 3
+}
+
+test "a turn drops a blank border, and keeps the anchor in its place" {
+  turned = Stamp.of(drawn([".....", "...12", "....."])).turned(90.0)
+  expect turned == Stamp { picture: drawn(["1", "2"]), anchor: Point { x: 0.0, y: -1.0 } }
+}
+
 test "a blank stamp, and a tiny or a huge angle, can be turned" {
   degrees = each(30.0, 1e-300, -1e-300, 1e-14, F64.max_value())
   expect Stamp.of(drawn(["..."])).turned(degrees).picture.mass() == 0.0
