@@ -63,6 +63,7 @@ fn separate(grid: Grid, link: Size, is_solid: [Bool]) -> Blobs {
   claim keeps_neighbors_together(grid, link, result.owners)
   claim every cells in result.members { is_one_piece(grid, link, cells) }
 
+  // So a new blob has no neighbor in a finished one, which would have taken it.
   proof nearness_is_mutual(grid, link)
   var owners = List<Size?>.filled(is_solid.size, none), members = List<List<Size>>()
   for cell in 0..is_solid.size {
@@ -119,6 +120,7 @@ fn flood(
     grid.list_near(cell, link, edit near)
     spec left = owners.count(owner => owner is none) + cells.size
     for at, other in near {
+      // Each cell that's added is a neighbor of one that's there already.
       invariant is_one_piece(grid, link, cells) and cells[0] == start
       invariant has_only_taken(cells, blob, is_solid, old owners, owners)
       invariant every i in 0..at {

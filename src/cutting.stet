@@ -81,18 +81,7 @@ fn free_cells_near(frame: Frame, blob: Size, moves: Int) -> List<Size> {
     proof reach_grows(frame, blob, made)
     last_front = replace(edit front, [])
     for at, cell in last_front {
-      invariant every other in front {
-        other < owners.size and owners[other] is none and reaches(frame, blob, other, made + 1)
-      }
-
-      invariant every other: Size {
-        found.has(other)
-          == (front.has(other)
-            or (other < owners.size
-              and owners[other] is none
-              and reaches(frame, blob, other, made)))
-      }
-
+      invariant is_spreading(frame, blob, made, found, front)
       invariant every i in 0..at {
         every other, owner in owners {
           if owner is none and frame.field.grid.are_near(last_front[i], other, 1) {
@@ -104,16 +93,7 @@ fn free_cells_near(frame: Frame, blob: Size, moves: Int) -> List<Size> {
       frame.field.grid.list_near(cell, 1, edit near)
       spec found_before = found
       for next, other in near {
-        invariant every each in front {
-          each < owners.size and owners[each] is none and reaches(frame, blob, each, made + 1)
-        }
-
-        invariant every each: Size {
-          found.has(each)
-            == (front.has(each)
-              or (each < owners.size and owners[each] is none and reaches(frame, blob, each, made)))
-        }
-
+        invariant is_spreading(frame, blob, made, found, front)
         invariant every each in found_before { found.has(each) }
         invariant every i in 0..next { owners[near[i]] is not none or found.has(near[i]) }
 

@@ -1,6 +1,18 @@
 // The lemmas behind the claims about a cut.
 part of cutting
 
+// Partway through a move, what's found is what the moves already made reach, and the new front.
+spec fn is_spreading(frame: Frame, blob: Int, made: Int, found: Set<Size>, front: [Size]) -> Bool {
+  owners = frame.blobs.owners
+  (every cell in front {
+    cell < owners.size and owners[cell] is none and reaches(frame, blob, cell, made + 1)
+  })
+    and every cell: Size {
+      was_found = cell < owners.size and owners[cell] is none and reaches(frame, blob, cell, made)
+      found.has(cell) == (was_found or front.has(cell))
+    }
+}
+
 proof fn reach_grows(frame: Frame, blob: Int, moves: Int) {
   require moves >= 0
 
@@ -22,10 +34,7 @@ proof fn reach_has_stopped(frame: Frame, blob: Int, made: Int, moves: Int) {
     reaches(frame, blob, cell, moves) == reaches(frame, blob, cell, made)
   }
 
-  if moves > made {
-    reach_has_stopped(frame, blob, made, moves - 1)
-    reach_grows(frame, blob, made)
-  }
+  if moves > made { reach_has_stopped(frame, blob, made, moves - 1) }
 }
 
 // Emptying one creature, and some cells that had none, leaves the other blobs just as they were. So

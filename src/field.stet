@@ -124,13 +124,7 @@ pub fn Field.totals(self) -> List<F32> {
   for added, plane in @planes[1..] {
     invariant every cell, total in totals { identical(total, total_of(@planes, cell, added + 1)) }
 
-    for cell, value in plane {
-      invariant every each, total in totals {
-        identical(total, total_of(@planes, each, if each < cell { added + 2 } else { added + 1 }))
-      }
-
-      totals[cell] += value
-    }
+    for cell, value in plane { totals[cell] += value }
   }
 
   totals

@@ -221,7 +221,10 @@ fn pass_on(
 
   var new_ids = List<Id>(), unused_id = next_id
   for blob, earlier in predecessors {
+    // Each blob so far has an identity.
     invariant new_ids.size == blob and unused_id >= next_id
+
+    // It's an old one exactly if the blob is paired.
     invariant every a, id in ids {
       every b, new_id in new_ids { (new_id == id) == is_paired(successors, a, predecessors, b) }
     }

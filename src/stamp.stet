@@ -26,7 +26,6 @@ pub fn Stamp.place_on(self, edit field: Field, at: Point) fails Problem {
   grid = @picture.grid
   spec placement = Placement { from: grid, onto: field.grid, left, top }
   for channel, plane in @picture.planes {
-    invariant field.grid == old field.grid and field.planes.size == @picture.planes.size
     invariant every each, after in field.planes {
       if each < channel {
         is_overlaid(@picture.planes[each], placement, (old field).planes[each], after)
@@ -37,7 +36,6 @@ pub fn Stamp.place_on(self, edit field: Field, at: Point) fails Problem {
 
     spec before = field.planes
     for cell, value in plane {
-      invariant field.grid == old field.grid and field.planes.size == @picture.planes.size
       invariant every each, after in field.planes {
         each == channel or identical(after, before[each])
       }
