@@ -15,6 +15,8 @@ SPEC.md leaves these open. Each has the answer that the package gives today.
 5. No creature appears or disappears without an event that names it, and no event reports something that didn't happen.
 6. Cutting a creature out harms no other, and turning it neither adds nor loses mass, apart from rounding.
 7. A call that's refused changes nothing.
+8. A stamp holds its creature in one piece, with the anchor at its center, unless the creature itself reaches all the way around the grid.
+9. A track has one sighting for each step of its creature's life, and begins and ends at the steps of its events. Only `forget_history` drops any of that.
 
 ## Other rules that a user would notice
 - A ring covers the cells that are strictly nearer than its radius, and its weights are scaled to add up to 1. One that gives no cell any weight is refused. One that's wider than the grid wraps around it.
@@ -26,6 +28,7 @@ SPEC.md leaves these open. Each has the answer that the package gives today.
 - Where several creatures trade cells in one frame, each old one with several successors has a split, and each new one with several predecessors has a merger. So a creature can be named by two events.
 - Within a frame, deaths and splits are listed before births and mergers. Those, the creatures that an event lists and new identities all go by the order of the creatures' first cells. The starting field's creatures are born at step 0.
 - A change by hand takes no step. Creatures are matched again at once, and a survivor's sighting for that step is replaced.
+- A margin is counted in moves to any of the eight cells around. It crosses empty cells, but not another creature's.
 - A cut's margin can take faint cells that are also near another creature, but never that creature's own cells.
 - In a stamp, each faint cell goes on the side of the creature that it's nearer to, or to the right or below on a tie. So a margin that reaches around the grid is opened opposite the creature, and never through it.
 - A stamp moves by whole cells, so its anchor lands within half a cell of the point, in x and in y. One that's larger than the field wraps onto itself.

@@ -64,20 +64,35 @@ In `World.new(physics, field, threshold: 0.1, link: 2)`, a cell belongs to a cre
 A call that's given something unusable fails with a `Problem`, which prints as a sentence.
 
 ## What's proved
-- Every value of every field is from 0 to 1, and is never NaN.
-- In every frame, each cell above the threshold belongs to exactly one creature, and no other cell belongs to any. Adding up a cell's channels is only tested.
-- Two such cells within the link distance have the same creature, even across an edge, and each creature is joined up by such links.
-- When two frames are matched, a creature keeps its identity exactly if its overlap is one-to-one. Any other gets an identity that's new, and no two share one.
-- Matching gives an event for each creature that comes or goes, and for none that stays. A birth or a death has no overlap, and a split or a merger names exactly the creatures that overlap. Copying those into the world's events and tracks is only tested.
-- A cut empties the creature's cells, and leaves every other creature's cells as they were.
-- A refused `set`, `step`, `place_on`, `place`, `cut` or `replace_field` changes nothing.
+These hold for every input, of the calls that return. They're about what you read from a world: `field()`, `creature_at`, `creatures`, `events` and `tracks`.
+
+**Cells**
+- Every value of every field is from 0 to 1, and is never NaN. `set` changes just the value that it names.
+- Each cell whose channels add up to more than the threshold belongs to exactly one creature, and no other cell belongs to any.
+- Two such cells within the link distance that you gave have the same creature, even across an edge, and each creature is joined up by such links.
+- `creatures` has each living creature once, with its area, and is measured from the field as it is now. The sums for its mass and center are only tested.
+
+**Identities and history**
+- Through a step, a cut, a placing or a new field, a creature keeps its identity exactly if its overlap is one-to-one. Any other gets an identity that has never been used, even after `forget_history`, and no two share one.
+- Each of those calls logs an event for every creature that comes or goes, and for none that stays, with the right step and cause. A birth or a death has no overlap, and a split or a merger names exactly the creatures that overlap. A new world's events are the births of its creatures. That no event is listed twice, and their order within a frame, are only tested.
+- A track has one sighting for each step, and a living creature's last is the one in `creatures`. It ends just when its creature does, and it begins and ends at the steps of the events that name it. Tracks are in the order of their identities.
+- Only `forget_history` drops an event or a track, or changes a sighting from an earlier step. It changes nothing but the events and the tracks.
+
+**Cutting and placing**
+- A cut empties the creature's cells, and the cells without a creature that its margin reaches. Every other cell is as it was. Every other creature keeps its identity and its cells, and no event is logged but that death. What's in the stamp is only tested.
+- A placing gives each cell the greatest of its own value and the stamp's values that land on it. Rounding the point to a cell, and refusing one that isn't finite, are only tested.
+
+**Refusals**
+- A refused `set`, `physics.step`, `place_on`, `place`, `cut` or `replace_field` changes nothing.
+- Those calls, `get`, `copy_out` and `World.new` are refused only if their arguments don't fit.
 
 ## What's only tested
-- The arithmetic of a step, against the plain formula, Conway's glider and Orbium.
-- Masses, centers, tracks and the event log, by examples and against a model that works from the cells.
+- The arithmetic of a step, against the plain formula, Conway's glider and Orbium, and that a world's step is its physics' step.
+- Masses, centers, paths, the order of `creatures`, and what's in a stamp and where its anchor is. tests/model.tests works those out from the cells, along with identities, events and tracks. Its runs mix steps, painting, cuts, turns, placings and `forget_history`, on grids of many shapes.
 - That a turn keeps the mass and goes by the right angle, and that a cut can be put back exactly.
+- The default threshold, link, margin and time step, and which sizes, rows, rings and growth curves are refused.
 
-Indexes and integer sums that aren't proved are checked at run time.
+It isn't proved that a call never panics. Indexes and integer sums that aren't proved are checked at run time.
 
 ## Speed
 With Orbium's rule on four cores, a step of a 512 by 512 field takes about 3 ms, or 6 to 25 ms with tracking, as it gets more crowded. The time grows with the number of cells and rules, and with the square of the radius. bench/main.stet measures it.
