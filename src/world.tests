@@ -220,3 +220,19 @@ test "a creature on the edge of a faint background is still one after it's cut, 
   world.place(world.cut(0).turned(90.0), Point { x: 3.0, y: 5.5 })
   expect world.creatures.map(creature => creature.center) == [Point { x: 3.0, y: 5.5 }]
 }
+
+// Its ends are as few columns apart as its own gap is wide, but they're too many rows apart to
+// link.
+test "a slanted creature that nearly spans the grid is measured and cut whole, wherever it stands" {
+  worm = drawn(["#......", "..#....", "...#...", "....#..", ".....#.", "......#"])
+  left = F64(each(0..8))
+  var field = Field.new(8, 10)
+  Stamp { picture: worm, anchor: Point { x: 0.0, y: 0.0 } }.place_on(edit field, Point {
+    x: left,
+    y: 0.0,
+  })
+
+  world = World.new(game_of_life(), field)
+  expect world.creatures[0].center.x.is_near((left + 20.0 / 6.0).floor_mod(8.0), 1e-9)
+  expect world.copy_out(0).picture == worm
+}
