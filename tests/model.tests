@@ -78,7 +78,7 @@ fn Model.measured(self, id: Id) -> Creature {
   Creature {
     id,
     step: @steps,
-    center: center_of(@field, cells),
+    center: center_of(@field, cells, @link),
     area: cells.size,
     mass: added_up(channel_masses),
     channel_masses,
@@ -124,21 +124,30 @@ fn blobs_in(field: Field, threshold: F32, link: Int) -> List<Id?> {
   blobs
 }
 
-fn center_of(field: Field, cells: [Int]) -> Point {
+fn center_of(field: Field, cells: [Int], link: Int) -> Point {
   grid = field.grid
   masses = cells.map(cell => added_up(field.planes.map(plane => F64(plane[cell]))))
+  (xs, ys) = (cells.map(cell => cell % grid.width), cells.map(cell => cell / grid.width))
+  links = List
+    .filled_by(cells.size * cells.size, pair => (pair / cells.size, pair % cells.size))
+    .filter(((i, j)) => distance(grid, cells[i], cells[j]) <= link)
   Point {
-    x: mean_around(cells.map(cell => cell % grid.width), masses, grid.width),
-    y: mean_around(cells.map(cell => cell / grid.width), masses, grid.height),
+    x: mean_of(opened(xs, grid.width, links, link), masses).floor_mod(F64(grid.width)),
+    y: mean_of(opened(ys, grid.height, links, link), masses).floor_mod(F64(grid.height)),
   }
 }
 
-// Tries opening the circle at each place, and takes the first that leaves the positions closest.
-fn mean_around(positions: [Int], masses: [F64], length: Int) -> F64 {
+// Tries opening the circle at each place. It takes one at which no link goes around the back, or
+// else the first that leaves the positions closest.
+fn opened(positions: [Int], length: Int, links: [(Int, Int)], link: Int) -> List<Int> {
   openings = List.filled_by(length, at => positions.map(x => if x < at { x + length } else { x }))
-  opened = openings.min_by(xs => (xs.max() else 0) - (xs.min() else 0)) else panic("there's one")
-  moment = added_up(List.filled_by(opened.size, i => F64(opened[i]) * masses[i]))
-  (moment / added_up(masses)).floor_mod(F64(length))
+  openings.first_where(xs => links.all(((i, j)) => xs[i] + length - xs[j] > link))
+    else openings.min_by(xs => (xs.max() else 0) - (xs.min() else 0))
+    else panic("there's one")
+}
+
+fn mean_of(positions: [Int], masses: [F64]) -> F64 {
+  added_up(List.filled_by(positions.size, i => F64(positions[i]) * masses[i])) / added_up(masses)
 }
 
 // A copy of the field in which the other cells are empty.
@@ -263,7 +272,7 @@ fn expect_right_stamp(stamp: Stamp, taken: Field, center: Point, threshold: F32)
   for degrees in [0.0, 90.0] {
     placed = with_stamp(room, stamp.turned(degrees), middle)
     solid = all_cells(placed.grid).filter(cell => is_solid(placed, cell, threshold))
-    landed = center_of(placed, solid)
+    landed = center_of(placed, solid, 1)
     expect max((landed.x - middle.x).abs(), (landed.y - middle.y).abs()) <= 0.5 + 1e-9
   }
 }
