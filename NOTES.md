@@ -24,7 +24,7 @@ SPEC.md leaves these open. Each has the answer that the package gives today.
 - A field has at most 2^40 values, and a radius is at most 2^20. Memory runs out well before either.
 - The threshold can't be negative, since empty cells would then make a creature with no mass.
 - A creature's mass and center count only its own cells, and not the faint ones around it.
-- A creature that reaches all the way around the grid has no true center. It's measured, and cut, as if opened at its widest gap, or at the grid's edge if it has none. Of equal gaps, the one across the edge comes first, and then the leftmost or highest.
+- A creature reaches all the way around the grid if its links pass between every two neighboring columns, or rows. In that direction it's measured, and cut, as if opened at its widest gap, or at the grid's edge if it has none. Of equal gaps, the one across the edge comes first, and then the leftmost or highest.
 - Where several creatures trade cells in one frame, each old one with several successors has a split, and each new one with several predecessors has a merger. So a creature can be named by two events.
 - Within a frame, deaths and splits are listed before births and mergers. Those, the creatures that an event lists and new identities all go by the order of the creatures' first cells. The starting field's creatures are born at step 0.
 - A change by hand takes no step. Creatures are matched again at once, and a survivor's sighting for that step is replaced.

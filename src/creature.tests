@@ -3,7 +3,7 @@ import ./helpers { drawn }
 
 fn only_creature(field: Field) -> Creature {
   [cells] = blobs.find(field, 0.0, 2).members else panic("the picture has one blob")
-  measure(0, 0, field, cells)
+  measure(0, 0, field, cells, 2)
 }
 
 test "the center leans toward the fuller cells" {

@@ -108,13 +108,14 @@ fn free_cells_near(frame: Frame, blob: Size, moves: Int) -> List<Size> {
   found.keys()
 }
 
-// Copies the cells of a footprint, without the seam where they cross an edge. The body is those
-// that are the creature's own, and the anchor is a point among them.
-pub fn stamp_of(field: Field, cells: [Size], body: [Size], anchor: Point) -> Stamp {
+// Copies the cells of a blob's footprint, without the seam where they cross an edge. The anchor is
+// a point among the blob's own cells.
+pub fn stamp_of(frame: Frame, blob: Size, cells: [Size], anchor: Point) -> Stamp {
+  field = frame.field
   grid = field.grid
 
-  // The footprint's own widest gap could run through the body.
-  bounds = Bounds.around(grid, body).widened(grid, cells)
+  // The footprint's own widest gap could run through the blob.
+  bounds = Bounds.around(grid, frame.blobs.members[blob], frame.link).widened(grid, cells)
   var picture = Field.new(bounds.columns.size, bounds.rows.size, field.channels()) catch _ {
     panic("part of a field is no larger than the field")
   }

@@ -14,7 +14,7 @@ test "a quarter turn is exact, and clockwise" {
 // The center of mass, from the anchor.
 fn balance(stamp: Stamp) -> Point {
   cells = List.filled_by(stamp.picture.grid.size(), cell => Size(cell))
-  center = measure(0, 0, stamp.picture, cells).center
+  center = measure(0, 0, stamp.picture, cells, 1).center
   Point { x: center.x - stamp.anchor.x, y: center.y - stamp.anchor.y }
 }
 

@@ -220,8 +220,7 @@ fn World.lift(self, id: Id, margin: Int) -> (Stamp, List<Size>) fails Problem {
   blob = @frame.ids.find(id) else fail :no_such_creature(id)
   if margin < 0 { fail :bad_margin }
   cells = footprint(@frame, blob, margin)
-  body = @frame.blobs.members[blob]
-  (stamp_of(@frame.field, cells, body, @creatures[blob].center), cells)
+  (stamp_of(@frame, blob, cells, @creatures[blob].center), cells)
 }
 
 // Places a stamp as Stamp.place_on does, and matches the creatures again.
@@ -311,7 +310,7 @@ fn creatures_in(frame: Frame, step: Int) -> List<Creature> {
   claim are_measured(result, frame, step)
 
   List.filled_by(frame.ids.size, blob => {
-    measure(frame.ids[blob], step, frame.field, frame.blobs.members[blob])
+    measure(frame.ids[blob], step, frame.field, frame.blobs.members[blob], frame.link)
   })
 }
 
@@ -322,7 +321,7 @@ spec fn are_measured(creatures: [Creature], frame: Frame, step: Int) -> Bool {
     creature.id == frame.ids[blob]
       and creature.step == step
       and creature.area == cells.size
-      and identical(creature, measure(creature.id, step, frame.field, cells))
+      and identical(creature, measure(creature.id, step, frame.field, cells, frame.link))
   }
 }
 
