@@ -92,3 +92,10 @@ test "a band whose peak is 0 is allowed, and isn't sensed" {
 }
 
 expect Physics.new([]).time_step == 0.1
+
+test "a full field stays full under a window that reaches up to 1" {
+  (radius, growth) = each((8.0, Growth.window(0.75, 0.25)), (13.0, Growth.window(0.7, 0.3)))
+  var field = drawn(["##", "##"])
+  Physics.new([Rule { ring: Ring { radius }, growth }]).step(edit field)
+  expect field == drawn(["##", "##"])
+}
