@@ -2,6 +2,7 @@
 //
 // The sum is taken directly, and not by a Fourier transform. So any grid size is as good as
 // another, empty space senses exactly 0, and a pattern behaves the same wherever it stands.
+import ./field { is_shade }
 import ./grid { Grid }
 import ./ring { Ring }
 
@@ -67,6 +68,8 @@ pub fn Kernel.pad(self, grid: Grid, plane: [F32]) -> Padded {
 
 // What each cell of row y senses. The source has to come from this kernel's `pad`.
 pub fn Kernel.sense_row(self, source: Padded, y: Int) -> List<F32> {
+  claim every mean in result { is_shade(mean) }
+
   grid = source.grid
   var sensed = List.filled(grid.width.round_up(lanes), F32(0))
   var folded = List.filled(sensed.size + 2 * @reach, F32(0))

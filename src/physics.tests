@@ -1,5 +1,6 @@
 import random
 import ./helpers { drawn, game_of_life }
+import ./ring { Profile }
 
 test "Conway's glider moves one cell diagonally in four steps, and goes around the grid" {
   start = drawn([".#....", "..#...", "###...", "......", "......", "......"])
@@ -98,4 +99,22 @@ test "a full field stays full under a window that reaches up to 1" {
   var field = drawn(["##", "##"])
   Physics.new([Rule { ring: Ring { radius }, growth }]).step(edit field)
   expect field == drawn(["##", "##"])
+}
+
+// Cells stop at empty and at full, so whole regions sense exactly 0 or 1.
+test "a window that ends at 0 or 1 takes in an empty or a full field, under any ring" (seed: u32) {
+  var rng = random.new(seed)
+  ring = Ring {
+    radius: 2.0 + 10.0 * rng.float(),
+    peaks: [rng.float(), 1.0],
+    profile: rng.choice([Profile.smooth, :polynomial, :bell(0.15), :flat]) else :flat,
+  }
+
+  hundredths = 1 + rng.below(50)
+  (width, rest) = (F64(hundredths) / 100.0, F64(100 - hundredths) / 100.0)
+  for (start, center, strength) in [("#", rest, -1.0), (".", width, 1.0)] {
+    var field = drawn([start])
+    Physics.new([Rule { ring, growth: :window(center, width), strength }], 0.5).step(edit field)
+    expect field == drawn(["5"])
+  }
 }
