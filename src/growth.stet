@@ -44,7 +44,8 @@ pub fn Growth.rate(self, sensed: F64) -> F64 {
       away = (sensed - center) / width / 3.0
       2.0 * max(1.0 - away * away, 0.0).powi(4) - 1.0
     }
-    :window(center, width) => if (sensed - center).abs() <= width { 1.0 } else { -1.0 }
+    // By its distance from the center, rounding would put 1 outside the window of 0.7 and 0.3.
+    :window(center, width) => if center - width <= sensed <= center + width { 1.0 } else { -1.0 }
     :points(points) => rate_between(points, sensed)
   }
 }

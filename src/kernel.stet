@@ -2,7 +2,7 @@
 //
 // The sum is taken directly, and not by a Fourier transform. So any grid size is as good as
 // another, empty space senses exactly 0, and a pattern behaves the same wherever it stands.
-import ./field { is_shade }
+import ./field { is_shade, nearest_shade }
 import ./grid { Grid }
 import ./ring { Ring }
 
@@ -81,6 +81,8 @@ pub fn Kernel.sense_row(self, source: Padded, y: Int) -> List<F32> {
     add_weighted(folded, weights, @reach, edit sensed)
   }
 
+  // The rounded weights can add up to a little more than 1.
+  for edit mean in sensed { mean = nearest_shade(mean) }
   sensed.truncate(grid.width)
   sensed
 }
