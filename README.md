@@ -95,4 +95,4 @@ These hold for every input, of the calls that return. They're about what you rea
 It isn't proved that a call never panics. Indexes and integer sums that aren't proved are checked at run time.
 
 ## Speed
-With Orbium's rule on four cores, a step of a 512 by 512 field takes about 3 ms, or 6 to 25 ms with tracking, as it gets more crowded. The time grows with the number of cells and rules, and with the square of the radius. bench/main.stet measures it.
+With Orbium's rule on four cores, a step of a 512 by 512 field takes about 3 ms, or 4 to 25 ms with tracking, as it gets more crowded. The time grows with the number of cells and rules, with the link, and with the square of the radius. bench/main.stet measures it.

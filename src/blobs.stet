@@ -66,15 +66,17 @@ fn separate(grid: Grid, link: Size, is_solid: [Bool]) -> Blobs {
   // So a new blob has no neighbor in a finished one, which would have taken it.
   proof nearness_is_mutual(grid, link)
   var owners = List<Size?>.filled(is_solid.size, none), members = List<List<Size>>()
+  var is_listed = List.filled(is_solid.size, false)
   for cell in 0..is_solid.size {
     invariant every other, owner in owners {
       if owner is not none { is_solid[other] }
     }
 
     invariant is_finished(grid, link, is_solid, owners)
+    invariant has_taken_listed(grid, link, is_solid, is_listed, owners)
 
     if is_solid[cell] and owners[cell] is none {
-      members.push(flood(grid, link, is_solid, edit owners, cell, members.size))
+      members.push(flood(grid, link, is_solid, edit is_listed, edit owners, cell, members.size))
     }
   }
 
@@ -97,27 +99,31 @@ fn flood(
   grid: Grid,
   link: Size,
   is_solid: [Bool],
+  edit is_listed: [Bool],
   edit owners: [Size?],
   start: Size,
   blob: Size,
 ) -> List<Size> {
   require is_solid.size == grid.size(), owners.size == is_solid.size
   require start < owners.size, is_solid[start], owners[start] is none
+  proved require has_taken_listed(grid, link, is_solid, is_listed, owners)
 
   claim terminates
   claim is_one_piece(grid, link, result) and result[0] == start
   claim has_only_taken(result, blob, is_solid, old owners, owners)
   claim every cell in result { has_no_free_neighbor(grid, link, is_solid, owners, cell) }
+  claim has_taken_listed(grid, link, is_solid, is_listed, owners)
 
   owners[start] = blob
   var cells: List<Size> = [start], done: Size = 0, near = List<Size>()
   while done < cells.size {
     invariant has_only_taken(cells, blob, is_solid, old owners, owners)
     invariant every i in 0..done { has_no_free_neighbor(grid, link, is_solid, owners, cells[i]) }
+    invariant has_taken_listed(grid, link, is_solid, is_listed, owners)
     decreases owners.count(owner => owner is none) + cells.size - done
 
     cell = cells[done]
-    grid.list_near(cell, link, edit near)
+    grid.list_newly_near(cell, link, edit is_listed, edit near)
     spec left = owners.count(owner => owner is none) + cells.size
     for at, other in near {
       // Each cell that's added is a neighbor of one that's there already.
@@ -156,6 +162,21 @@ spec fn has_only_taken(
       cell < after.size and is_solid[cell] and before[cell] is none and after[cell] == blob
     })
     and every cell in 0..after.size { after[cell] == before[cell] or cells.has(cell) }
+}
+
+// No solid cell that has been listed is still free, so there's no need to look at it again.
+spec fn has_taken_listed(
+  grid: Grid,
+  link: Size,
+  is_solid: [Bool],
+  is_listed: [Bool],
+  owners: [Size?],
+) -> Bool {
+  owners.size == is_solid.size
+    and is_listed.size == is_solid.size
+    and every cell in 0..owners.size {
+      if is_solid[cell] and grid.was_listed(is_listed, cell, link) { owners[cell] is not none }
+    }
 }
 
 spec fn has_no_free_neighbor(

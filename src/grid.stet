@@ -46,29 +46,97 @@ internal fn Grid.list_near(self, cell: Size, link: Size, edit near: List<Size>) 
   }
 
   (x, y) = (@column_of(cell), @row_of(cell))
-  (across, down) = (min(link, @width / 2), min(link, @height / 2))
+  down = min(link, @height / 2)
   near.clear()
   for row in y - down..y + down + 1 {
-    start = wrapped(row, @height) * @width
-    for column in x - across..x + across + 1 {
-      invariant every other in near { other < @size() and @are_near(cell, other, link) }
-      invariant every other: Size {
-        if is_within(other / @width, y - down, row, @height)
-            and other < @size()
-            and is_within(other % @width, x - across, x + across + 1, @width) {
-          near.has(other)
-        }
+    invariant every other in near { other < @size() and @are_near(cell, other, link) }
+    invariant every other: Size {
+      if other < @size()
+          and is_within(other / @width, y - down, row, @height)
+          and apart(x, other % @width, @width) <= link {
+        near.has(other)
       }
-
-      invariant every other: Size {
-        if other / @width == wrapped(row, @height)
-            and is_within(other % @width, x - across, column, @width) {
-          near.has(other)
-        }
-      }
-
-      near.push(start + wrapped(column, @width))
     }
+
+    @add_stretch(x, wrapped(row, @height), link, edit near)
+  }
+}
+
+// Like list_near, but it leaves out each stretch that an earlier call listed, and marks the middles
+// of the others. So over many cells, the work grows with the link, and not with its square.
+internal fn Grid.list_newly_near(
+  self,
+  cell: Size,
+  link: Size,
+  edit is_listed: [Bool],
+  edit near: List<Size>,
+) {
+  require cell < @size(), is_listed.size == @size()
+
+  claim every other in near { other < @size() and @are_near(cell, other, link) }
+  claim every other: Size {
+    if other < @size() and @are_near(cell, other, link) { @was_listed(is_listed, other, link) }
+  }
+
+  claim every other: Size {
+    if other < @size() and @was_listed(is_listed, other, link) {
+      @was_listed(old is_listed, other, link) or near.has(other)
+    }
+  }
+
+  (x, y) = (@column_of(cell), @row_of(cell))
+  down = min(link, @height / 2)
+  near.clear()
+  for row in y - down..y + down + 1 {
+    invariant every passed in 0..@height {
+      if is_within(passed, y - down, row, @height) { is_listed[passed * @width + x] }
+    }
+
+    middle = wrapped(row, @height) * @width + x
+    if not is_listed[middle] {
+      is_listed[middle] = true
+      @add_stretch(x, wrapped(row, @height), link, edit near)
+    }
+  }
+
+  // A neighbor is in the stretch around the cell that has its row and this one's column.
+  prove every other in 0..@size() {
+    if @are_near(cell, other, link) { @was_listed(is_listed, other, link) }
+  } by {
+    middle = other / @width * @width + x
+    prove middle % @width == x and middle / @width == other / @width
+    prove if @are_near(cell, other, link) { is_listed[middle] }
+  }
+}
+
+// Whether a cell is in the stretch around one of the marked cells.
+internal spec fn Grid.was_listed(self, is_listed: [Bool], cell: Int, link: Int) -> Bool {
+  any middle in 0..is_listed.size {
+    is_listed[middle] and @is_in_stretch(cell, middle % @width, middle / @width, link)
+  }
+}
+
+// A stretch is the cells of row y that are at most `link` columns from x.
+spec fn Grid.is_in_stretch(self, cell: Int, x: Int, y: Int, link: Int) -> Bool {
+  cell / @width == y and apart(x, cell % @width, @width) <= link
+}
+
+fn Grid.add_stretch(self, x: Int, y: Int, link: Size, edit cells: List<Size>) {
+  proved require 0 <= x < @width and 0 <= y < @height
+
+  claim every cell: Size {
+    cells.has(cell) == ((old cells).has(cell) or @is_in_stretch(cell, x, y, link))
+  }
+
+  across = min(link, @width / 2)
+  for column in x - across..x + across + 1 {
+    invariant every cell: Size {
+      cells.has(cell)
+        == ((old cells).has(cell)
+          or (cell / @width == y and is_within(cell % @width, x - across, column, @width)))
+    }
+
+    cells.push(y * @width + wrapped(column, @width))
   }
 }
 
