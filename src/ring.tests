@@ -25,3 +25,8 @@ test "a ring that has no shape isn't valid" {
 
   expect not ring.is_valid()
 }
+
+test "with a peak for each cell of the radius, a cell has the peak at its own distance" {
+  ring = Ring { radius: 22.0, peaks: List.filled_by(22, band => F64(band)), profile: :flat }
+  expect ring.weight(15.0) == 15.0
+}
