@@ -30,3 +30,19 @@ test "with a peak for each cell of the radius, a cell has the peak at its own di
   ring = Ring { radius: 22.0, peaks: List.filled_by(22, band => F64(band)), profile: :flat }
   expect ring.weight(15.0) == 15.0
 }
+
+test "a cell on the edge between two bands is in the outer one" {
+  for radius in 1..=60 {
+    for bands in 1..=60 {
+      ring = Ring {
+        radius: F64(radius),
+        peaks: List.filled_by(bands, band => F64(band)),
+        profile: :flat,
+      }
+
+      for distance in 0..radius {
+        expect ring.weight(F64(distance)) == F64(distance * bands / radius)
+      }
+    }
+  }
+}
