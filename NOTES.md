@@ -19,7 +19,7 @@ SPEC.md leaves these open. Each has the answer that the package gives today.
 9. A track has one sighting for each step of its creature's life, and begins and ends at the steps of its events. Only `forget_history` drops any of that.
 
 ## Other rules that a user would notice
-- A ring covers the cells that are strictly nearer than its radius, and its weights are scaled to add up to 1. One that gives no cell any weight is refused. One that's wider than the grid wraps around it.
+- A ring covers the cells that are strictly nearer than its radius, and its weights are scaled to add up to 1. One that gives no cell any weight is refused. One that's wider than the grid wraps around it. A cell on the edge between two bands is in the outer one.
 - Strengths are used as given, and aren't scaled to add up to 1. A channel that no rule targets stays as it is.
 - A field has at most 2^40 values, and a radius is at most 2^20. Memory runs out well before either.
 - The threshold can't be negative, since empty cells would then make a creature with no mass.

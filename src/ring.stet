@@ -28,7 +28,9 @@ pub fn Ring.is_valid(self) -> Bool {
 // only means something for a valid ring.
 pub fn Ring.weight(self, distance: F64) -> F64 {
   if not 0.0 <= distance < @radius { return 0.0 }
-  position = distance / @radius * F64(@peaks.size)
+
+  // Dividing last keeps the edge between two bands exact.
+  position = distance * F64(@peaks.size) / @radius
   band = position.to_int_clamped(0, @peaks.size - 1)
   @peaks[band] * @profile.height(position - F64(band))
 }
