@@ -74,7 +74,7 @@ These hold for every input, of the calls that return. They're about what you rea
 
 **Identities and history**
 - Through a step, a cut, a placing or a new field, a creature keeps its identity exactly if its overlap is one-to-one. Any other gets an identity that has never been used, even after `forget_history`, and no two share one.
-- Each of those calls logs an event for every creature that comes or goes, and for none that stays, with the right step and cause. A birth or a death has no overlap, and a split or a merger names exactly the creatures that overlap. A new world's events are the births of its creatures. That no event is listed twice, and their order within a frame, are only tested.
+- Each of those calls logs an event for every creature that comes or goes, and for none that stays, with the right step and cause. A birth or a death has no overlap, and a split or a merger names exactly the creatures that overlap. Every split and every merger is logged, and no event is logged twice. A new world's events are the births of its creatures. The order of the events within a frame is only tested.
 - A track has one sighting for each step, and a living creature's last is the one in `creatures`. It ends just when its creature does, and it begins and ends at the steps of the events that name it. Tracks are in the order of their identities.
 - Only `forget_history` drops an event or a track, or changes a sighting from an earlier step. It changes nothing but the events and the tracks.
 

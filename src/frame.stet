@@ -1,7 +1,10 @@
 // A field, together with the creatures in it.
 import ./blobs { Blobs, is_one_piece, keeps_neighbors_together, lists_match }
 import ./field { Field }
-import ./lineage { Change, Id, are_issued, has_happened, is_one_to_one, new_ones_rise }
+import ./lineage {
+  Change, Id, are_issued, has_every_branch, has_happened, has_no_repeat, is_one_to_one,
+  new_ones_rise,
+}
 
 // `ids` has each blob's identity. These claims hold of every frame that a world ever shows.
 pub type Frame {
@@ -29,6 +32,7 @@ pub fn Frame.first(take field: Field, threshold: F32, link: Size) -> (Frame, Lis
   claim new_ones_rise(result.0.ids, 0) and every id in result.0.ids { id >= 0 }
   claim every id in result.0.ids { result.1.has(:born(id)) }
   claim every change in result.1 { change is :born(id) and result.0.ids.has(id) }
+  claim has_no_repeat(result.1)
 
   nothing = Blobs { owners: List<Size?>.filled(field.grid.size(), none), members: [] }
   found = blobs.find(field, threshold, link)
@@ -81,7 +85,8 @@ pub spec fn passes_on_identities(before: Frame, after: Frame) -> Bool {
     and after.next_id >= before.next_id
 }
 
-// Just those who come or go are named as coming or going, and each change really happened.
+// Just those who come or go are named as coming or going, and each change really happened. Every
+// split and merger is there, and nothing is there twice.
 pub spec fn are_the_changes(changes: [Change], before: Frame, after: Frame) -> Bool {
   (every id in before.ids {
     after.ids.has(id) != (any change in changes { change.ends(id) })
@@ -93,6 +98,8 @@ pub spec fn are_the_changes(changes: [Change], before: Frame, after: Frame) -> B
     and every change in changes {
       has_happened(change, before.blobs, before.ids, after.blobs, after.ids)
     }
+    and has_every_branch(changes, before.blobs, before.ids, after.blobs, after.ids)
+    and has_no_repeat(changes)
 }
 
 // Whoever it ends was there and has gone, and whoever it begins is there and is new.

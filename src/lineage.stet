@@ -77,6 +77,12 @@ pub fn follow(before: Blobs, ids: [Id], next_id: Id, after: Blobs) -> Succession
   // Each event really happened.
   claim every change in result.changes { has_happened(change, before, ids, after, result.ids) }
 
+  // No split or merger is left out, even if other events name all of its creatures.
+  claim has_every_branch(result.changes, before, ids, after, result.ids)
+
+  // None is listed twice.
+  claim has_no_repeat(result.changes)
+
   successors = overlapped(before, after)
   predecessors = overlapped(after, before)
 
@@ -124,6 +130,41 @@ pub spec fn new_ones_rise(ids: [Id], first_new: Int) -> Bool {
 pub spec fn all_differ(ids: [Id]) -> Bool {
   every i, id in ids {
     every j in 0..i { ids[j] != id }
+  }
+}
+
+pub spec fn has_no_repeat(changes: [Change]) -> Bool {
+  every i, change in changes {
+    every j in 0..i { changes[j] != change }
+  }
+}
+
+// Each blob that overlaps several later ones has a split, and each that overlaps several earlier
+// ones has a merger.
+pub spec fn has_every_branch(
+  changes: [Change],
+  before: Blobs,
+  ids: [Id],
+  after: Blobs,
+  new_ids: [Id],
+) -> Bool {
+  (every a, id in ids {
+    if overlaps_several(before, a, after) {
+      any change in changes { change is :split(parent, _) and parent == id }
+    }
+  })
+    and every b, id in new_ids {
+      if overlaps_several(after, b, before) {
+        any change in changes { change is :merged(_, child) and child == id }
+      }
+    }
+}
+
+spec fn overlaps_several(frame: Blobs, blob: Int, other: Blobs) -> Bool {
+  any b in 0..other.members.size {
+    any c in 0..b {
+      overlaps(frame, blob, other, b) and overlaps(frame, blob, other, c)
+    }
   }
 }
 
@@ -262,6 +303,9 @@ fn changes_between(
     follows_links(change, ids, successors, new_ids, predecessors)
   }
 
+  claim has_every_change(result, ids, successors, new_ids, predecessors)
+  claim has_no_repeat(result)
+
   changes = endings(ids, successors, new_ids) + beginnings(new_ids, predecessors, ids)
 
   prove every a in 0..ids.size {
@@ -282,7 +326,9 @@ fn changes_between(
 // The deaths and splits.
 fn endings(ids: [Id], successors: [List<Size>], new_ids: [Id]) -> List<Change> {
   proved require ids.size == successors.size and are_links(successors, new_ids.size)
+  proved require all_differ(ids)
 
+  claim has_no_repeat(result)
   claim every a, later in successors {
     later.size == 1 or any change in result { is_ending(change, ids[a], later, new_ids) }
   }
@@ -305,7 +351,9 @@ fn endings(ids: [Id], successors: [List<Size>], new_ids: [Id]) -> List<Change> {
 // The births and mergers.
 fn beginnings(new_ids: [Id], predecessors: [List<Size>], ids: [Id]) -> List<Change> {
   proved require new_ids.size == predecessors.size and are_links(predecessors, ids.size)
+  proved require all_differ(new_ids)
 
+  claim has_no_repeat(result)
   claim every b, earlier in predecessors {
     earlier.size == 1 or any change in result { is_beginning(change, new_ids[b], earlier, ids) }
   }

@@ -4,7 +4,7 @@ import ./cutting { footprint, has_lost_margin, has_only_lost, others_live_on, st
 import ./field { Field }
 import ./frame { Frame, are_the_changes, names_only_movers, passes_on_identities }
 import ./grid { Point }
-import ./lineage { Change, Id }
+import ./lineage { Change, Id, has_no_repeat }
 import ./physics { Physics }
 import ./problem { Problem }
 import ./stamp { Stamp }
@@ -124,6 +124,8 @@ pub fn World.new(
       event is Event { step: 0, cause: :start, change: :born(id) } and result.frame.ids.has(id)
     }
   }
+
+  claim if succeeds { has_no_repeat(changes_since([], result.events)) }
 
   // Below 0, empty cells would make a creature that has no mass, and so no center.
   if not (threshold.is_finite() and threshold >= 0.0) { fail :bad_threshold }
