@@ -73,6 +73,8 @@ fn separate(grid: Grid, link: Size, is_solid: [Bool]) -> Blobs {
     }
 
     invariant is_finished(grid, link, is_solid, owners)
+
+    // So one blob's marks can stay for the next.
     invariant has_taken_listed(grid, link, is_solid, is_listed, owners)
 
     if is_solid[cell] and owners[cell] is none {

@@ -37,6 +37,17 @@ pub fn Frame.first(take field: Field, threshold: F32, link: Size) -> (Frame, Lis
   nothing = Blobs { owners: List<Size?>.filled(field.grid.size(), none), members: [] }
   found = blobs.find(field, threshold, link)
   succession = lineage.follow(nothing, [], 0, found)
+
+  // With no earlier creature, whatever begins one is its birth.
+  prove every change in succession.changes { change is :born(_) } by {
+    if change is :merged(parents, _) { prove parents.size >= 2 and change.ends(parents[0]) }
+  }
+
+  prove every id in succession.ids { succession.changes.has(:born(id)) } by {
+    at = succession.changes.find_where(change => change.begins(id)) else 0
+    prove succession.changes[at] == :born(id)
+  }
+
   frame = Frame {
     field,
     threshold,

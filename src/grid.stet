@@ -49,7 +49,6 @@ internal fn Grid.list_near(self, cell: Size, link: Size, edit near: List<Size>) 
   down = min(link, @height / 2)
   near.clear()
   for row in y - down..y + down + 1 {
-    invariant every other in near { other < @size() and @are_near(cell, other, link) }
     invariant every other: Size {
       if other < @size()
           and is_within(other / @width, y - down, row, @height)
@@ -105,7 +104,6 @@ internal fn Grid.list_newly_near(
   } by {
     middle = other / @width * @width + x
     prove middle % @width == x and middle / @width == other / @width
-    prove if @are_near(cell, other, link) { is_listed[middle] }
   }
 }
 
