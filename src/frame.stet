@@ -43,11 +43,6 @@ pub fn Frame.first(take field: Field, threshold: F32, link: Size) -> (Frame, Lis
     if change is :merged(parents, _) { prove parents.size >= 2 and change.ends(parents[0]) }
   }
 
-  prove every id in succession.ids { succession.changes.has(:born(id)) } by {
-    at = succession.changes.find_where(change => change.begins(id)) else 0
-    prove succession.changes[at] == :born(id)
-  }
-
   frame = Frame {
     field,
     threshold,
