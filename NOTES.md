@@ -3,9 +3,11 @@
 ## Open questions
 SPEC.md leaves these open. Each has the answer that the package gives today.
 - **What is "above the threshold" with several channels?** A cell's channels are added up, and the total has to be strictly greater than the threshold. So one creature can span several channels.
-- **How close must cells be to belong together?** Within the world's `link` distance, in both columns and rows. The default is 2, which bridges one empty cell. At 1, where cells have to touch at a side or a corner, the best-known glider (Orbium) sheds a speck and loses its identity every few steps.
+- **How close must cells be to belong together?** Within the world's `link` distance, in both columns and rows. The default is 2, which bridges one empty cell. At 1, where cells have to touch at a side or a corner, the best-known glider (Orbium) sheds a speck and loses its identity every few steps. At 2, it still does so within 300 steps at about one in five of the angles that it can be turned by. At 3 it didn't at any, but creatures then merge from a cell farther apart.
 - **Does a creature that's cut out and placed elsewhere keep its identity?** No, since identity comes only from overlap. The cut is a death, and the placing is a birth.
 - **Does the larger part of a split keep its parent's identity?** No. That overlap isn't one-to-one, so every part is a new creature, however small the others are. The same goes for a merger.
+- **Has a slanted creature that's longer than the grid a center of its own?** No. It's treated like a ring around the grid, even if its ends don't meet. So its center depends on where it stands, and its stamp is in pieces. It could be unrolled instead, but its stamp could then be many times the size of the field.
+- **Is a mean that's exactly on a `:window`'s edge inside it?** At 0 and at 1 it is. Between them, rounding decides. A small tolerance would settle it, but would widen every window.
 
 ## Rules that must always hold
 1. A cell's value is never below 0, above 1 or NaN, whatever the rules are and whatever is placed on it.
@@ -30,6 +32,6 @@ SPEC.md leaves these open. Each has the answer that the package gives today.
 - A change by hand takes no step. Creatures are matched again at once, and a survivor's sighting for that step is replaced.
 - A margin is counted in moves to any of the eight cells around. It crosses empty cells, but not another creature's.
 - A cut's margin can take faint cells that are also near another creature, but never that creature's own cells.
-- In a stamp, each faint cell goes on the side of the creature that it's nearer to, or to the right or below on a tie. So a margin that reaches around the grid is opened opposite the creature, and never through it.
+- In a stamp, each faint cell goes on the side of the creature that it's nearer to, by columns and by rows, or to the right or below on a tie. So a margin that reaches around the grid is opened opposite the creature, and never through it.
 - A stamp moves by whole cells, so its anchor lands within half a cell of the point, in x and in y. One that's larger than the field wraps onto itself.
-- Quarter turns are exact. Other angles blur a stamp slightly.
+- Quarter turns are exact. Other angles blur a stamp slightly, which a delicate creature may not survive.

@@ -32,7 +32,7 @@ step 100: 0 died, by hand
 step 100: 1 was born, by hand
 ```
 
-demo/main.stet draws two gliders colliding, and prints their family history. Build it with `stet build demo/main.stet -o tmp/demo`, and run `tmp/demo`. The glider, Orbium, is Bert Chan's discovery.
+demo/main.stet draws two gliders colliding, and prints their family history. Build it with `stet build demo/main.stet -o tmp/demo`, and run `tmp/demo`. The glider, Orbium, is Bert Chan's discovery. Let it take 20 steps before you turn it, since `orbium.stamp()` doesn't survive the blur of some angles.
 
 ## The field and its rules
 A `Field` has a value from 0 to 1 for each cell in each channel. Make one with `Field.new(width, height, channels)` or `Field.from_rows`, and use `get` and `set`. x grows to the right, y grows downward, and both wrap. To draw it, `planes` has each channel's values, row by row.
@@ -61,7 +61,7 @@ In `World.new(physics, field, threshold: 0.1, link: 2)`, a cell belongs to a cre
 | `replace_field(field)` | Swaps in a field that you've painted. |
 | `forget_history()` | Frees the events and tracks, which otherwise grow for as long as the world runs. |
 
-A call that's given something unusable fails with a `Problem`, which prints as a sentence.
+A call that's given something unusable fails with a `Problem`, which prints as a sentence. The exceptions are `ring.weight` and `growth.rate`, which may panic unless `is_valid()` is true, and a field or a ring that's too large for memory, which stops the program.
 
 ## What's proved
 These hold for every input, of the calls that return. They're about what you read from a world: `field()`, `creature_at`, `creatures`, `events` and `tracks`.
@@ -88,7 +88,7 @@ These hold for every input, of the calls that return. They're about what you rea
 
 ## What's only tested
 - The arithmetic of a step, against the plain formula, Conway's glider and Orbium, and that a world's step is its physics' step.
-- Masses, centers, paths, the order of `creatures`, and what's in a stamp and where its anchor is. tests/model.tests works those out from the cells, along with identities, events and tracks. Its runs mix steps, painting, cuts, turns, placings and `forget_history`, on grids of many shapes.
+- Masses, centers, paths, the order of `creatures`, and what's in a stamp and where its anchor is. tests/model.tests works those out from the cells, along with identities, events and tracks. Its runs mix steps, painting, cuts, turns, placings and `forget_history`, on grids of many shapes. tests/shapes.tests checks centers and stamps against shapes whose answer is known.
 - That a turn keeps the mass and goes by the right angle, and that a cut can be put back exactly.
 - The default threshold, link, margin and time step, and which sizes, rows, rings and growth curves are refused.
 
@@ -96,3 +96,5 @@ It isn't proved that a call never panics. Indexes and integer sums that aren't p
 
 ## Speed
 With Orbium's rule on four cores, a step of a 512 by 512 field takes about 3 ms, or 4 to 25 ms with tracking, as it gets more crowded. The time grows with the number of cells and rules, with the link, and with the square of the radius. bench/main.stet measures it.
+
+Each `cut` or `place` finds all of the creatures again. To make thousands of changes, make them on a copy of the field, and call `replace_field` once.
