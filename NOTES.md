@@ -7,7 +7,7 @@ SPEC.md leaves these open. Each has the answer that the package gives today.
 - **Does a creature that's cut out and placed elsewhere keep its identity?** No, since identity comes only from overlap. The cut is a death, and the placing is a birth.
 - **Does the larger part of a split keep its parent's identity?** No. That overlap isn't one-to-one, so every part is a new creature, however small the others are. The same goes for a merger.
 - **Has a slanted creature that's longer than the grid a center of its own?** No. It's treated like a ring around the grid, even if its ends don't meet. So its center depends on where it stands, and its stamp is in pieces. It could be unrolled instead, but its stamp could then be many times the size of the field.
-- **Is a mean that's exactly on a `:window`'s edge inside it?** At 0 and at 1 it is. Between them, rounding decides. A small tolerance would settle it, but would widen every window.
+- **Is a mean that's exactly on a `:window`'s edge inside it?** A window that runs down to 0 or up to 1 takes in that end. At any other edge, rounding decides. A small tolerance would settle it, but would widen every window.
 
 ## Rules that must always hold
 1. A cell's value is never below 0, above 1 or NaN, whatever the rules are and whatever is placed on it.
