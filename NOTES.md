@@ -1,13 +1,8 @@
 # Notes
 
 ## Open questions
-SPEC.md leaves these open. Each has the answer that the package gives today.
-- **What is "above the threshold" with several channels?** A cell's channels are added up, and the total has to be strictly greater than the threshold. So one creature can span several channels.
-- **How close must cells be to belong together?** Within the world's `link` distance, in both columns and rows. The default is 2, which bridges one empty cell. At 1, where cells have to touch at a side or a corner, the best-known glider (Orbium) sheds a speck and loses its identity every few steps. At 2, it still does so within 300 steps at about one in five of the angles that it can be turned by. At 3 it didn't at any, but creatures then merge from a cell farther apart.
-- **Does a creature that's cut out and placed elsewhere keep its identity?** No, since identity comes only from overlap. The cut is a death, and the placing is a birth.
-- **Does the larger part of a split keep its parent's identity?** No. That overlap isn't one-to-one, so every part is a new creature, however small the others are. The same goes for a merger.
-- **Has a slanted creature that's longer than the grid a center of its own?** No. It's treated like a ring around the grid, even if its ends don't meet. So its center depends on where it stands, and its stamp is in pieces. It could be unrolled instead, but its stamp could then be many times the size of the field.
-- **Is a mean that's exactly on a `:window`'s edge inside it?** A window that runs down to 0 or up to 1 takes in that end. At any other edge, rounding decides. A small tolerance would settle it, but would widen every window.
+Each has the answer that the package gives today.
+- **May `Problem` gain cases?** No, since a program that matches on all of them would stop compiling, and programs are to need no change. So a bad least mass is refused as `:bad_threshold`, whose sentence names both, and a question about an animal fails with an `AnimalProblem`. One type would be tidier, if that break is allowed.
 
 ## Rules that must always hold
 1. A cell's value is never below 0, above 1 or NaN, whatever the rules are and whatever is placed on it.
@@ -18,9 +13,18 @@ SPEC.md leaves these open. Each has the answer that the package gives today.
 6. Cutting a creature out harms no other, and turning it neither adds nor loses mass, apart from rounding.
 7. A call that's refused changes nothing.
 8. A stamp holds its creature in one piece, with the anchor at its center, unless the creature itself reaches all the way around the grid.
-9. A track has one sighting for each step of its creature's life, and begins and ends at the steps of its events. Only `forget_history` drops any of that.
+9. A track has one sighting for each step of its creature's or animal's life, and begins and ends at the steps of its events. Only `forget_history` drops any of that.
+10. Each creature whose mass is at least the least mass is exactly one living animal, and no speck is any.
+11. An animal keeps its identity exactly when it overlaps one animal of the next frame, which overlaps no other animal. Every other change is recorded as an animal's event. No animal's identity is shared or used again.
+12. The family agrees with the animals' events, and no animal is its own ancestor.
 
 ## Other rules that a user would notice
+- A cell's channels are added up, and the total has to be strictly greater than the threshold. So one creature can span several channels.
+- Cells belong together if they're within the world's `link` distance, in both columns and rows. The default is 2, which bridges one empty cell.
+- Identity comes only from overlap, so a cut is a death, and placing that creature elsewhere is a birth.
+- Every part of a split is a new creature, however small the others are. The same goes for a merger.
+- A slanted creature that's longer than the grid is treated like a ring around the grid, even if its ends don't meet. So its center depends on where it stands, and its stamp is in pieces.
+- A `:window` that runs down to 0 or up to 1 takes in that end. At any other edge, rounding decides whether a mean that's exactly on it is inside.
 - A ring covers the cells that are strictly nearer than its radius, and its weights are scaled to add up to 1. One that gives no cell any weight is refused. One that's wider than the grid wraps around it. A cell on the edge between two bands is in the outer one.
 - Strengths are used as given, and aren't scaled to add up to 1. A channel that no rule targets stays as it is.
 - A field has at most 2^40 values, and a radius is at most 2^20. Memory runs out well before either.
@@ -35,3 +39,12 @@ SPEC.md leaves these open. Each has the answer that the package gives today.
 - In a stamp, each faint cell goes on the side of the creature that it's nearer to, by columns and by rows, or to the right or below on a tie. So a margin that reaches around the grid is opened opposite the creature, and never through it.
 - A stamp moves by whole cells, so its anchor lands within half a cell of the point, in x and in y. One that's larger than the field wraps onto itself.
 - Quarter turns are exact. Other angles blur a stamp slightly, which a delicate creature may not survive.
+- The least mass is 10 by default, and one that's negative or not finite is refused.
+- Animals are matched as if the specks of both frames weren't there. So one that grows too light dies, and a speck that grows heavy enough is born, with no parents.
+- Animals' identities count from 0, apart from the creatures'. Their events have steps, causes and an order as the creatures' do, and say "animal" when they're printed.
+- Each sighting of an animal is the creature that it was at that step, with that creature's identity.
+- Asking for a dead animal's present creature is refused, and so is asking for the animal of a creature that isn't living. A speck has none.
+- An animal's parents are the animals that it overlapped in the frame before it began. Parents, children, ancestors and descendants are listed in rising order, with no repeats.
+- Motion is over the last N steps of a track (10 by default), or all of a shorter one, and an N below 1 is refused. For a dead animal, those steps end at its last sighting. An animal with one sighting has no motion.
+- A heading is in degrees clockwise from the right, at least 0 and below 360. There's none at a speed of 0.
+- `forget_history` drops the animals' events, the dead animals and all family ties, and starts each living animal's track again. A question about a forgotten animal, or one that never was, is refused.
