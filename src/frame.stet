@@ -2,7 +2,7 @@
 import ./blobs { Blobs, is_one_piece, keeps_neighbors_together, lists_match }
 import ./field { Field }
 import ./lineage {
-  Change, Id, are_issued, has_every_branch, has_happened, has_no_repeat, is_one_to_one,
+  Change, Id, Links, are_issued, has_every_branch, has_happened, has_no_repeat, is_one_to_one,
   new_ones_rise,
 }
 
@@ -36,7 +36,7 @@ pub fn Frame.first(take field: Field, threshold: F32, link: Size) -> (Frame, Lis
 
   nothing = Blobs { owners: List<Size?>.filled(field.grid.size(), none), members: [] }
   found = blobs.find(field, threshold, link)
-  succession = lineage.follow(nothing, [], 0, found)
+  succession = lineage.follow(Links.between(nothing, found), [], 0)
 
   // With no earlier creature, whatever begins one is its birth.
   prove every change in succession.changes { change is :born(_) } by {
@@ -66,7 +66,7 @@ pub fn Frame.move_to(edit self, take field: Field) -> List<Change> {
   claim are_the_changes(result, old self, self)
 
   found = blobs.find(field, @threshold, @link)
-  succession = lineage.follow(@blobs, @ids, @next_id, found)
+  succession = lineage.follow(Links.between(@blobs, found), @ids, @next_id)
   self = Frame {
     field,
     threshold: @threshold,

@@ -43,15 +43,39 @@ pub fn Change.begins(self, id: Id) -> Bool {
   }
 }
 
+// Which blobs of two frames share cells. Each blob has those of the other frame, in order.
+pub type Links {
+  successors: List<List<Size>>,
+  predecessors: List<List<Size>>,
+  pub readonly before: ProofOnly<Blobs>,
+  pub readonly after: ProofOnly<Blobs>,
+}
+  claim are_overlaps(@successors, @before, @after) and are_overlaps(@predecessors, @after, @before)
+
+pub fn Links.between(before: Blobs, after: Blobs) -> Links {
+  proved require before.owners.size == after.owners.size
+  proved require lists_match(before.owners, before.members)
+  proved require lists_match(after.owners, after.members)
+
+  claim identical(result.before, before) and identical(result.after, after)
+
+  Links {
+    successors: overlapped(before, after),
+    predecessors: overlapped(after, before),
+    before: proof_only(before),
+    after: proof_only(after),
+  }
+}
+
 // `ids` has the identity of each of the later frame's blobs.
 pub data Succession { ids: List<Id>, changes: List<Change>, next_id: Id }
 
 // `ids` has the identity of each blob before, and `next_id` is the first that has never been used.
-pub fn follow(before: Blobs, ids: [Id], next_id: Id, after: Blobs) -> Succession {
-  proved require before.owners.size == after.owners.size and ids.size == before.members.size
-  proved require lists_match(before.owners, before.members)
-  proved require lists_match(after.owners, after.members)
-  proved require are_issued(ids, next_id)
+pub fn follow(links: Links, ids: [Id], next_id: Id) -> Succession {
+  spec before = links.before
+  spec after = links.after
+
+  proved require ids.size == before.members.size and are_issued(ids, next_id)
 
   claim result.ids.size == after.members.size
 
@@ -83,8 +107,8 @@ pub fn follow(before: Blobs, ids: [Id], next_id: Id, after: Blobs) -> Succession
   // None is listed twice.
   claim has_no_repeat(result.changes)
 
-  successors = overlapped(before, after)
-  predecessors = overlapped(after, before)
+  successors = links.successors
+  predecessors = links.predecessors
 
   // Sharing a cell goes both ways, so the two lists have the same links.
   prove are_mirrored(successors, predecessors)

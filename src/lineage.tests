@@ -8,7 +8,7 @@ fn followed(before: Str, after: Str) -> (List<Id>, List<Change>) {
 
   earlier = blobs.find(drawn([before]), 0.0, 1)
   ids = List.filled_by(earlier.members.size, blob => 10 + blob)
-  next = follow(earlier, ids, 20, blobs.find(drawn([after]), 0.0, 1))
+  next = follow(Links.between(earlier, blobs.find(drawn([after]), 0.0, 1)), ids, 20)
   (next.ids, next.changes)
 }
 
