@@ -1,7 +1,7 @@
 // One creature's life, step by step.
 import ./creature { Creature }
 import ./grid { Grid, Point }
-import ./lineage { Id }
+import ./lineage { Id, all_differ }
 
 pub type Track {
   pub readonly id: Id,
@@ -11,20 +11,18 @@ pub type Track {
   pub readonly ended_at: Int? = none,
   internal readonly grid: Grid,
 } where sightings.size > 0
-  // Every sighting is of this creature, and no step is skipped or shown twice.
-  claim every at, sighting in @sightings {
-    sighting.id == @id and sighting.step == @sightings[0].step + at
-  }
+  // No step is skipped or shown twice.
+  claim every at, sighting in @sightings { sighting.step == @sightings[0].step + at }
 
 internal spec fn Track.latest(self) -> Creature { @sightings[@sightings.size - 1] }
 
-internal fn Track.new(grid: Grid, take first: Creature) -> Track {
-  Track { id: first.id, sightings: [first], grid }
+internal fn Track.new(id: Id, grid: Grid, take first: Creature) -> Track {
+  Track { id, sightings: [first], grid }
 }
 
 // A change by hand shows a creature twice in one step, and the later sighting is the one to keep.
 fn Track.add(edit self, take sighting: Creature) {
-  proved require sighting.id == @id and 0 <= sighting.step - @latest().step <= 1
+  proved require 0 <= sighting.step - @latest().step <= 1
 
   claim @carries_on(old self, old sighting)
 
@@ -59,67 +57,86 @@ fn nearest_lap(position: F64, previous: F64, lap: F64) -> F64 {
   position + lap * ((previous - position) / lap).round()
 }
 
-// Brings the tracks up to date, given the creatures of the last frame and of this one.
+// Brings the tracks up to date, given the identities of the last frame and of this one, and the
+// creature that each of this frame's is now.
 internal fn update_tracks(
   edit tracks: Map<Id, Track>,
-  earlier: [Creature],
+  earlier: [Id],
+  ids: [Id],
   creatures: [Creature],
   grid: Grid,
   step: Int,
 ) {
-  proved require every i, creature in creatures {
-    every j in 0..i { creatures[j].id != creature.id }
-  }
-
+  proved require ids.size == creatures.size and all_differ(ids)
   proved require every id, track in tracks {
-    track.id == id and (track.ended_at is none) == (any creature in earlier { creature.id == id })
+    track.id == id and (track.ended_at is none) == earlier.has(id)
   }
 
-  proved require every creature in creatures {
-    if tracks.get(creature.id) is some(track) { 0 <= creature.step - track.latest().step <= 1 }
+  proved require every i, id in ids {
+    if tracks.get(id) is some(track) { 0 <= creatures[i].step - track.latest().step <= 1 }
   }
 
   // A new track goes at the end, so its identity has to be the greatest yet.
-  proved require are_in_order(tracks) and every i, creature in creatures {
-    tracks.has(creature.id)
-      or ((every id, _ in tracks { id < creature.id })
-        and every j in 0..i { creatures[j].id < creature.id })
+  proved require are_in_order(tracks) and every i, id in ids {
+    tracks.has(id)
+      or ((every other, _ in tracks { other < id }) and every j in 0..i { ids[j] < id })
   }
 
   claim are_in_order(tracks)
-  claim has_tracked(old tracks, tracks, creatures, grid, step)
+  claim has_tracked(old tracks, tracks, ids, creatures, grid, step)
 
-  living = Set.of(creatures.map(creature => creature.id))
-  for at, creature in earlier {
+  living = Set.of(ids)
+  for at, each in earlier {
     invariant every id: Id {
-      if not living.has(id) and (any i in 0..at { earlier[i].id == id }) {
+      if not living.has(id) and (any i in 0..at { earlier[i] == id }) {
         has_ended(old tracks, tracks, id, step)
       } else {
         identical(tracks.get(id), (old tracks).get(id))
       }
     }
 
-    if not living.has(creature.id) { tracks[creature.id].end(step) }
+    if not living.has(each) { tracks[each].end(step) }
   }
 
-  for at, creature in creatures {
+  for at, each in ids {
     invariant every id: Id { living.has(id) or has_ended(old tracks, tracks, id, step) }
     invariant are_in_order(tracks)
     invariant every id, _ in tracks {
-      (old tracks).has(id) or any i in 0..at { creatures[i].id == id }
+      (old tracks).has(id) or any i in 0..at { ids[i] == id }
     }
 
-    invariant every i in 0..at { is_tracked(old tracks, tracks, creatures[i], grid) }
-    invariant every i in at..creatures.size {
-      identical(tracks.get(creatures[i].id), (old tracks).get(creatures[i].id))
-    }
+    invariant every i in 0..at { is_tracked(old tracks, tracks, ids[i], creatures[i], grid) }
+    invariant every i in at..ids.size { identical(tracks.get(ids[i]), (old tracks).get(ids[i])) }
 
-    if edit tracks.get(creature.id) is some(track) {
-      track.add(creature)
+    if edit tracks.get(each) is some(track) {
+      track.add(creatures[at])
     } else {
-      tracks[creature.id] = Track.new(grid, creature)
+      tracks[each] = Track.new(each, grid, creatures[at])
     }
   }
+}
+
+// Drops the tracks that have ended, and keeps only the latest sighting of the others.
+internal fn restart_tracks(edit tracks: Map<Id, Track>) {
+  proved require are_in_order(tracks)
+
+  claim are_in_order(tracks)
+  claim every id: Id {
+    if (old tracks).get(id) is some(earlier) and earlier.ended_at is none {
+      tracks.get(id) is some(track) and track.begins_with(id, earlier.latest(), earlier.grid)
+    } else {
+      not tracks.has(id)
+    }
+  }
+
+  var restarted = Map<Id, Track>()
+  for id, track in tracks {
+    if track.ended_at is none {
+      restarted[id] = Track.new(id, track.grid, track.sightings[track.sightings.size - 1])
+    }
+  }
+
+  tracks = restarted
 }
 
 internal spec fn are_in_order(tracks: Map<Id, Track>) -> Bool {
@@ -128,27 +145,29 @@ internal spec fn are_in_order(tracks: Map<Id, Track>) -> Bool {
   }
 }
 
-// Each creature carries on its track or begins one. Any other track ends now, unless it had ended.
+// Each identity carries on its track or begins one. Any other track ends now, unless it had ended.
 internal spec fn has_tracked(
   before: Map<Id, Track>,
   after: Map<Id, Track>,
+  ids: [Id],
   creatures: [Creature],
   grid: Grid,
   step: Int,
 ) -> Bool {
-  (every creature in creatures { is_tracked(before, after, creature, grid) }) and every id: Id {
-    (any creature in creatures { creature.id == id }) or has_ended(before, after, id, step)
-  }
+  ids.size == creatures.size
+    and (every i, id in ids { is_tracked(before, after, id, creatures[i], grid) })
+    and every id: Id { ids.has(id) or has_ended(before, after, id, step) }
 }
 
 spec fn is_tracked(
   before: Map<Id, Track>,
   after: Map<Id, Track>,
+  id: Id,
   creature: Creature,
   grid: Grid,
 ) -> Bool {
-  track = after.get(creature.id) else return false
-  earlier = before.get(creature.id) else return track.begins_with(creature, grid)
+  track = after.get(id) else return false
+  earlier = before.get(id) else return track.begins_with(id, creature, grid)
   track.carries_on(earlier, creature)
 }
 
@@ -169,8 +188,8 @@ spec fn Track.carries_on(self, earlier: Track, sighting: Creature) -> Bool {
     }
 }
 
-spec fn Track.begins_with(self, sighting: Creature, grid: Grid) -> Bool {
-  @id == sighting.id
+spec fn Track.begins_with(self, id: Id, sighting: Creature, grid: Grid) -> Bool {
+  @id == id
     and @grid == grid
     and @ended_at is none
     and @sightings.size == 1

@@ -8,7 +8,7 @@ import ./lineage { Change, Id, has_no_repeat }
 import ./physics { Physics }
 import ./problem { Problem }
 import ./stamp { Stamp }
-import ./track { Track, are_in_order, has_tracked, update_tracks }
+import ./track { Track, are_in_order, has_tracked, restart_tracks, update_tracks }
 
 // Enough for the soft edge of a creature whose ring has a radius of a dozen cells or so.
 const default_margin = 3
@@ -49,6 +49,9 @@ pub type World {
   }
   claim every creature in @creatures {
     @tracks.get(creature.id) is some(track) and identical(track.latest(), creature)
+  }
+  claim every id, track in @tracks {
+    every sighting in track.sightings { sighting.id == id }
   }
   claim are_in_order(@tracks)
   // The log and the tracks tell one story: no track ends without an event at that step, and no
@@ -138,7 +141,7 @@ pub fn World.new(
   creatures = creatures_in(frame, 0)
   var events = List<Event>(), tracks = Map<Id, Track>()
   log(edit events, changes, 0, :start)
-  update_tracks(edit tracks, [], creatures, frame.field.grid, 0)
+  update_tracks(edit tracks, [], frame.ids, creatures, frame.field.grid, 0)
   World { physics, frame, creatures, tracks, events }
 }
 
@@ -245,9 +248,10 @@ fn World.move_to(edit self, take field: Field, cause: Cause) {
   claim has_moved_on(old self, self, cause)
 
   if cause is :growth { @steps += 1 }
+  earlier = @frame.ids
   log(edit @events, @frame.move_to(field), @steps, cause)
-  earlier = replace(edit @creatures, creatures_in(@frame, @steps))
-  update_tracks(edit @tracks, earlier, @creatures, @frame.field.grid, @steps)
+  @creatures = creatures_in(@frame, @steps)
+  update_tracks(edit @tracks, earlier, @frame.ids, @creatures, @frame.field.grid, @steps)
 
   // These shorten the search for why the log and the tracks still agree.
   spec logged = (old @events).size
@@ -287,7 +291,8 @@ spec fn has_moved_on(before: World, after: World, cause: Cause) -> Bool {
     and has_logged(before.events, after.events, after.steps, cause)
     and are_the_changes(changes_since(before.events, after.events), before.frame, after.frame)
     and has_tracked(
-      before.tracks, after.tracks, after.creatures, after.frame.field.grid, after.steps,
+      before.tracks, after.tracks, after.frame.ids, after.creatures, after.frame.field.grid,
+      after.steps,
     )
 }
 
@@ -334,6 +339,5 @@ pub fn World.forget_history(edit self) {
   claim every _, track in @tracks { track.ended_at is none and track.sightings.size == 1 }
 
   @events = []
-  newest = @creatures.sorted_by(creature => creature.id)
-  @tracks = Map.of(newest, creature => (creature.id, Track.new(@frame.field.grid, creature)))
+  restart_tracks(edit @tracks)
 }
