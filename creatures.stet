@@ -3,6 +3,7 @@
 
 pub module
 
+import ./src/animals
 import ./src/creature
 import ./src/field
 import ./src/grid
@@ -34,8 +35,13 @@ pub type Creature = creature.Creature
 pub type Id = lineage.Id
 pub type Track = track.Track
 pub type Event = world.Event
-pub type Cause = world.Cause
+pub type Cause = lineage.Cause
 pub type Change = lineage.Change
+
+// The creatures that are heavy enough, followed as if the specks weren't there.
+pub type Animals = animals.Animals
+pub type AnimalEvent = animals.AnimalEvent
 
 // Why a call was refused.
 pub type Problem = problem.Problem
+pub type AnimalProblem = problem.AnimalProblem

@@ -25,8 +25,8 @@ pub type Frame {
   claim keeps_neighbors_together(@field.grid, @link, @blobs.owners)
   claim every cells in @blobs.members { is_one_piece(@field.grid, @link, cells) }
 
-// Every creature of the first frame is born.
-pub fn Frame.first(take field: Field, threshold: F32, link: Size) -> (Frame, List<Change>) {
+// Every creature of the first frame is born. The links are from an empty frame.
+pub fn Frame.first(take field: Field, threshold: F32, link: Size) -> (Frame, List<Change>, Links) {
   claim identical(result.0.field, old field) and result.0.link == link
   claim identical(result.0.threshold, threshold)
   claim new_ones_rise(result.0.ids, 0) and every id in result.0.ids { id >= 0 }
@@ -36,7 +36,8 @@ pub fn Frame.first(take field: Field, threshold: F32, link: Size) -> (Frame, Lis
 
   nothing = Blobs { owners: List<Size?>.filled(field.grid.size(), none), members: [] }
   found = blobs.find(field, threshold, link)
-  succession = lineage.follow(Links.between(nothing, found), [], 0)
+  links = Links.between(nothing, found)
+  succession = lineage.follow(links, [], 0)
 
   // With no earlier creature, whatever begins one is its birth.
   prove every change in succession.changes { change is :born(_) } by {
@@ -52,21 +53,23 @@ pub fn Frame.first(take field: Field, threshold: F32, link: Size) -> (Frame, Lis
     next_id: succession.next_id,
   }
 
-  (frame, succession.changes)
+  (frame, succession.changes, links)
 }
 
-// Moves on to another field on the same grid, and returns what became of the creatures.
-pub fn Frame.move_to(edit self, take field: Field) -> List<Change> {
+// Moves on to another field on the same grid, and returns what became of the creatures, and which
+// of them overlap.
+pub fn Frame.move_to(edit self, take field: Field) -> (List<Change>, Links) {
   require field.grid == @field.grid
 
   claim identical(@field, old field)
     and identical(@threshold, old @threshold)
     and @link == old @link
   claim passes_on_identities(old self, self)
-  claim are_the_changes(result, old self, self)
+  claim are_the_changes(result.0, old self, self)
 
   found = blobs.find(field, @threshold, @link)
-  succession = lineage.follow(Links.between(@blobs, found), @ids, @next_id)
+  links = Links.between(@blobs, found)
+  succession = lineage.follow(links, @ids, @next_id)
   self = Frame {
     field,
     threshold: @threshold,
@@ -76,7 +79,7 @@ pub fn Frame.move_to(edit self, take field: Field) -> List<Change> {
     next_id: succession.next_id,
   }
 
-  succession.changes
+  (succession.changes, links)
 }
 
 // An identity is kept exactly through a one-to-one overlap. Any other has never been used before.

@@ -2,9 +2,13 @@
 part lineage_proofs
 
 import ./blobs { Blobs, lists_match }
+import ./selection { Selection }
 
-// A creature's identity. They count up from 0, and none is used twice.
+// A creature's identity, or an animal's. Each kind counts up from 0, and none is used twice.
 pub type Id = Int
+
+// What led to an event: the starting field, a step, or a change made by hand between steps.
+pub type Cause = start | growth | by_hand
 
 // Where several creatures trade cells at once, each that overlaps several new ones has split, and
 // each new one that overlaps several old ones has merged.
@@ -65,6 +69,26 @@ pub fn Links.between(before: Blobs, after: Blobs) -> Links {
     before: proof_only(before),
     after: proof_only(after),
   }
+}
+
+// The links that there would be if each frame had only its chosen blobs.
+pub fn Links.among(self, earlier: Selection, later: Selection) -> Links {
+  proved require earlier.places.size == @before.members.size
+  proved require later.places.size == @after.members.size
+
+  claim identical(result.before, earlier.applied_to(@before))
+  claim identical(result.after, later.applied_to(@after))
+
+  Links {
+    successors: narrowed(@successors, earlier, later),
+    predecessors: narrowed(@predecessors, later, earlier),
+    before: proof_only(earlier.applied_to(@before)),
+    after: proof_only(later.applied_to(@after)),
+  }
+}
+
+fn narrowed(links: [List<Size>], from: Selection, to: Selection) -> List<List<Size>> {
+  from.blobs.map(blob => links[blob].filter_map(other => to.places[other]))
 }
 
 // `ids` has the identity of each of the later frame's blobs.

@@ -1,5 +1,6 @@
 // The reasons for which the package refuses a call.
 
+// A new case would stop any program that matches on all of these from compiling.
 pub type Problem =
   | bad_size
   | ragged_rows
@@ -11,6 +12,7 @@ pub type Problem =
   | bad_margin
   | bad_position
   | bad_angle
+  // Either the cells' threshold, or the least mass.
   | bad_threshold
   | bad_link
   | bad_time_step
@@ -32,7 +34,7 @@ Problem is Shown {
       :bad_margin => "a margin can't be negative"
       :bad_position => "a stamp's position and anchor must be finite"
       :bad_angle => "an angle must be finite"
-      :bad_threshold => "the threshold must be finite, and not negative"
+      :bad_threshold => "the threshold and the least mass must be finite, and not negative"
       :bad_link => "the link distance must be at least 1"
       :bad_time_step => "the time step must be finite and above 0"
       :bad_ring(rule) => "rule {rule}'s ring needs a radius from 0 to 2^20, finite peaks that "
@@ -40,6 +42,17 @@ Problem is Shown {
       :bad_growth(rule) => "rule {rule}'s growth curve needs a finite center and a width above 0, "
         + "or points that go rightward from 0 to 1 with rates from -1 to 1"
       :bad_strength(rule) => "rule {rule}'s strength must be finite"
+    }
+  }
+}
+
+// Why a question about an animal was refused.
+pub type AnimalProblem = no_living_animal(Int)
+
+AnimalProblem is Shown {
+  fn text(self) -> Text {
+    match self {
+      :no_living_animal(id) => "there is no living animal {id}"
     }
   }
 }

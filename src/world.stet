@@ -1,20 +1,18 @@
 // Steps a field, and keeps up with the creatures in it.
+import ./animals { Animals }
 import ./creature { Creature, measure }
 import ./cutting { footprint, has_lost_margin, has_only_lost, others_live_on, stamp_of }
 import ./field { Field }
 import ./frame { Frame, are_the_changes, names_only_movers, passes_on_identities }
 import ./grid { Point }
-import ./lineage { Change, Id, has_no_repeat }
+import ./lineage { Cause, Change, Id, has_no_repeat }
 import ./physics { Physics }
-import ./problem { Problem }
+import ./problem { AnimalProblem, Problem }
 import ./stamp { Stamp }
 import ./track { Track, are_in_order, has_tracked, restart_tracks, update_tracks }
 
 // Enough for the soft edge of a creature whose ring has a radius of a dozen cells or so.
 const default_margin = 3
-
-// What led to an event: the starting field, a step, or a change made by hand between steps.
-pub type Cause = start | growth | by_hand
 
 // `step` is how many steps had been taken when the change was first seen.
 pub data Event { step: Int, cause: Cause, change: Change }
@@ -36,6 +34,8 @@ pub type World {
   pub readonly tracks: Map<Id, Track> = Map(),
   // Oldest first.
   pub readonly events: List<Event> = [],
+  // A second history, which leaves out the specks.
+  pub readonly animals: Animals,
 }
   claim @frame.threshold >= 0.0 and @physics.suits(@frame.field.planes.size)
   claim are_measured(@creatures, @frame, @steps)
@@ -86,17 +86,21 @@ spec fn agrees_with(event: Event, tracks: Map<Id, Track>) -> Bool {
 
 // A cell belongs to a creature if its channels add up to more than the threshold. Two such cells
 // belong together if they're at most `link` columns and rows apart. With a link of 1 they have to
-// touch, and a soft glider would then split at each speck that it sheds.
+// touch, and a soft glider would then split at each speck that it sheds. A creature whose mass is
+// at least `least_mass` is an animal.
 pub fn World.new(
   take physics: Physics,
   take field: Field,
   threshold: F32 = 0.1,
   link: Int = 2,
+  least_mass: F64 = 10.0,
 ) -> World fails Problem {
   claim succeeds
     == (threshold.is_finite()
       and threshold >= 0.0
       and link >= 1
+      and least_mass.is_finite()
+      and least_mass >= 0.0
       and (old physics).suits((old field).channels()))
   claim if succeeds {
     identical(result.field(), old field)
@@ -133,16 +137,19 @@ pub fn World.new(
   // Below 0, empty cells would make a creature that has no mass, and so no center.
   if not (threshold.is_finite() and threshold >= 0.0) { fail :bad_threshold }
   if link < 1 { fail :bad_link }
+  if not (least_mass.is_finite() and least_mass >= 0.0) { fail :bad_threshold }
 
   // Any link that spans the grid joins the same cells.
   useful_link = min(link, max(field.grid.width, field.grid.height))
   physics.check_channels(field)
-  (frame, changes) = Frame.first(field, threshold, useful_link)
+  (frame, changes, links) = Frame.first(field, threshold, useful_link)
   creatures = creatures_in(frame, 0)
   var events = List<Event>(), tracks = Map<Id, Track>()
   log(edit events, changes, 0, :start)
   update_tracks(edit tracks, [], frame.ids, creatures, frame.field.grid, 0)
-  World { physics, frame, creatures, tracks, events }
+  var animals = Animals.new(least_mass)
+  animals.move_to(creatures, links, 0, :start)
+  World { physics, frame, creatures, tracks, events, animals }
 }
 
 pub fn World.field(self) -> read Field { @frame.field }
@@ -159,6 +166,18 @@ pub fn World.creature_at(self, x: Int, y: Int) -> Id? {
   claim if result is some(id) { @creatures.any(creature => creature.id == id) }
 
   @frame.creature_at(x, y)
+}
+
+// A living creature's animal, or none if it's a speck.
+pub fn World.animal_of(self, creature: Id) -> Id? fails Problem {
+  blob = @frame.ids.find(creature) else fail :no_such_creature(creature)
+  @animals.living[try @animals.heavy.places[blob]]
+}
+
+// The creature that a living animal is now. That creature's `id` is the one to cut or copy it by.
+pub fn World.creature_of(self, animal: Id) -> Creature fails AnimalProblem {
+  place = @animals.living.find(animal) else fail :no_living_animal(animal)
+  @creatures[@animals.heavy.blobs[place]]
 }
 
 pub fn World.step(edit self) {
@@ -249,9 +268,11 @@ fn World.move_to(edit self, take field: Field, cause: Cause) {
 
   if cause is :growth { @steps += 1 }
   earlier = @frame.ids
-  log(edit @events, @frame.move_to(field), @steps, cause)
+  (changes, links) = @frame.move_to(field)
+  log(edit @events, changes, @steps, cause)
   @creatures = creatures_in(@frame, @steps)
   update_tracks(edit @tracks, earlier, @frame.ids, @creatures, @frame.field.grid, @steps)
+  @animals.move_to(@creatures, links, @steps, cause)
 
   // These shorten the search for why the log and the tracks still agree.
   spec logged = (old @events).size
@@ -333,11 +354,13 @@ spec fn are_measured(creatures: [Creature], frame: Frame, step: Int) -> Bool {
 }
 
 // Frees the memory that a long run builds up. It drops the events and the tracks of the dead, and
-// starts each living creature's track again from now. Identities and the step count carry on.
+// starts each living creature's track again from now. It does the same for the animals. Identities
+// and the step count carry on.
 pub fn World.forget_history(edit self) {
-  claim identical(self, World { ..old self, events: [], tracks: @tracks })
+  claim identical(self, World { ..old self, events: [], tracks: @tracks, animals: @animals })
   claim every _, track in @tracks { track.ended_at is none and track.sightings.size == 1 }
 
   @events = []
   restart_tracks(edit @tracks)
+  @animals.forget_history()
 }

@@ -1,0 +1,48 @@
+// Follows the creatures that are heavy enough to be animals, as if the specks weren't there.
+import ./creature { Creature }
+import ./lineage { Cause, Change, Id, Links, are_issued }
+import ./selection { Selection }
+
+// Like an Event, but the identities in its change are animals'.
+pub data AnimalEvent { step: Int, cause: Cause, change: Change }
+
+pub AnimalEvent is Shown {
+  fn text(self) -> Text {
+    noun = if @change is :merged(_, _) { "animals" } else { "animal" }
+    "step {@step}: {noun} {@change}{if @cause is :by_hand { ", by hand" } else { "" }}"
+  }
+}
+
+// A world's animals, past and present. Their identities are apart from the creatures'.
+pub type Animals {
+  pub readonly least_mass: F64,
+  // In the order of their first cells, row by row.
+  pub readonly living: List<Id> = [],
+  // Oldest first.
+  pub readonly events: List<AnimalEvent> = [],
+  // Which of the world's creatures the living animals are.
+  internal readonly heavy: Selection,
+  internal readonly next_id: Id = 0,
+}
+  claim @living.size == @heavy.blobs.size and are_issued(@living, @next_id)
+
+// As they are before a world's first frame.
+internal fn Animals.new(least_mass: F64) -> Animals {
+  Animals { least_mass, heavy: Selection.of([]) }
+}
+
+// Moves on to a frame that has these creatures. The links are from the last frame's creatures.
+internal fn Animals.move_to(
+  edit self,
+  creatures: [Creature],
+  links: Links,
+  step: Int,
+  cause: Cause,
+) {
+  heavy = Selection.of(creatures.map(creature => creature.mass >= @least_mass))
+  succession = lineage.follow(links.among(@heavy, heavy), @living, @next_id)
+  for change in succession.changes { @events.push(AnimalEvent { step, cause, change }) }
+  (@living, @heavy, @next_id) = (succession.ids, heavy, succession.next_id)
+}
+
+internal fn Animals.forget_history(edit self) { @events = [] }

@@ -1,0 +1,113 @@
+// Follows animals on a 20 by 10 field that has no rules, so that only painting changes it.
+import creatures { AnimalEvent, Change, Field, Physics, Point, Problem, World }
+
+// The top row, where "#" is 1 and "5" is a half. All else is empty.
+fn top_row(marks: Str) -> Field {
+  var field = Field.new(20, 10)
+  for x, mark in marks.bytes {
+    if mark != '.' {
+      field.set(x, 0, if mark == '#' { 1.0 } else { 0.5 })
+    }
+  }
+
+  field
+}
+
+fn world_of(field: Field) -> World { World.new(Physics.new([]), field, link: 1, least_mass: 3.0) }
+
+fn step_and_repaint(edit world: World, field: Field) {
+  world.step()
+  world.replace_field(field)
+}
+
+fn animal_changes(world: World) -> List<Change> { world.animals.events.map(event => event.change) }
+
+test "an animal keeps its identity when it sheds a speck and swallows it, and dies when it's cut" {
+  var world = world_of(top_row("######"))
+  step_and_repaint(edit world, top_row("####.#"))
+  expect world.events[1].change == :split(0, [1, 2])
+  expect world.animals.living == [0] and world.creature_of(0).id == 1
+  expect world.animal_of(1) == 0 and world.animal_of(2) is none
+
+  step_and_repaint(edit world, top_row("######"))
+  expect world.events[2].change == :merged([1, 2], 3)
+  expect world.animals.events == [AnimalEvent { step: 0, cause: :start, change: :born(0) }]
+
+  _ = world.cut(world.creature_of(0).id)
+  expect world.animals.events[1..] == [AnimalEvent { step: 2, cause: :by_hand, change: :died(0) }]
+  expect world.animals.living.is_empty()
+}
+
+test "an animal dies when it grows too light, and another is born when it's heavy again" {
+  var world = world_of(top_row("###"))
+  expect world.animals.living == [0]
+
+  world.replace_field(top_row("##5"))
+  expect animal_changes(world) == [:born(0), :died(0)] and world.animal_of(0) is none
+
+  world.replace_field(top_row("###"))
+  expect animal_changes(world) == [:born(0), :died(0), :born(1)] and world.animal_of(0) == 1
+  expect world.events.map(event => event.change) == [:born(0)]
+}
+
+test "animals that trade cells both split and merge" {
+  var world = world_of(top_row("#######.###"))
+  world.replace_field(top_row("###.#######"))
+  expect animal_changes(world) == [:born(0), :born(1), :split(0, [2, 3]), :merged([0, 1], 3)]
+}
+
+test "an animal that breaks into specks dies, and specks that join are a birth" {
+  var world = world_of(top_row("#####"))
+  world.replace_field(top_row("##.##"))
+  world.replace_field(top_row("#####"))
+  expect animal_changes(world) == [:born(0), :died(0), :born(1)]
+}
+
+test "the living are in the order of their first cells, and a placing can add one" {
+  var world = world_of(top_row("......#.###"))
+  world.place(world.copy_out(world.creature_of(0).id), Point { x: 2.0, y: 0.0 })
+  expect world.animals.living == [1, 0]
+  expect world.creatures.map(creature => world.animal_of(creature.id)) == [1, none, 0]
+}
+
+test "an animal's event says so when it's printed" {
+  var world = world_of(top_row("#######"))
+  for marks in ["###.###", "#######", ""] { step_and_repaint(edit world, top_row(marks)) }
+  expect world.animals.events.map(event => "{event}") == [
+    "step 0: animal 0 was born",
+    "step 1: animal 0 split into [1, 2], by hand",
+    "step 2: animals [1, 2] merged into 3, by hand",
+    "step 3: animal 3 died, by hand",
+  ]
+}
+
+test "the least mass is 10 unless it's given" {
+  var world = World.new(Physics.new([]), top_row("#########5"))
+  expect world.animals.living.is_empty() and world.animals.least_mass == 10.0
+  world.replace_field(top_row("##########"))
+  expect world.animals.living == [0]
+}
+
+test "a least mass that's negative or not finite is refused" {
+  least_mass = each(-1.0, F64.nan(), F64.infinity())
+  expect World.new(Physics.new([]), top_row("###"), least_mass: least_mass) fails :bad_threshold
+  expect "{Problem.bad_threshold}".contains("least mass")
+}
+
+test "only a living animal has a creature, and only a living creature has an animal" {
+  var world = world_of(top_row("###"))
+  world.replace_field(top_row(""))
+  id = each(0, 99, -1)
+  expect world.creature_of(id) fails :no_living_animal(_)
+  expect world.animal_of(id) fails :no_such_creature(_)
+}
+
+test "animals' identities outlast a forgotten history" {
+  var world = world_of(top_row("###.###"))
+  world.replace_field(top_row("###"))
+  world.forget_history()
+  expect world.animals.events.is_empty() and world.animals.living == [0]
+
+  world.replace_field(top_row("###.###"))
+  expect animal_changes(world) == [:born(2)]
+}
