@@ -1,7 +1,10 @@
 // Follows the creatures that are heavy enough to be animals, as if the specks weren't there.
 import ./creature { Creature }
+import ./grid { Grid }
 import ./lineage { Cause, Change, Id, Links, are_issued }
+import ./problem { AnimalProblem }
 import ./selection { Selection }
+import ./track { Track, restart_tracks, update_tracks }
 
 // Like an Event, but the identities in its change are animals'.
 pub data AnimalEvent { step: Int, cause: Cause, change: Change }
@@ -18,6 +21,8 @@ pub type Animals {
   pub readonly least_mass: F64,
   // In the order of their first cells, row by row.
   pub readonly living: List<Id> = [],
+  // The tracks of the living and the dead, in the order of their identities.
+  pub readonly tracks: Map<Id, Track> = Map(),
   // Oldest first.
   pub readonly events: List<AnimalEvent> = [],
   // Which of the world's creatures the living animals are.
@@ -31,18 +36,29 @@ internal fn Animals.new(least_mass: F64) -> Animals {
   Animals { least_mass, heavy: Selection.of([]) }
 }
 
+// The track of an animal, living or dead.
+pub fn Animals.track_of(self, id: Id) -> read Track fails AnimalProblem {
+  @tracks.get(id) else fail :no_such_animal(id)
+}
+
 // Moves on to a frame that has these creatures. The links are from the last frame's creatures.
 internal fn Animals.move_to(
   edit self,
   creatures: [Creature],
   links: Links,
+  grid: Grid,
   step: Int,
   cause: Cause,
 ) {
   heavy = Selection.of(creatures.map(creature => creature.mass >= @least_mass))
   succession = lineage.follow(links.among(@heavy, heavy), @living, @next_id)
   for change in succession.changes { @events.push(AnimalEvent { step, cause, change }) }
+  sightings = heavy.blobs.map(blob => creatures[blob])
+  update_tracks(edit @tracks, @living, succession.ids, sightings, grid, step)
   (@living, @heavy, @next_id) = (succession.ids, heavy, succession.next_id)
 }
 
-internal fn Animals.forget_history(edit self) { @events = [] }
+internal fn Animals.forget_history(edit self) {
+  @events = []
+  restart_tracks(edit @tracks)
+}

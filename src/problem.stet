@@ -47,12 +47,16 @@ Problem is Shown {
 }
 
 // Why a question about an animal was refused.
-pub type AnimalProblem = no_living_animal(Int)
+pub type AnimalProblem =
+  | no_living_animal(Int)
+  // It never was, or it has been forgotten.
+  | no_such_animal(Int)
 
 AnimalProblem is Shown {
   fn text(self) -> Text {
     match self {
       :no_living_animal(id) => "there is no living animal {id}"
+      :no_such_animal(id) => "there is no animal {id} in the history"
     }
   }
 }

@@ -1,11 +1,12 @@
-// One creature's life, step by step.
+// One creature's life, or one animal's, step by step.
 import ./creature { Creature }
 import ./grid { Grid, Point }
 import ./lineage { Id, all_differ }
 
 pub type Track {
   pub readonly id: Id,
-  // The creature as it was at each step, oldest first.
+  // The creature that it was at each step, oldest first. An animal's keep their creatures'
+  // identities.
   pub readonly sightings: List<Creature>,
   // The step of the event that ended it, or none while it lives.
   pub readonly ended_at: Int? = none,

@@ -148,7 +148,7 @@ pub fn World.new(
   log(edit events, changes, 0, :start)
   update_tracks(edit tracks, [], frame.ids, creatures, frame.field.grid, 0)
   var animals = Animals.new(least_mass)
-  animals.move_to(creatures, links, 0, :start)
+  animals.move_to(creatures, links, frame.field.grid, 0, :start)
   World { physics, frame, creatures, tracks, events, animals }
 }
 
@@ -272,7 +272,7 @@ fn World.move_to(edit self, take field: Field, cause: Cause) {
   log(edit @events, changes, @steps, cause)
   @creatures = creatures_in(@frame, @steps)
   update_tracks(edit @tracks, earlier, @frame.ids, @creatures, @frame.field.grid, @steps)
-  @animals.move_to(@creatures, links, @steps, cause)
+  @animals.move_to(@creatures, links, @frame.field.grid, @steps, cause)
 
   // These shorten the search for why the log and the tracks still agree.
   spec logged = (old @events).size

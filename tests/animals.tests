@@ -36,6 +36,10 @@ test "an animal keeps its identity when it sheds a speck and swallows it, and di
   _ = world.cut(world.creature_of(0).id)
   expect world.animals.events[1..] == [AnimalEvent { step: 2, cause: :by_hand, change: :died(0) }]
   expect world.animals.living.is_empty()
+
+  track = world.animals.track_of(0)
+  expect track.id == 0 and track.ended_at == 2
+  expect track.sightings.map(seen => (seen.id, seen.mass)) == [(0, 6.0), (1, 4.0), (3, 6.0)]
 }
 
 test "an animal dies when it grows too light, and another is born when it's heavy again" {
@@ -110,4 +114,20 @@ test "animals' identities outlast a forgotten history" {
 
   world.replace_field(top_row("###.###"))
   expect animal_changes(world) == [:born(2)]
+}
+
+test "forgetting drops the dead, and starts the tracks of the living again" {
+  var world = world_of(top_row("###.#####"))
+  step_and_repaint(edit world, top_row("....###.#"))
+  expect world.animals.tracks.keys() == [0, 1]
+
+  world.forget_history()
+  expect world.animals.tracks.keys() == [1]
+  expect world.animals.track_of(0) fails :no_such_animal(0)
+  expect world.animals.track_of(1).sightings == [world.creature_of(1)]
+}
+
+test "a question about an animal that never was is refused" {
+  world = world_of(top_row("######"))
+  expect world.animals.track_of(99) fails :no_such_animal(99)
 }
