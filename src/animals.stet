@@ -1,5 +1,6 @@
 // Follows the creatures that are heavy enough to be animals, as if the specks weren't there.
 import ./creature { Creature }
+import ./family { Family }
 import ./grid { Grid }
 import ./lineage { Cause, Change, Id, Links, are_issued }
 import ./problem { AnimalProblem }
@@ -25,6 +26,7 @@ pub type Animals {
   pub readonly tracks: Map<Id, Track> = Map(),
   // Oldest first.
   pub readonly events: List<AnimalEvent> = [],
+  family: Family = Family.new(),
   // Which of the world's creatures the living animals are.
   internal readonly heavy: Selection,
   internal readonly next_id: Id = 0,
@@ -38,7 +40,34 @@ internal fn Animals.new(least_mass: F64) -> Animals {
 
 // The track of an animal, living or dead.
 pub fn Animals.track_of(self, id: Id) -> read Track fails AnimalProblem {
-  @tracks.get(id) else fail :no_such_animal(id)
+  @check_known(id)
+  @tracks[id]
+}
+
+// The animals that it overlapped in the frame before it began. This list and the next three are in
+// rising order, with no repeats.
+pub fn Animals.parents_of(self, id: Id) -> List<Id> fails AnimalProblem {
+  @check_known(id)
+  @family.parents_of(id)
+}
+
+pub fn Animals.children_of(self, id: Id) -> List<Id> fails AnimalProblem {
+  @check_known(id)
+  @family.children_of(id)
+}
+
+pub fn Animals.ancestors_of(self, id: Id) -> List<Id> fails AnimalProblem {
+  @check_known(id)
+  @family.ancestors_of(id)
+}
+
+pub fn Animals.descendants_of(self, id: Id) -> List<Id> fails AnimalProblem {
+  @check_known(id)
+  @family.descendants_of(id)
+}
+
+fn Animals.check_known(self, id: Id) fails AnimalProblem {
+  if not @tracks.has(id) { fail :no_such_animal(id) }
 }
 
 // Moves on to a frame that has these creatures. The links are from the last frame's creatures.
@@ -52,7 +81,11 @@ internal fn Animals.move_to(
 ) {
   heavy = Selection.of(creatures.map(creature => creature.mass >= @least_mass))
   succession = lineage.follow(links.among(@heavy, heavy), @living, @next_id)
-  for change in succession.changes { @events.push(AnimalEvent { step, cause, change }) }
+  for change in succession.changes {
+    @family.record(change)
+    @events.push(AnimalEvent { step, cause, change })
+  }
+
   sightings = heavy.blobs.map(blob => creatures[blob])
   update_tracks(edit @tracks, @living, succession.ids, sightings, grid, step)
   (@living, @heavy, @next_id) = (succession.ids, heavy, succession.next_id)
@@ -60,5 +93,6 @@ internal fn Animals.move_to(
 
 internal fn Animals.forget_history(edit self) {
   @events = []
+  @family = Family.new()
   restart_tracks(edit @tracks)
 }

@@ -354,8 +354,8 @@ spec fn are_measured(creatures: [Creature], frame: Frame, step: Int) -> Bool {
 }
 
 // Frees the memory that a long run builds up. It drops the events and the tracks of the dead, and
-// starts each living creature's track again from now. It does the same for the animals. Identities
-// and the step count carry on.
+// starts each living creature's track again from now. It does the same for the animals, and drops
+// their family ties. Identities and the step count carry on.
 pub fn World.forget_history(edit self) {
   claim identical(self, World { ..old self, events: [], tracks: @tracks, animals: @animals })
   claim every _, track in @tracks { track.ended_at is none and track.sightings.size == 1 }

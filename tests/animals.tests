@@ -51,6 +51,7 @@ test "an animal dies when it grows too light, and another is born when it's heav
 
   world.replace_field(top_row("###"))
   expect animal_changes(world) == [:born(0), :died(0), :born(1)] and world.animal_of(0) == 1
+  expect world.animals.parents_of(1).is_empty() and world.animals.children_of(0).is_empty()
   expect world.events.map(event => event.change) == [:born(0)]
 }
 
@@ -58,6 +59,8 @@ test "animals that trade cells both split and merge" {
   var world = world_of(top_row("#######.###"))
   world.replace_field(top_row("###.#######"))
   expect animal_changes(world) == [:born(0), :born(1), :split(0, [2, 3]), :merged([0, 1], 3)]
+  expect world.animals.parents_of(2) == [0] and world.animals.parents_of(3) == [0, 1]
+  expect world.animals.children_of(0) == [2, 3] and world.animals.children_of(1) == [3]
 }
 
 test "an animal that breaks into specks dies, and specks that join are a birth" {
@@ -130,4 +133,42 @@ test "forgetting drops the dead, and starts the tracks of the living again" {
 test "a question about an animal that never was is refused" {
   world = world_of(top_row("######"))
   expect world.animals.track_of(99) fails :no_such_animal(99)
+  expect world.animals.parents_of(99) fails :no_such_animal(99)
+  expect world.animals.children_of(99) fails :no_such_animal(99)
+  expect world.animals.ancestors_of(99) fails :no_such_animal(99)
+  expect world.animals.descendants_of(99) fails :no_such_animal(99)
+}
+
+fn split_and_merge(edit world: World) {
+  for marks in ["###.###", "#######"] { step_and_repaint(edit world, top_row(marks)) }
+}
+
+test "a family runs through splits and mergers, until it's forgotten" {
+  var world = world_of(top_row("#######"))
+  split_and_merge(edit world)
+  expect animal_changes(world) == [:born(0), :split(0, [1, 2]), :merged([1, 2], 3)]
+  expect world.animals.parents_of(3) == [1, 2] and world.animals.ancestors_of(3) == [0, 1, 2]
+  expect world.animals.descendants_of(0) == [1, 2, 3]
+
+  world.forget_history()
+  expect world.animals.ancestors_of(3).is_empty()
+  expect world.animals.descendants_of(0) fails :no_such_animal(0)
+
+  step_and_repaint(edit world, top_row("###.###"))
+  expect world.animals.living == [4, 5]
+  expect world.animals.ancestors_of(4) == [3] and world.animals.ancestors_of(5) == [3]
+}
+
+test "parents are in rising order, though their merger lists them by their first cells" {
+  var world = world_of(top_row("....###"))
+  for marks in ["###.###", "#######"] { world.replace_field(top_row(marks)) }
+  expect animal_changes(world).last() == :merged([1, 0], 2)
+  expect world.animals.parents_of(2) == [0, 1]
+}
+
+test "a family can be thousands of generations deep" {
+  var world = world_of(top_row("#######"))
+  for _ in 0..2000 { split_and_merge(edit world) }
+  expect world.animals.ancestors_of(6000) == List.filled_by(6000, id => Int(id))
+  expect world.animals.descendants_of(0) == List.filled_by(6000, id => id + 1)
 }
