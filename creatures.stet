@@ -9,6 +9,7 @@ import ./src/field
 import ./src/grid
 import ./src/growth
 import ./src/lineage
+import ./src/motion
 import ./src/physics
 import ./src/problem
 import ./src/ring
@@ -41,6 +42,7 @@ pub type Change = lineage.Change
 // The creatures that are heavy enough, followed as if the specks weren't there.
 pub type Animals = animals.Animals
 pub type AnimalEvent = animals.AnimalEvent
+pub type Motion = motion.Motion
 
 // Why a call was refused.
 pub type Problem = problem.Problem

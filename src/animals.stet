@@ -3,6 +3,7 @@ import ./creature { Creature }
 import ./family { Family }
 import ./grid { Grid }
 import ./lineage { Cause, Change, Id, Links, are_issued }
+import ./motion { Motion }
 import ./problem { AnimalProblem }
 import ./selection { Selection }
 import ./track { Track, restart_tracks, update_tracks }
@@ -64,6 +65,12 @@ pub fn Animals.ancestors_of(self, id: Id) -> List<Id> fails AnimalProblem {
 pub fn Animals.descendants_of(self, id: Id) -> List<Id> fails AnimalProblem {
   @check_known(id)
   @family.descendants_of(id)
+}
+
+// How it moved over the last steps of its track, or none if it has just one sighting.
+pub fn Animals.motion_of(self, id: Id, steps: Int = 10) -> Motion? fails AnimalProblem {
+  if steps < 1 { fail :bad_steps }
+  @track_of(id).motion(steps)
 }
 
 fn Animals.check_known(self, id: Id) fails AnimalProblem {

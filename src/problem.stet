@@ -51,12 +51,14 @@ pub type AnimalProblem =
   | no_living_animal(Int)
   // It never was, or it has been forgotten.
   | no_such_animal(Int)
+  | bad_steps
 
 AnimalProblem is Shown {
   fn text(self) -> Text {
     match self {
       :no_living_animal(id) => "there is no living animal {id}"
       :no_such_animal(id) => "there is no animal {id} in the history"
+      :bad_steps => "motion must be measured over at least 1 step"
     }
   }
 }

@@ -2,6 +2,7 @@
 import ./creature { Creature }
 import ./grid { Grid, Point }
 import ./lineage { Id, all_differ }
+import ./motion { Motion }
 
 pub type Track {
   pub readonly id: Id,
@@ -11,14 +12,16 @@ pub type Track {
   // The step of the event that ended it, or none while it lives.
   pub readonly ended_at: Int? = none,
   internal readonly grid: Grid,
-} where sightings.size > 0
+  // The path. It's kept so that asking for the motion at every step doesn't slow a long run down.
+  unwrapped: List<Point>,
+} where sightings.size > 0 and unwrapped.size == sightings.size
   // No step is skipped or shown twice.
   claim every at, sighting in @sightings { sighting.step == @sightings[0].step + at }
 
 internal spec fn Track.latest(self) -> Creature { @sightings[@sightings.size - 1] }
 
 internal fn Track.new(id: Id, grid: Grid, take first: Creature) -> Track {
-  Track { id, sightings: [first], grid }
+  Track { id, unwrapped: [first.center], sightings: [first], grid }
 }
 
 // A change by hand shows a creature twice in one step, and the later sighting is the one to keep.
@@ -29,8 +32,11 @@ fn Track.add(edit self, take sighting: Creature) {
 
   last = @sightings.size - 1
   if @sightings[last].step == sighting.step {
+    previous = if last == 0 { sighting.center } else { @unwrapped[last - 1] }
+    @unwrapped[last] = unwrapped_center(sighting, previous, @grid)
     @sightings[last] = sighting
   } else {
+    @unwrapped.push(unwrapped_center(sighting, @unwrapped[last], @grid))
     @sightings.push(sighting)
   }
 }
@@ -39,18 +45,27 @@ fn Track.end(edit self, step: Int) { @ended_at = step }
 
 // The centers, with the wrapping undone: the path carries on past an edge, and doesn't jump back.
 // Each move is taken to have gone the shorter way around.
-pub fn Track.path(self) -> List<Point> {
-  var path = List<Point>()
-  for sighting in @sightings {
-    center = sighting.center
-    previous = path.last() else center
-    path.push(Point {
-      x: nearest_lap(center.x, previous.x, F64(@grid.width)),
-      y: nearest_lap(center.y, previous.y, F64(@grid.height)),
-    })
-  }
+pub fn Track.path(self) -> List<Point> { @unwrapped }
 
-  path
+// How it moved in its last steps, or in all of them if it has fewer. It takes two sightings to
+// move.
+internal fn Track.motion(self, steps: Int) -> Motion? {
+  require steps >= 1
+
+  claim (result is none) == (@sightings.size == 1)
+  claim if result is some(motion) { motion.steps == min(steps, @sightings.size - 1) }
+
+  last = @unwrapped.size - 1
+  if last == 0 { return none }
+  used = min(steps, last)
+  Motion.between(@unwrapped[last - used], @unwrapped[last], used)
+}
+
+fn unwrapped_center(sighting: Creature, previous: Point, grid: Grid) -> Point {
+  Point {
+    x: nearest_lap(sighting.center.x, previous.x, F64(grid.width)),
+    y: nearest_lap(sighting.center.y, previous.y, F64(grid.height)),
+  }
 }
 
 // Adds as many whole laps to a position as bring it nearest to the previous one.

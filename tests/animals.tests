@@ -1,5 +1,5 @@
 // Follows animals on a 20 by 10 field that has no rules, so that only painting changes it.
-import creatures { AnimalEvent, Change, Field, Physics, Point, Problem, World }
+import creatures { AnimalEvent, Change, Field, Motion, Physics, Point, Problem, World }
 
 // The top row, where "#" is 1 and "5" is a half. All else is empty.
 fn top_row(marks: Str) -> Field {
@@ -137,6 +137,7 @@ test "a question about an animal that never was is refused" {
   expect world.animals.children_of(99) fails :no_such_animal(99)
   expect world.animals.ancestors_of(99) fails :no_such_animal(99)
   expect world.animals.descendants_of(99) fails :no_such_animal(99)
+  expect world.animals.motion_of(99) fails :no_such_animal(99)
 }
 
 fn split_and_merge(edit world: World) {
@@ -171,4 +172,60 @@ test "a family can be thousands of generations deep" {
   for _ in 0..2000 { split_and_merge(edit world) }
   expect world.animals.ancestors_of(6000) == List.filled_by(6000, id => Int(id))
   expect world.animals.descendants_of(0) == List.filled_by(6000, id => id + 1)
+}
+
+// Three cells by three, with its top left corner here.
+fn block_at(left: Int, top: Int) -> Field {
+  var field = Field.new(20, 10)
+  for cell in 0..9 { field.set(left + cell % 3, top + cell / 3, 1.0) }
+  field
+}
+
+test "motion is measured along the path, across the edge" {
+  var world = world_of(block_at(17, 4))
+  expect world.animals.motion_of(0) is none
+
+  for moves in 1..=4 {
+    step_and_repaint(edit world, block_at(17 + moves, 4 - moves))
+  }
+
+  expect world.animals.track_of(0).path().last() == Point { x: 22.0, y: 1.0 }
+  expect world.animals.motion_of(0) == Motion {
+    steps: 4,
+    velocity: Point { x: 1.0, y: -1.0 },
+    speed: F64(2).sqrt(),
+    heading: 315.0,
+  }
+
+  for _ in 0..4 { world.step() }
+  expect world.animals.motion_of(0, 4)
+    == Motion { steps: 4, velocity: Point { x: 0.0, y: 0.0 }, speed: 0.0, heading: none }
+  expect world.animals.motion_of(0)?.velocity == Point { x: 0.5, y: -0.5 }
+
+  for _ in 0..4 { world.step() }
+  expect world.animals.motion_of(0)?.velocity == Point { x: 0.2, y: -0.2 }
+  expect world.animals.motion_of(0, Int.max_value())?.steps == 12
+}
+
+test "a heading goes clockwise from the right, and outlasts its animal" {
+  (x, y, heading) = each((1, 0, 0.0), (0, 1, 90.0), (-1, 0, 180.0), (0, -1, 270.0))
+  var world = world_of(block_at(0, 0))
+  step_and_repaint(edit world, block_at(x, y))
+  step_and_repaint(edit world, top_row(""))
+  expect world.animals.track_of(0).ended_at == 2
+  expect world.animals.motion_of(0, 2)?.heading == heading
+}
+
+test "motion agrees with the path even if a move is half of the way around" {
+  var world = world_of(top_row("###########"))
+  for marks in ["#.........##########", "###########", "#.........##########"] {
+    step_and_repaint(edit world, top_row(marks))
+    path = world.animals.track_of(0).path().last_items(2)
+    expect world.animals.motion_of(0, 1)?.velocity.x == path[1].x - path[0].x
+  }
+}
+
+test "motion over no steps is refused" {
+  world = world_of(top_row("######"))
+  expect world.animals.motion_of(0, each(0, -1)) fails :bad_steps
 }

@@ -1,5 +1,5 @@
 // Runs the package on a real creature, whose behavior is known from Lenia.
-import creatures { Field, Point, World }
+import creatures { Field, Point, Stamp, World }
 import creatures/orbium
 
 fn world_with_orbium(at: Point) -> World {
@@ -52,4 +52,28 @@ test "once it's cut, turned and placed, it lives on and heads the new way" {
   after = recent_travel(world)
   turn = (after.y.atan2(after.x) - before.y.atan2(before.x)).to_degrees().floor_mod(360.0)
   expect turn.is_near(degrees, 3.0)
+}
+
+fn wide_field_with(stamp: Stamp) -> Field {
+  var field = Field.new(64, 64)
+  stamp.place_on(edit field, Point { x: 20.0, y: 20.0 })
+  field
+}
+
+test "it's one animal, however many specks it sheds" {
+  set_time_limit(120s)
+  var world = World.new(orbium.physics(), wide_field_with(orbium.stamp()), threshold: 0.2)
+  run(edit world, 1000)
+  expect world.tracks.size > 100
+  expect world.animals.tracks.keys() == [0] and world.animals.track_of(0).sightings.size == 1001
+}
+
+test "its speed and heading are steady, and the heading turns with the stamp" {
+  set_time_limit(120s)
+  degrees = each(0.0, 90.0)
+  var world = World.new(orbium.physics(), wide_field_with(orbium.stamp().turned(degrees)))
+  run(edit world, 300)
+  motion = world.animals.motion_of(0, 100) else panic("it has moved")
+  expect 0.60 < motion.speed < 0.63
+  expect motion.heading is some(heading) and 67.0 < heading - degrees < 69.0
 }
