@@ -1,6 +1,7 @@
 // Checks a world against SPEC.md's own words, using only what a caller can see.
 import creatures {
-  Cause, Change, Creature, Event, Field, Grid, Id, Physics, Point, Ring, Rule, Stamp, Track, World,
+  AnimalEvent, Cause, Change, Creature, Event, Field, Grid, Id, Motion, Physics, Point, Ring, Rule,
+  Stamp, Track, World,
 }
 import random
 
@@ -14,44 +15,85 @@ type Model {
   next_id: Id = 0,
   events: List<Event> = [],
   sightings: Map<Id, List<Creature>> = Map(),
+  animals: AnimalModel,
 }
 
-fn Model.new(field: Field, threshold: F32, link: Int) -> Model {
-  var model = Model { field, threshold, link, owners: List<Id?>.filled(field.grid.size(), none) }
+type AnimalModel {
+  least_mass: F64,
+  owners: List<Id?>,
+  next_id: Id = 0,
+  events: List<AnimalEvent> = [],
+  sightings: Map<Id, List<Creature>> = Map(),
+  // Each is a parent and its child.
+  ties: List<(Id, Id)> = [],
+}
+
+fn Model.new(field: Field, threshold: F32, link: Int, least_mass: F64) -> Model {
+  owners = List<Id?>.filled(field.grid.size(), none)
+  var model = Model { field, threshold, link, owners, animals: AnimalModel { least_mass, owners } }
   model.move_to(field, :start)
   model
 }
 
 fn Model.move_to(edit self, field: Field, cause: Cause) {
-  blobs = blobs_in(field, @threshold, @link)
-  var ids = List<Id>()
-  for blob in ids_in(blobs) {
-    parents = partners(blob, blobs, @owners)
-    if parents is [parent] and partners(parent, @owners, blobs).size == 1 {
-      ids.push(parent)
-    } else {
-      ids.push(@next_id)
-      @next_id += 1
-    }
-  }
-
-  owners = blobs.map(blob => blob.map(number => ids[number]))
+  owners = matched(@owners, blobs_in(field, @threshold, @link), edit @next_id)
   for change in expected_changes(@owners, owners) {
     @events.push(Event { step: @steps, cause, change })
   }
 
   (@field, @owners) = (field, owners)
-  for id in ids {
-    seen = @measured(id)
-    edit track = @sightings.get_or_insert(id, [])
-    track.retain(earlier => earlier.step < seen.step)
-    track.push(seen)
+  for id in ids_in(owners) { add_sighting(edit @sightings, id, @measured(id)) }
+  @follow_animals(cause)
+}
+
+fn Model.follow_animals(edit self, cause: Cause) {
+  specks = ids_in(@owners).filter(id => @measured(id).mass < @animals.least_mass)
+  heavy = @owners.map(owner => if owner is some(id) and specks.has(id) { none } else { owner })
+  before = @animals.owners
+  after = matched(before, heavy, edit @animals.next_id)
+  for change in expected_changes(before, after) {
+    @animals.events.push(AnimalEvent { step: @steps, cause, change })
+  }
+
+  @animals.owners = after
+  for id in ids_in(after) {
+    add_sighting(edit @animals.sightings, id, @creature_of(id))
+    if before.has(id) { continue }
+    for parent in partners(id, after, before) { @animals.ties.push((parent, id)) }
   }
 }
 
+// Each cell's identity, given those of the last frame and this frame's blobs.
+fn matched(before: [Id?], blobs: [Id?], edit next_id: Id) -> List<Id?> {
+  var ids = Map<Id, Id>()
+  for blob in ids_in(blobs) {
+    parents = partners(blob, blobs, before)
+    if parents is [parent] and partners(parent, before, blobs).size == 1 {
+      ids[blob] = parent
+    } else {
+      ids[blob] = next_id
+      next_id += 1
+    }
+  }
+
+  blobs.map(blob => blob.map(number => ids[number]))
+}
+
+fn add_sighting(edit sightings: Map<Id, List<Creature>>, id: Id, seen: Creature) {
+  edit track = sightings.get_or_insert(id, [])
+  track.retain(earlier => earlier.step < seen.step)
+  track.push(seen)
+}
+
+fn Model.creature_of(self, animal: Id) -> Creature {
+  @measured(partners(animal, @animals.owners, @owners)[0])
+}
+
 fn Model.forget_history(edit self) {
-  @events = []
+  (@events, @animals.events, @animals.ties) = ([], [], [])
   @sightings = Map.of(ids_in(@owners), id => (id, List<Creature>.filled(1, @measured(id))))
+  living = ids_in(@animals.owners)
+  @animals.sightings = Map.of(living, id => (id, List<Creature>.filled(1, @creature_of(id))))
 }
 
 // A creature's cells, and those without a creature that it can reach in so many moves.
@@ -260,6 +302,74 @@ fn expect_agreement(world: World, model: Model) {
     expect_same_creatures(grid, track.sightings, model.sightings[id])
     expect_right_path(grid, track)
   }
+
+  expect_same_animals(world, model)
+}
+
+fn expect_same_animals(world: World, model: Model) {
+  (animals, expected) = (world.animals, model.animals)
+  expect animals.living == ids_in(expected.owners) and animals.events == expected.events
+  for id in animals.living { expect world.creature_of(id).id == model.creature_of(id).id }
+  for id in ids_in(model.owners) {
+    expect world.animal_of(id) == partners(id, model.owners, expected.owners).first()
+  }
+
+  expect animals.tracks.keys() == expected.sightings.keys().sorted()
+  for id in 0..=expected.next_id {
+    if not expected.sightings.has(id) {
+      expect animals.parents_of(id) fails :no_such_animal(_)
+      continue
+    }
+
+    track = animals.track_of(id)
+    expect track.id == id
+    expect track.ended_at == expected.events.first_where(event => event.change.ends(id))?.step
+    expect_same_creatures(model.field.grid, track.sightings, expected.sightings[id])
+    expect_right_path(model.field.grid, track)
+    for steps in [1, 3] {
+      expect_right_motion(animals.motion_of(id, steps), track.path(), steps)
+    }
+
+    (down, up) = (expected.ties, expected.ties.map(((parent, child)) => (child, parent)))
+    expect animals.parents_of(id) == tied_to([id], up)
+    expect animals.children_of(id) == tied_to([id], down)
+    expect animals.ancestors_of(id) == all_tied_to(id, up)
+    expect animals.descendants_of(id) == all_tied_to(id, down)
+  }
+
+  // With no specks, the two histories are the same.
+  if expected.least_mass == 0.0 {
+    expect animals.living == world.creatures.map(creature => creature.id)
+    expect animals.events.map(event => (event.step, event.cause, event.change))
+      == world.events.map(event => (event.step, event.cause, event.change))
+  }
+}
+
+fn tied_to(ids: [Id], ties: [(Id, Id)]) -> List<Id> {
+  Set.of(ties.filter(tie => ids.has(tie.0)).map(tie => tie.1)).keys().sorted()
+}
+
+fn all_tied_to(id: Id, ties: [(Id, Id)]) -> List<Id> {
+  var found = List<Id>()
+  while tied_to(found + [id], ties) != found { found = tied_to(found + [id], ties) }
+  found
+}
+
+fn expect_right_motion(found: Motion?, path: [Point], steps: Int) {
+  expect (found is none) == (path.size == 1)
+  motion = found else return
+  recent = path.last_items(steps + 1)
+  used = recent.size - 1
+  expect motion.steps == used
+  expect (motion.velocity.x * F64(used)).is_near(recent[used].x - recent[0].x, 1e-9)
+  expect (motion.velocity.y * F64(used)).is_near(recent[used].y - recent[0].y, 1e-9)
+  expect (motion.heading is none) == (recent[used] == recent[0])
+
+  // Going at that speed on that heading gives the velocity.
+  heading = motion.heading else 0.0
+  expect 0.0 <= heading < 360.0 and motion.speed >= 0.0
+  expect (motion.speed * heading.to_radians().cos()).is_near(motion.velocity.x, 1e-9)
+  expect (motion.speed * heading.to_radians().sin()).is_near(motion.velocity.y, 1e-9)
 }
 
 // The stamp has just what was taken, with the creature in one piece and the anchor at its center.
@@ -296,15 +406,17 @@ fn any_point(edit rng: random.Rng) -> Point {
 
 type Action = step | paint | cut | place | forget
 
-test "identities, events, masses, centers and tracks follow from the cells" (seed: u32) {
+test "identities, events, masses, centers, tracks and animals follow from the cells" (seed: u32) {
   var rng = random.new(seed)
   start = scribbled(Field.new(1 + rng.below(12), 1 + rng.below(9), 1 + rng.below(3)), edit rng)
   rule = Rule { ring: Ring { radius: 2.0 }, growth: :bell(0.2, 0.05) }
   physics = Physics.new([rule, Rule { ..rule, target: start.channels() - 1 }], 0.2)
   threshold = rng.choice([F32(0), 0.25, 0.5, 0.5, 0.875]) else panic("there's a choice")
   link = rng.choice([1, 1, 1, 2, 2, 3, 4, 100]) else panic("there's a choice")
+  least_mass = rng.choice([0.0, 0.5, 1.0, 1.0, 2.0, 4.0]) else panic("there's a choice")
 
-  var world = World.new(physics, start, threshold, link), model = Model.new(start, threshold, link)
+  var world = World.new(physics, start, threshold, link, least_mass)
+  var model = Model.new(start, threshold, link, least_mass)
   expect_agreement(world, model)
   var held = Stamp.of(scribbled(Field.new(3, 2, start.channels()), edit rng))
   for _ in 0..45 {
