@@ -1,5 +1,5 @@
 // Sets one glider going, turns a copy of it around to meet it, and tells what comes of that.
-import creatures { Field, Point, World }
+import creatures { Field, Motion, Point, World }
 import creatures/orbium
 
 const shades = " .:-=+*#%@"
@@ -17,10 +17,10 @@ fn main() {
     draw(world)
   }
 
-  Console.print("Events")
+  Console.print("Creatures' events")
   for event in world.events { Console.print("  {event}") }
 
-  Console.print("Tracks")
+  Console.print("Creatures' tracks")
   for id, track in world.tracks {
     path = track.path()
     (first, last) = (path[0], path[path.size - 1])
@@ -28,6 +28,22 @@ fn main() {
       "  {id} was seen for {path.size.with_noun("step", "steps")}, from {place(first)} to {place(last)}"
     )
   }
+
+  Console.print("Animals' events, which leave out the specks")
+  for event in world.animals.events { Console.print("  {event}") }
+
+  Console.print("Animals")
+  for id, _ in world.animals.tracks {
+    Console.print(
+      "  {id} has ancestors {world.animals.ancestors_of(id)}, and {travel(world.animals.motion_of(id))}"
+    )
+  }
+}
+
+fn travel(found: Motion?) -> Text {
+  motion = found else return "was seen just once"
+  heading = motion.heading else return "was last standing still"
+  "was last going {motion.speed.to_fixed(2)} cells a step, heading {heading.to_fixed(0)} degrees"
 }
 
 fn run(edit world: World, steps: Int) {
@@ -52,8 +68,9 @@ fn draw(world: World) {
 
   Console.print(border)
   for creature in world.creatures {
+    kind = if world.animal_of(creature.id) is some(id) { "animal {id}" } else { "a speck" }
     Console.print(
-      "  {creature.id} is at {place(creature.center)}, with mass {creature.mass.to_fixed(1)}"
+      "  {creature.id} is {kind} at {place(creature.center)}, with mass {creature.mass.to_fixed(1)}"
     )
   }
 

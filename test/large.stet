@@ -1,4 +1,5 @@
-// Runs the shapes that would be slowest, or go deepest, on a grid of a million cells.
+// Runs the shapes that would be slowest, or go deepest, on a grid of a million cells, and the
+// widest, deepest and longest histories of animals.
 import creatures { Field, Physics, World }
 
 const side = 1024
@@ -19,6 +20,13 @@ fn check(holds: Bool, what: Str) {
 }
 
 fn main() {
+  try_shapes()
+  try_wide_family()
+  try_deep_family()
+  try_long_track()
+}
+
+fn try_shapes() {
   var world = World.new(Physics.new([]), painted((_, _) => true))
   check(
     world.creatures.map(creature => creature.area) == [side * side],
@@ -49,4 +57,47 @@ fn main() {
   check(world.field().mass() == 0.0, "cutting it out leaves nothing")
   world.place(stamp, creature.center)
   check(world.field() == helix, "it can be put back")
+}
+
+fn try_wide_family() {
+  full = painted((_, _) => true)
+  var world = World.new(Physics.new([]), full, least_mass: 1.0)
+  world.replace_field(painted((x, y) => x % 4 == 0 and y % 4 == 0))
+  check(
+    world.creatures.all(creature => (world.animal_of(creature.id) catch _ { none }) == creature.id),
+    "each of a crowd is an animal",
+  )
+
+  world.replace_field(full)
+  check(world.animals.parents_of(65_537).size == 65_536, "the crowd merges into one")
+  check(world.animals.descendants_of(0).size == 65_537, "they all descend from the first")
+}
+
+fn bar(gap: F32) -> Field {
+  Field.from_rows([[[1.0, 1.0, 1.0, gap, 1.0, 1.0, 1.0, 0.0]]])
+}
+
+fn try_deep_family() {
+  var world = World.new(Physics.new([]), bar(1.0), link: 1, least_mass: 3.0)
+  for _ in 0..200_000 {
+    world.replace_field(bar(0.0))
+    world.replace_field(bar(1.0))
+  }
+
+  began = Clock.monotonic()
+  check(world.animals.ancestors_of(6000).size == 6000, "an early animal has all its ancestors")
+  check(Clock.monotonic() - began < 1s, "they're found within a second")
+  check(world.animals.ancestors_of(600_000).size == 600_000, "the last has all its ancestors")
+}
+
+// This would take many minutes if each answer went over the whole track.
+fn try_long_track() {
+  var world = World.new(Physics.new([]), bar(1.0), least_mass: 3.0)
+  began = Clock.monotonic()
+  for _ in 0..500_000 {
+    world.step()
+    check(world.animals.motion_of(0)?.speed == 0.0, "it stays still")
+  }
+
+  check(Clock.monotonic() - began < 60s, "its motion can be asked for at every step")
 }
