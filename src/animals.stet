@@ -1,12 +1,16 @@
 // Follows the creatures that are heavy enough to be animals, as if the specks weren't there.
+import ./blobs { Blobs }
 import ./creature { Creature }
 import ./family { Family }
+import ./frame { Roster, are_the_changes, names_only_movers, passes_on_identities }
 import ./grid { Grid }
-import ./lineage { Cause, Change, Id, Links, are_issued }
+import ./lineage { Cause, Change, Id, Links, are_issued, has_no_repeat }
 import ./motion { Motion }
 import ./problem { AnimalProblem }
 import ./selection { Selection }
-import ./track { Track, restart_tracks, update_tracks }
+import ./track {
+  Track, agrees_with, are_in_order, has_tracked, restart_tracks, tracks_keep_up, update_tracks,
+}
 
 // Like an Event, but the identities in its change are animals'.
 pub data AnimalEvent { step: Int, cause: Cause, change: Change }
@@ -33,9 +37,24 @@ pub type Animals {
   internal readonly next_id: Id = 0,
 }
   claim @living.size == @heavy.blobs.size and are_issued(@living, @next_id)
+  // A track is open exactly while its animal lives.
+  claim are_in_order(@tracks) and every id in @living { @tracks.has(id) }
+  claim every id, track in @tracks {
+    track.id == id and id < @next_id and (track.ended_at is none) == @living.has(id)
+  }
+  // The log and the tracks tell one story.
+  claim every id, track in @tracks {
+    if track.ended_at is some(step) {
+      any event in @events { event.step == step and event.change.ends(id) }
+    }
+  }
+  claim every event in @events { agrees_with(event.change, event.step, @tracks) }
 
 // As they are before a world's first frame.
 internal fn Animals.new(least_mass: F64) -> Animals {
+  claim identical(result.least_mass, least_mass) and result.next_id == 0
+  claim result.heavy.places.size == 0 and result.tracks.size == 0 and result.events.size == 0
+
   Animals { least_mass, heavy: Selection.of([]) }
 }
 
@@ -86,20 +105,139 @@ internal fn Animals.move_to(
   step: Int,
   cause: Cause,
 ) {
+  proved require @heavy.places.size == links.before.members.size
+  proved require creatures.size == links.after.members.size
+  proved require every creature in creatures { creature.step == step }
+  proved require every id in @living { 0 <= step - @tracks[id].latest().step <= 1 }
+  proved require every _, track in @tracks { track.grid == grid }
+
+  claim @are_up_to_date(creatures, grid)
+  claim @follow_on(old self, links.before, links.after, step, cause)
+  claim @have_tracked(old self, creatures, grid, step)
+  claim if (old @living).size == 0 and (old @events).size == 0 { @are_just_born(step, cause) }
+
   heavy = Selection.of(creatures.map(creature => creature.mass >= @least_mass))
   succession = lineage.follow(links.among(@heavy, heavy), @living, @next_id)
-  for change in succession.changes {
-    @family.record(change)
-    @events.push(AnimalEvent { step, cause, change })
+
+  // With no earlier animal, whatever begins one is its birth.
+  prove every change in succession.changes { (old @living).size > 0 or change is :born(_) } by {
+    if change is :merged(parents, _) { prove parents.size >= 2 and change.ends(parents[0]) }
   }
 
+  log(edit @events, succession.changes, step, cause)
+  for change in succession.changes { @family.record(change) }
   sightings = heavy.blobs.map(blob => creatures[blob])
   update_tracks(edit @tracks, @living, succession.ids, sightings, grid, step)
   (@living, @heavy, @next_id) = (succession.ids, heavy, succession.next_id)
+
+  // These shorten the search for why the log and the tracks still agree.
+  spec logged = (old @events).size
+  prove every id in old @living {
+    @living.has(id) or any i in logged..@events.size { @events[i].change.ends(id) }
+  }
+
+  prove every i in logged..@events.size {
+    names_only_movers(@events[i].change, old @living, @living)
+  }
+
+  proof tracks_keep_up(old @tracks, @tracks, old @living, @living, sightings, grid, step)
+  prove every i in 0..logged { agrees_with(@events[i].change, @events[i].step, @tracks) }
+  prove every i in logged..@events.size { agrees_with(@events[i].change, @events[i].step, @tracks) }
+}
+
+fn log(edit events: List<AnimalEvent>, changes: [Change], step: Int, cause: Cause) {
+  claim has_logged(old events, events, step, cause)
+  claim changes_since(old events, events) == changes
+
+  for change in changes { events.push(AnimalEvent { step, cause, change }) }
 }
 
 internal fn Animals.forget_history(edit self) {
+  claim @have_forgotten(old self)
+
   @events = []
   @family = Family.new()
   restart_tracks(edit @tracks)
+}
+
+// Each creature that's heavy enough is exactly one living animal, and is that animal's latest
+// sighting. No speck is any.
+internal spec fn Animals.are_up_to_date(self, creatures: [Creature], grid: Grid) -> Bool {
+  @heavy.places.size == creatures.size
+    and (every blob, creature in creatures {
+      (@heavy.places[blob] is not none) == (creature.mass >= @least_mass)
+    })
+    and (every place, id in @living {
+      @tracks.get(id) is some(track) and identical(track.latest(), creatures[@heavy.blobs[place]])
+    })
+    and every _, track in @tracks { track.grid == grid }
+}
+
+// The creatures' rules for identities and events hold, of the two frames without their specks.
+internal spec fn Animals.follow_on(
+  self,
+  earlier: Animals,
+  before: Blobs,
+  after: Blobs,
+  step: Int,
+  cause: Cause,
+) -> Bool {
+  identical(@least_mass, earlier.least_mass)
+    and passes_on_identities(earlier.roster(before), @roster(after))
+    and has_logged(earlier.events, @events, step, cause)
+    and are_the_changes(
+      changes_since(earlier.events, @events),
+      earlier.roster(before),
+      @roster(after),
+    )
+}
+
+spec fn Animals.roster(self, blobs: Blobs) -> Roster {
+  Roster { blobs: @heavy.applied_to(blobs), ids: @living, next_id: @next_id }
+}
+
+internal spec fn Animals.have_tracked(
+  self,
+  earlier: Animals,
+  creatures: [Creature],
+  grid: Grid,
+  step: Int,
+) -> Bool {
+  @heavy.places.size == creatures.size
+    and has_tracked(
+      earlier.tracks,
+      @tracks,
+      @living,
+      @heavy.blobs.map(blob => creatures[blob]),
+      grid,
+      step,
+    )
+}
+
+// The events are the births of the living, once each.
+internal spec fn Animals.are_just_born(self, step: Int, cause: Cause) -> Bool {
+  has_logged([], @events, step, cause)
+    and (every id in @living {
+      any event in @events { event.change == :born(id) }
+    })
+    and (every event in @events { event.change is :born(id) and @living.has(id) })
+    and has_no_repeat(changes_since([], @events))
+}
+
+// The same animals are living, and nothing else is known of them but their latest sightings.
+internal spec fn Animals.have_forgotten(self, earlier: Animals) -> Bool {
+  identical(self, Animals { ..earlier, tracks: @tracks, events: [], family: @family })
+    and every id, track in @tracks {
+      earlier.tracks.get(id) is some(was) and track.begins_with(id, was.latest(), was.grid)
+    }
+}
+
+// The earlier events are still there, and any later ones have this step and cause.
+spec fn has_logged(before: [AnimalEvent], after: [AnimalEvent], step: Int, cause: Cause) -> Bool {
+  before.is_prefix_of(after)
+    and every event in after[before.size..] { event.step == step and event.cause == cause }
+}
+
+spec fn changes_since(before: [AnimalEvent], after: [AnimalEvent]) -> [Change] {
+  after[min(before.size, after.size)..].map(event => event.change)
 }

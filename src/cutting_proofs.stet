@@ -43,7 +43,8 @@ pub proof fn is_harmless(before: Frame, id: Id, after: Frame, changes: [Change])
   require before.ids.has(id), before.link == after.link
   require identical(before.threshold, after.threshold), before.threshold >= 0.0
   require has_only_lost(before, id, after.field), has_only_emptied(before.field, after.field)
-  require passes_on_identities(before, after), are_the_changes(changes, before, after)
+  require passes_on_identities(before.roster(), after.roster())
+  require are_the_changes(changes, before.roster(), after.roster())
 
   claim others_live_on(before, id, after)
   claim changes.size > 0 and every change in changes { change == :died(id) }

@@ -33,6 +33,7 @@ pub fn Frame.first(take field: Field, threshold: F32, link: Size) -> (Frame, Lis
   claim every id in result.0.ids { result.1.has(:born(id)) }
   claim every change in result.1 { change is :born(id) and result.0.ids.has(id) }
   claim has_no_repeat(result.1)
+  claim result.2.before.members.size == 0 and identical(result.2.after, result.0.blobs)
 
   nothing = Blobs { owners: List<Size?>.filled(field.grid.size(), none), members: [] }
   found = blobs.find(field, threshold, link)
@@ -64,8 +65,9 @@ pub fn Frame.move_to(edit self, take field: Field) -> (List<Change>, Links) {
   claim identical(@field, old field)
     and identical(@threshold, old @threshold)
     and @link == old @link
-  claim passes_on_identities(old self, self)
-  claim are_the_changes(result.0, old self, self)
+  claim passes_on_identities((old self).roster(), @roster())
+  claim are_the_changes(result.0, (old self).roster(), @roster())
+  claim identical(result.1.before, old @blobs) and identical(result.1.after, @blobs)
 
   found = blobs.find(field, @threshold, @link)
   links = Links.between(@blobs, found)
@@ -82,8 +84,13 @@ pub fn Frame.move_to(edit self, take field: Field) -> (List<Change>, Links) {
   (succession.changes, links)
 }
 
+// Who's who in a frame: its creatures, or else just its animals. The same rules hold for both.
+pub spec data Roster { blobs: Blobs, ids: List<Id>, next_id: Id }
+
+pub spec fn Frame.roster(self) -> Roster { Roster { blobs: @blobs, ids: @ids, next_id: @next_id } }
+
 // An identity is kept exactly through a one-to-one overlap. Any other has never been used before.
-pub spec fn passes_on_identities(before: Frame, after: Frame) -> Bool {
+pub spec fn passes_on_identities(before: Roster, after: Roster) -> Bool {
   (every a, id in before.ids {
     every b, new_id in after.ids {
       (new_id == id) == is_one_to_one(before.blobs, a, after.blobs, b)
@@ -96,7 +103,7 @@ pub spec fn passes_on_identities(before: Frame, after: Frame) -> Bool {
 
 // Just those who come or go are named as coming or going, and each change really happened. Every
 // split and merger is there, and nothing is there twice.
-pub spec fn are_the_changes(changes: [Change], before: Frame, after: Frame) -> Bool {
+pub spec fn are_the_changes(changes: [Change], before: Roster, after: Roster) -> Bool {
   (every id in before.ids {
     after.ids.has(id) != (any change in changes { change.ends(id) })
   })

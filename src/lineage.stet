@@ -79,6 +79,8 @@ pub fn Links.among(self, earlier: Selection, later: Selection) -> Links {
   claim identical(result.before, earlier.applied_to(@before))
   claim identical(result.after, later.applied_to(@after))
 
+  proof overlaps_survive(@before, earlier, @after, later)
+  proof overlaps_survive(@after, later, @before, earlier)
   Links {
     successors: narrowed(@successors, earlier, later),
     predecessors: narrowed(@predecessors, later, earlier),
@@ -88,7 +90,14 @@ pub fn Links.among(self, earlier: Selection, later: Selection) -> Links {
 }
 
 fn narrowed(links: [List<Size>], from: Selection, to: Selection) -> List<List<Size>> {
-  from.blobs.map(blob => links[blob].filter_map(other => to.places[other]))
+  proved require links.size == from.places.size and are_links(links, to.places.size)
+
+  claim result.size == from.blobs.size and are_links(result, to.blobs.size)
+  claim every a, linked in result {
+    every b, blob in to.blobs { linked.has(b) == links[from.blobs[a]].has(blob) }
+  }
+
+  from.blobs.map(blob => to.places_of(links[blob]))
 }
 
 // `ids` has the identity of each of the later frame's blobs.

@@ -210,3 +210,13 @@ proof fn linked_change_has_happened(
 
   claim has_happened(change, before, ids, after, new_ids)
 }
+
+// Two chosen blobs overlap just as they did with the others there.
+proof fn overlaps_survive(frame: Blobs, chosen: Selection, other: Blobs, other_chosen: Selection) {
+  claim every a, blob in chosen.blobs {
+    every b, other_blob in other_chosen.blobs {
+      overlaps(chosen.applied_to(frame), a, other_chosen.applied_to(other), b)
+        == overlaps(frame, blob, other, other_blob)
+    }
+  }
+}

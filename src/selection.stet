@@ -8,9 +8,7 @@ pub type Selection { pub readonly blobs: List<Size>, pub readonly places: List<S
   claim every blob, found in @places {
     if found is some(place) { place < @blobs.size and @blobs[place] == blob }
   }
-  claim every i in 0..@blobs.size {
-    every j in 0..i { @blobs[j] < @blobs[i] }
-  }
+  claim are_rising(@blobs)
 
 pub fn Selection.of(is_chosen: [Bool]) -> Selection {
   claim result.places.size == is_chosen.size
@@ -24,6 +22,22 @@ pub fn Selection.of(is_chosen: [Bool]) -> Selection {
   }
 
   Selection { blobs: chosen, places }
+}
+
+// The places of those of these blobs that were chosen.
+pub fn Selection.places_of(self, blobs: [Size]) -> List<Size> {
+  proved require are_rising(blobs) and every blob in blobs { blob < @places.size }
+
+  claim are_rising(result) and every place in result { place < @blobs.size }
+  claim every place, blob in @blobs { result.has(place) == blobs.has(blob) }
+
+  blobs.filter_map(blob => @places[blob])
+}
+
+spec fn are_rising(numbers: [Size]) -> Bool {
+  every i in 0..numbers.size {
+    every j in 0..i { numbers[j] < numbers[i] }
+  }
 }
 
 // The frame as it would be if the other blobs' cells were empty.

@@ -1,7 +1,8 @@
 // One creature's life, or one animal's, step by step.
 import ./creature { Creature }
+import ./frame { names_only_movers }
 import ./grid { Grid, Point }
-import ./lineage { Id, all_differ }
+import ./lineage { Change, Id, all_differ }
 import ./motion { Motion }
 
 pub type Track {
@@ -161,6 +162,16 @@ internal spec fn are_in_order(tracks: Map<Id, Track>) -> Bool {
   }
 }
 
+// Each one that the change names has a track, which ends or begins at that step.
+internal spec fn agrees_with(change: Change, step: Int, tracks: Map<Id, Track>) -> Bool {
+  every id: Id {
+    (if change.ends(id) { tracks.get(id) is some(track) and track.ended_at == step })
+      and (if change.begins(id) {
+        tracks.get(id) is some(track) and track.sightings[0].step == step
+      })
+  }
+}
+
 // Each identity carries on its track or begins one. Any other track ends now, unless it had ended.
 internal spec fn has_tracked(
   before: Map<Id, Track>,
@@ -204,7 +215,7 @@ spec fn Track.carries_on(self, earlier: Track, sighting: Creature) -> Bool {
     }
 }
 
-spec fn Track.begins_with(self, id: Id, sighting: Creature, grid: Grid) -> Bool {
+internal spec fn Track.begins_with(self, id: Id, sighting: Creature, grid: Grid) -> Bool {
   @id == id
     and @grid == grid
     and @ended_at is none
@@ -217,4 +228,39 @@ spec fn Track.is_end_of(self, earlier: Track, step: Int) -> Bool {
     and @grid == earlier.grid
     and @ended_at == step
     and identical(@sightings, earlier.sightings)
+}
+
+// Bringing the tracks up to date keeps them in agreement with the old events, and with the new.
+internal proof fn tracks_keep_up(
+  before: Map<Id, Track>,
+  after: Map<Id, Track>,
+  earlier: [Id],
+  ids: [Id],
+  creatures: [Creature],
+  grid: Grid,
+  step: Int,
+) {
+  require has_tracked(before, after, ids, creatures, grid, step)
+  require every id: Id {
+    earlier.has(id) == (before.get(id) is some(track) and track.ended_at is none)
+  }
+
+  require every id in ids { earlier.has(id) or not before.has(id) }
+  require every creature in creatures { creature.step == step }
+
+  claim every change: Change {
+    every at: Int {
+      if agrees_with(change, at, before) { agrees_with(change, at, after) }
+    }
+  }
+
+  claim every change: Change {
+    if names_only_movers(change, earlier, ids) { agrees_with(change, step, after) }
+  }
+
+  claim every id, track in after {
+    if track.ended_at is some(at) {
+      before.get(id)?.ended_at == at or (at == step and earlier.has(id) and not ids.has(id))
+    }
+  }
 }

@@ -9,7 +9,9 @@ import ./lineage { Cause, Change, Id, has_no_repeat }
 import ./physics { Physics }
 import ./problem { AnimalProblem, Problem }
 import ./stamp { Stamp }
-import ./track { Track, are_in_order, has_tracked, restart_tracks, update_tracks }
+import ./track {
+  Track, agrees_with, are_in_order, has_tracked, restart_tracks, tracks_keep_up, update_tracks,
+}
 
 // Enough for the soft edge of a creature whose ring has a radius of a dozen cells or so.
 const default_margin = 3
@@ -61,28 +63,17 @@ pub type World {
       any event in @events { event.step == step and event.change.ends(id) }
     }
   }
-  claim every event in @events { agrees_with(event, @tracks) }
+  claim every event in @events { agrees_with(event.change, event.step, @tracks) }
   claim every at, event in @events {
     event.step <= @steps and (at == 0 or @events[at - 1].step <= event.step)
   }
+  claim @animals.are_up_to_date(@creatures, @frame.field.grid)
   // A method that's added later can't change the creatures without the events either.
   claim every pub method except [forget_history] {
     identical(self, old self)
       or has_moved_on(old self, self, :growth)
       or has_moved_on(old self, self, :by_hand)
   }
-
-// Each creature that the event names has a track, which ends or begins at its step.
-spec fn agrees_with(event: Event, tracks: Map<Id, Track>) -> Bool {
-  every id: Id {
-    (if event.change.ends(id) {
-      tracks.get(id) is some(track) and track.ended_at == event.step
-    })
-      and (if event.change.begins(id) {
-        tracks.get(id) is some(track) and track.sightings[0].step == event.step
-      })
-  }
-}
 
 // A cell belongs to a creature if its channels add up to more than the threshold. Two such cells
 // belong together if they're at most `link` columns and rows apart. With a link of 1 they have to
@@ -106,6 +97,7 @@ pub fn World.new(
     identical(result.field(), old field)
       and identical(result.physics, old physics)
       and identical(result.frame.threshold, threshold)
+      and identical(result.animals.least_mass, least_mass)
       and result.steps == 0
   }
 
@@ -133,6 +125,7 @@ pub fn World.new(
   }
 
   claim if succeeds { has_no_repeat(changes_since([], result.events)) }
+  claim if succeeds { result.animals.are_just_born(0, :start) }
 
   // Below 0, empty cells would make a creature that has no mass, and so no center.
   if not (threshold.is_finite() and threshold >= 0.0) { fail :bad_threshold }
@@ -170,12 +163,34 @@ pub fn World.creature_at(self, x: Int, y: Int) -> Id? {
 
 // A living creature's animal, or none if it's a speck.
 pub fn World.animal_of(self, creature: Id) -> Id? fails Problem {
+  claim succeeds == @creatures.any(each => each.id == creature)
+  claim every each in @creatures {
+    if succeeds and each.id == creature {
+      (result is not none) == (each.mass >= @animals.least_mass)
+    }
+  }
+
+  // It's the one living animal whose present creature this is.
+  claim if succeeds and result is some(animal) { @animals.living.has(animal) }
+  claim every animal in @animals.living {
+    if succeeds {
+      (result == animal) == (@animals.tracks[animal].latest().id == creature)
+    }
+  }
+
   blob = @frame.ids.find(creature) else fail :no_such_creature(creature)
   @animals.living[try @animals.heavy.places[blob]]
 }
 
 // The creature that a living animal is now. That creature's `id` is the one to cut or copy it by.
 pub fn World.creature_of(self, animal: Id) -> Creature fails AnimalProblem {
+  claim succeeds == @animals.living.has(animal)
+  claim if succeeds { identical(result, @animals.tracks[animal].latest()) }
+  claim if succeeds {
+    result.mass >= @animals.least_mass
+      and any creature in @creatures { identical(creature, result) }
+  }
+
   place = @animals.living.find(animal) else fail :no_living_animal(animal)
   @creatures[@animals.heavy.blobs[place]]
 }
@@ -284,21 +299,24 @@ fn World.move_to(edit self, take field: Field, cause: Cause) {
     names_only_movers(@events[i].change, old @frame.ids, @frame.ids)
   }
 
-  prove every id in old @frame.ids {
-    @frame.ids.has(id) or (@tracks.get(id) is some(track) and track.ended_at == @steps)
+  proof tracks_keep_up(
+    old @tracks,
+    @tracks,
+    earlier,
+    @frame.ids,
+    @creatures,
+    @frame.field.grid,
+    @steps,
+  )
+  prove every i in 0..logged { agrees_with(@events[i].change, @events[i].step, @tracks) }
+  prove every i in logged..@events.size { agrees_with(@events[i].change, @events[i].step, @tracks) }
+  prove every id, track in @tracks {
+    if track.ended_at is some(step) {
+      any event in @events { event.step == step and event.change.ends(id) }
+    }
+  } by {
+    cases (old @frame.ids).has(id)
   }
-
-  prove every creature in @creatures {
-    (old @frame.ids).has(creature.id) or not (old @tracks).has(creature.id)
-  }
-
-  prove every creature in @creatures {
-    (old @frame.ids).has(creature.id)
-      or (@tracks.get(creature.id) is some(track) and track.sightings[0].step == @steps)
-  }
-
-  prove every i in 0..logged { agrees_with(@events[i], @tracks) }
-  prove every i in logged..@events.size { agrees_with(@events[i], @tracks) }
 }
 
 // All that happens to a world when its field changes.
@@ -308,12 +326,22 @@ spec fn has_moved_on(before: World, after: World, cause: Cause) -> Bool {
     and identical(after.frame.threshold, before.frame.threshold)
     and after.frame.field.grid == before.frame.field.grid
     and after.frame.link == before.frame.link
-    and passes_on_identities(before.frame, after.frame)
+    and passes_on_identities(before.frame.roster(), after.frame.roster())
     and has_logged(before.events, after.events, after.steps, cause)
-    and are_the_changes(changes_since(before.events, after.events), before.frame, after.frame)
+    and are_the_changes(
+      changes_since(before.events, after.events),
+      before.frame.roster(),
+      after.frame.roster(),
+    )
     and has_tracked(
       before.tracks, after.tracks, after.frame.ids, after.creatures, after.frame.field.grid,
       after.steps,
+    )
+    and after.animals.follow_on(
+      before.animals, before.frame.blobs, after.frame.blobs, after.steps, cause,
+    )
+    and after.animals.have_tracked(
+      before.animals, after.creatures, after.frame.field.grid, after.steps,
     )
 }
 
@@ -359,6 +387,7 @@ spec fn are_measured(creatures: [Creature], frame: Frame, step: Int) -> Bool {
 pub fn World.forget_history(edit self) {
   claim identical(self, World { ..old self, events: [], tracks: @tracks, animals: @animals })
   claim every _, track in @tracks { track.ended_at is none and track.sightings.size == 1 }
+  claim @animals.have_forgotten(old @animals)
 
   @events = []
   restart_tracks(edit @tracks)
