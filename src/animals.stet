@@ -1,10 +1,12 @@
 // Follows the creatures that are heavy enough to be animals, as if the specks weren't there.
 import ./blobs { Blobs }
 import ./creature { Creature }
-import ./family { Family }
-import ./frame { Roster, are_the_changes, names_only_movers, passes_on_identities }
+import ./family { Family, are_rising, goes_forward }
+import ./frame {
+  Roster, are_the_changes, changes_tie_overlaps, names_only_movers, passes_on_identities,
+}
 import ./grid { Grid }
-import ./lineage { Cause, Change, Id, Links, are_issued, has_no_repeat }
+import ./lineage { Cause, Change, Id, Links, are_issued, has_no_repeat, overlaps }
 import ./motion { Motion }
 import ./problem { AnimalProblem }
 import ./selection { Selection }
@@ -49,6 +51,15 @@ pub type Animals {
     }
   }
   claim every event in @events { agrees_with(event.change, event.step, @tracks) }
+  // The family agrees with the events.
+  claim every parent: Id {
+    every child: Id { @family.has_tie(parent, child) == @is_parent(parent, child) }
+  }
+
+// Whether one event is both the end of the parent and the beginning of the child.
+spec fn Animals.is_parent(self, parent: Id, child: Id) -> Bool {
+  any event in @events { event.change.ends(parent) and event.change.begins(child) }
+}
 
 // As they are before a world's first frame.
 internal fn Animals.new(least_mass: F64) -> Animals {
@@ -60,6 +71,9 @@ internal fn Animals.new(least_mass: F64) -> Animals {
 
 // The track of an animal, living or dead.
 pub fn Animals.track_of(self, id: Id) -> read Track fails AnimalProblem {
+  claim succeeds == @tracks.has(id)
+  claim if succeeds { identical(result, @tracks[id]) }
+
   @check_known(id)
   @tracks[id]
 }
@@ -67,27 +81,72 @@ pub fn Animals.track_of(self, id: Id) -> read Track fails AnimalProblem {
 // The animals that it overlapped in the frame before it began. This list and the next three are in
 // rising order, with no repeats.
 pub fn Animals.parents_of(self, id: Id) -> List<Id> fails AnimalProblem {
+  claim succeeds == @tracks.has(id)
+  claim if succeeds {
+    are_rising(result) and every other: Id { result.has(other) == @is_parent(other, id) }
+  }
+
   @check_known(id)
   @family.parents_of(id)
 }
 
 pub fn Animals.children_of(self, id: Id) -> List<Id> fails AnimalProblem {
+  claim succeeds == @tracks.has(id)
+  claim if succeeds {
+    are_rising(result) and every other: Id { result.has(other) == @is_parent(id, other) }
+  }
+
   @check_known(id)
   @family.children_of(id)
 }
 
 pub fn Animals.ancestors_of(self, id: Id) -> List<Id> fails AnimalProblem {
+  claim succeeds == @tracks.has(id)
+  claim if succeeds {
+    are_rising(result) and every other: Id {
+      result.has(other)
+        == (@is_parent(other, id) or any ancestor in result { @is_parent(other, ancestor) })
+    }
+  }
+
+  // No animal is its own ancestor, and each can be asked about in turn.
+  claim if succeeds {
+    every ancestor in result { ancestor < id and @tracks.has(ancestor) }
+  }
+
   @check_known(id)
   @family.ancestors_of(id)
 }
 
 pub fn Animals.descendants_of(self, id: Id) -> List<Id> fails AnimalProblem {
+  claim succeeds == @tracks.has(id)
+  claim if succeeds {
+    are_rising(result) and every other: Id {
+      result.has(other)
+        == (@is_parent(id, other) or any descendant in result { @is_parent(descendant, other) })
+    }
+  }
+
+  claim if succeeds {
+    every descendant in result { descendant > id and @tracks.has(descendant) }
+  }
+
   @check_known(id)
   @family.descendants_of(id)
 }
 
 // How it moved over the last steps of its track, or none if it has just one sighting.
 pub fn Animals.motion_of(self, id: Id, steps: Int = 10) -> Motion? fails AnimalProblem {
+  claim succeeds == (@tracks.has(id) and steps >= 1)
+  claim if succeeds {
+    moves = @tracks[id].sightings.size - 1
+    if result is some(motion) {
+      moves > 0 and motion.steps == min(steps, moves)
+    } else {
+      moves == 0
+    }
+  }
+
   if steps < 1 { fail :bad_steps }
   @track_of(id).motion(steps)
 }
@@ -113,11 +172,18 @@ internal fn Animals.move_to(
 
   claim @are_up_to_date(creatures, grid)
   claim @follow_on(old self, links.before, links.after, step, cause)
+  claim @descend_from(old self, links.before, links.after)
   claim @have_tracked(old self, creatures, grid, step)
   claim if (old @living).size == 0 and (old @events).size == 0 { @are_just_born(step, cause) }
 
   heavy = Selection.of(creatures.map(creature => creature.mass >= @least_mass))
-  succession = lineage.follow(links.among(@heavy, heavy), @living, @next_id)
+  heavy_links = links.among(@heavy, heavy)
+  succession = lineage.follow(heavy_links, @living, @next_id)
+  proof changes_tie_overlaps(
+    succession.changes,
+    Roster { blobs: heavy_links.before, ids: @living, next_id: @next_id },
+    Roster { blobs: heavy_links.after, ids: succession.ids, next_id: succession.next_id },
+  )
 
   // With no earlier animal, whatever begins one is its birth.
   prove every change in succession.changes { (old @living).size > 0 or change is :born(_) } by {
@@ -125,7 +191,7 @@ internal fn Animals.move_to(
   }
 
   log(edit @events, succession.changes, step, cause)
-  for change in succession.changes { @family.record(change) }
+  @family.record(succession.changes)
   sightings = heavy.blobs.map(blob => creatures[blob])
   update_tracks(edit @tracks, @living, succession.ids, sightings, grid, step)
   (@living, @heavy, @next_id) = (succession.ids, heavy, succession.next_id)
@@ -190,6 +256,21 @@ internal spec fn Animals.follow_on(
       earlier.roster(before),
       @roster(after),
     )
+}
+
+// A new animal's parents are the animals that it overlaps in the frame before.
+internal spec fn Animals.descend_from(self, earlier: Animals, before: Blobs, after: Blobs) -> Bool {
+  every b, child in @living {
+    if not earlier.living.has(child) {
+      (every parent: Id {
+        earlier.living.has(parent) or not @family.has_tie(parent, child)
+      })
+        and every a, parent in earlier.living {
+          @family.has_tie(parent, child)
+            == overlaps(earlier.roster(before).blobs, a, @roster(after).blobs, b)
+        }
+    }
+  }
 }
 
 spec fn Animals.roster(self, blobs: Blobs) -> Roster {

@@ -2,8 +2,8 @@
 import ./blobs { Blobs, is_one_piece, keeps_neighbors_together, lists_match }
 import ./field { Field }
 import ./lineage {
-  Change, Id, Links, are_issued, has_every_branch, has_happened, has_no_repeat, is_one_to_one,
-  new_ones_rise,
+  Change, Id, Links, all_differ, are_issued, has_every_branch, has_happened, has_no_repeat,
+  is_one_to_one, new_ones_rise, overlaps, overlaps_several,
 }
 
 // `ids` has each blob's identity. These claims hold of every frame that a world ever shows.
@@ -85,7 +85,7 @@ pub fn Frame.move_to(edit self, take field: Field) -> (List<Change>, Links) {
 }
 
 // Who's who in a frame: its creatures, or else just its animals. The same rules hold for both.
-pub spec data Roster { blobs: Blobs, ids: List<Id>, next_id: Id }
+pub data Roster { blobs: Blobs, ids: List<Id>, next_id: Id }
 
 pub spec fn Frame.roster(self) -> Roster { Roster { blobs: @blobs, ids: @ids, next_id: @next_id } }
 
@@ -123,6 +123,27 @@ pub spec fn names_only_movers(change: Change, before: [Id], after: [Id]) -> Bool
   every id: Id {
     (if change.ends(id) { before.has(id) and not after.has(id) })
       and (if change.begins(id) { after.has(id) and not before.has(id) })
+  }
+}
+
+// A change leads from one to another exactly if they overlap.
+pub proof fn changes_tie_overlaps(changes: [Change], before: Roster, after: Roster) {
+  require before.ids.size == before.blobs.members.size, after.ids.size == after.blobs.members.size
+  require all_differ(before.ids), all_differ(after.ids)
+  require passes_on_identities(before, after), are_the_changes(changes, before, after)
+
+  claim every a, parent in before.ids {
+    every b, child in after.ids {
+      (any change in changes { change.ends(parent) and change.begins(child) })
+        == (parent != child and overlaps(before.blobs, a, after.blobs, b))
+    }
+  } by {
+    prove overlaps(before.blobs, a, after.blobs, b) == overlaps(after.blobs, b, before.blobs, a)
+    if parent != child and overlaps(before.blobs, a, after.blobs, b) {
+      prove overlaps_several(before.blobs, a, after.blobs)
+        or overlaps_several(after.blobs, b, before.blobs)
+      cases overlaps_several(before.blobs, a, after.blobs)
+    }
   }
 }
 

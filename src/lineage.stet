@@ -217,7 +217,7 @@ pub spec fn has_every_branch(
     }
 }
 
-spec fn overlaps_several(frame: Blobs, blob: Int, other: Blobs) -> Bool {
+pub spec fn overlaps_several(frame: Blobs, blob: Int, other: Blobs) -> Bool {
   any b in 0..other.members.size {
     any c in 0..b {
       overlaps(frame, blob, other, b) and overlaps(frame, blob, other, c)

@@ -340,6 +340,7 @@ spec fn has_moved_on(before: World, after: World, cause: Cause) -> Bool {
     and after.animals.follow_on(
       before.animals, before.frame.blobs, after.frame.blobs, after.steps, cause,
     )
+    and after.animals.descend_from(before.animals, before.frame.blobs, after.frame.blobs)
     and after.animals.have_tracked(
       before.animals, after.creatures, after.frame.field.grid, after.steps,
     )
