@@ -18,6 +18,17 @@ pub type Track {
 } where sightings.size > 0 and unwrapped.size == sightings.size
   // No step is skipped or shown twice.
   claim every at, sighting in @sightings { sighting.step == @sightings[0].step + at }
+  // The path that's kept is never stale.
+  claim every at, point in @unwrapped {
+    identical(
+      point,
+      if at == 0 {
+        @sightings[0].center
+      } else {
+        unwrapped_center(@sightings[at], @unwrapped[at - 1], @grid)
+      },
+    )
+  }
 
 internal spec fn Track.latest(self) -> Creature { @sightings[@sightings.size - 1] }
 
@@ -33,8 +44,12 @@ fn Track.add(edit self, take sighting: Creature) {
 
   last = @sightings.size - 1
   if @sightings[last].step == sighting.step {
-    previous = if last == 0 { sighting.center } else { @unwrapped[last - 1] }
-    @unwrapped[last] = unwrapped_center(sighting, previous, @grid)
+    @unwrapped[last] = if last == 0 {
+      sighting.center
+    } else {
+      unwrapped_center(sighting, @unwrapped[last - 1], @grid)
+    }
+
     @sightings[last] = sighting
   } else {
     @unwrapped.push(unwrapped_center(sighting, @unwrapped[last], @grid))
