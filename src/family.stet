@@ -47,11 +47,7 @@ pub fn Family.record(edit self, changes: [Change]) {
 
   claim @has_added(old self, changes)
 
-  for at, change in changes {
-    invariant @has_added(old self, changes[..at])
-
-    @record_one(change)
-  }
+  for change in changes { @record_one(change) }
 }
 
 pub spec fn Family.has_added(self, earlier: Family, changes: [Change]) -> Bool {

@@ -79,6 +79,7 @@ pub fn Links.among(self, earlier: Selection, later: Selection) -> Links {
   claim identical(result.before, earlier.applied_to(@before))
   claim identical(result.after, later.applied_to(@after))
 
+  // Once for the successors, and once for the predecessors.
   proof overlaps_survive(@before, earlier, @after, later)
   proof overlaps_survive(@after, later, @before, earlier)
   Links {

@@ -133,10 +133,6 @@ internal fn update_tracks(
   for at, each in ids {
     invariant every id: Id { living.has(id) or has_ended(old tracks, tracks, id, step) }
     invariant are_in_order(tracks)
-    invariant every id, _ in tracks {
-      (old tracks).has(id) or any i in 0..at { ids[i] == id }
-    }
-
     invariant every i in 0..at { is_tracked(old tracks, tracks, ids[i], creatures[i], grid) }
     invariant every i in at..ids.size { identical(tracks.get(ids[i]), (old tracks).get(ids[i])) }
 
@@ -163,6 +159,11 @@ internal fn restart_tracks(edit tracks: Map<Id, Track>) {
 
   var restarted = Map<Id, Track>()
   for id, track in tracks {
+    // Each track that's still to come belongs after those that are there.
+    invariant are_in_order(restarted) and every done, _ in restarted {
+      every later, _ in _rest { done < later }
+    }
+
     if track.ended_at is none {
       restarted[id] = Track.new(id, track.grid, track.sightings[track.sightings.size - 1])
     }
