@@ -1,6 +1,6 @@
 # creatures
 
-A Stet package for soft cellular creatures, in the manner of Lenia. You supply channels, ring shapes, growth curves and a starting field on a wrapping grid. It steps the field, separates it into creatures, and follows them through splits and mergers. You get their tracks, masses and family events, and can cut one out, turn it and place it elsewhere.
+A Stet package for soft cellular creatures, in the manner of Lenia. You supply channels, ring shapes, growth curves and a starting field on a wrapping grid. It steps the field, separates it into creatures, and follows them through splits and mergers. You get their tracks, masses and family events, and can cut one out, turn it and place it elsewhere. A second history leaves out the specks, and follows whole animals, their families and their motion.
 
 Add it to your program with `stet add DIR lab/creatures`, where DIR is this folder.
 
@@ -32,7 +32,7 @@ step 100: 0 died, by hand
 step 100: 1 was born, by hand
 ```
 
-demo/main.stet draws two gliders colliding, and prints their family history. Build it with `stet build demo/main.stet -o tmp/demo`, and run `tmp/demo`. The glider, Orbium, is Bert Chan's discovery. Let it take 20 steps before you turn it, since `orbium.stamp()` doesn't survive the blur of some angles.
+demo/main.stet draws two gliders colliding, and prints their history, as creatures and as animals. Build it with `stet build demo/main.stet -o tmp/demo`, and run `tmp/demo`. The glider, Orbium, is Bert Chan's discovery. Let it take 20 steps before you turn it, since `orbium.stamp()` doesn't survive the blur of some angles.
 
 ## The field and its rules
 A `Field` has a value from 0 to 1 for each cell in each channel. Make one with `Field.new(width, height, channels)` or `Field.from_rows`, and use `get` and `set`. x grows to the right, y grows downward, and both wrap. To draw it, `planes` has each channel's values, row by row.
@@ -47,7 +47,7 @@ In a step, each `Rule` takes the mean of its `source` channel around each cell, 
 `physics.step(edit field)` steps a field without looking for creatures.
 
 ## Creatures
-In `World.new(physics, field, threshold: 0.1, link: 2)`, a cell belongs to a creature if its channels add up to more than `threshold`. Two such cells belong together if they're at most `link` columns and rows apart. If your creatures keep losing their identities to specks that they shed, raise `link`.
+In `World.new(physics, field, threshold: 0.1, link: 2)`, a cell belongs to a creature if its channels add up to more than `threshold`. Two such cells belong together if they're at most `link` columns and rows apart. If your creatures keep losing their identities to specks that they shed, follow them as animals, or raise `link`.
 
 | Of a world | What it is |
 |-|-|
@@ -59,12 +59,51 @@ In `World.new(physics, field, threshold: 0.1, link: 2)`, a cell belongs to a cre
 | `cut(id)`, `copy_out(id)` | A creature as a `Stamp`, with the faint cells within `margin` (3) of it. |
 | `place(stamp, point)` | Puts a stamp's anchor there. Each cell keeps the greater value. `stamp.turned(degrees)` turns it clockwise first. |
 | `replace_field(field)` | Swaps in a field that you've painted. |
-| `forget_history()` | Frees the events and tracks, which otherwise grow for as long as the world runs. |
+| `forget_history()` | Frees the events and tracks, which otherwise grow for as long as the world runs. It frees the animals' too, and their family ties. |
 
 A call that's given something unusable fails with a `Problem`, which prints as a sentence. The exceptions are `ring.weight` and `growth.rate`, which may panic unless `is_valid()` is true, and a field or a ring that's too large for memory, which stops the program.
 
+## Animals
+A creature gets a new identity each time that it sheds or swallows a speck. To follow what you see, use `world.animals`. A creature is an animal if its mass is at least 10, or the `least_mass` that you give `World.new`. Any other is a speck, and animals are matched by overlap as if the specks weren't there.
+
+```stet
+var field = Field.new(64, 64)
+orbium.stamp().place_on(edit field, Point { x: 20.0, y: 20.0 })
+var world = World.new(orbium.physics(), field, threshold: 0.2)
+for _ in 0..1000 { world.step() }
+Console.print("{world.tracks.size} creatures, {world.animals.tracks.size} animal")
+
+animal = world.animals.living[0]
+if world.animals.motion_of(animal, 100) is some(motion) {
+  Console.print("It goes {motion.speed.to_fixed(2)} cells a step.")
+}
+
+_ = world.cut(world.creature_of(animal).id)
+for event in world.animals.events { Console.print("{event}") }
+```
+```text
+240 creatures, 1 animal
+It goes 0.62 cells a step.
+step 0: animal 0 was born
+step 1000: animal 0 died, by hand
+```
+
+Animals have their own identities, so animal 0 needn't be creature 0. `cut` and `copy_out` take a creature's.
+
+| Of a world | What it is |
+|-|-|
+| `creature_of(animal)` | The creature that a living animal is now. |
+| `animal_of(creature)` | A living creature's animal, or none if it's a speck. |
+| `animals.living` | The identities of the living animals, in the order of their first cells. |
+| `animals.events` | Their births, deaths, splits and mergers, as `AnimalEvent`s. One that only grows too light has died. |
+| `animals.track_of(id)`, `animals.tracks` | One animal's track, and all of them. Each sighting is the creature that it was then, with that creature's `id`. |
+| `animals.parents_of(id)`, `children_of`, `ancestors_of`, `descendants_of` | Its family, in rising order. Its parents are the animals that it overlapped in the frame before it began. |
+| `animals.motion_of(id, steps: 10)` | Its `velocity`, `speed` and `heading` over the last steps of its track, or none if it has one sighting. The heading is in degrees clockwise from the right, so down is 90, and is none at a speed of 0. |
+
+The dead have tracks, families and motion too, until `forget_history`. A question about an animal that's forgotten, or that never was, fails with an `AnimalProblem`. So does `creature_of` for a dead one, and motion over fewer than 1 step. A least mass that's negative or not finite is refused as the Problem `:bad_threshold`.
+
 ## What's proved
-These hold for every input, of the calls that return. They're about what you read from a world: `field()`, `creature_at`, `creatures`, `events` and `tracks`.
+These hold for every input, of the calls that return. They're about what you read from a world: `field()`, `creature_at`, `creatures`, `events`, `tracks` and its animals.
 
 **Cells**
 - Every value of every field is from 0 to 1, and is never NaN. `set` changes just the value that it names.
@@ -76,7 +115,15 @@ These hold for every input, of the calls that return. They're about what you rea
 - Through a step, a cut, a placing or a new field, a creature keeps its identity exactly if its overlap is one-to-one. Any other gets an identity that has never been used, even after `forget_history`, and no two share one.
 - Each of those calls logs an event for every creature that comes or goes, and for none that stays, with the right step and cause. A birth or a death has no overlap, and a split or a merger names exactly the creatures that overlap. Every split and every merger is logged, and no event is logged twice. A new world's events are the births of its creatures. The order of the events within a frame is only tested.
 - A track has one sighting for each step, and a living creature's last is the one in `creatures`. It ends just when its creature does, and it begins and ends at the steps of the events that name it. Tracks are in the order of their identities.
-- Only `forget_history` drops an event or a track, or changes a sighting from an earlier step. It changes nothing but the events and the tracks.
+- Only `forget_history` drops an event or a track, or changes a sighting from an earlier step. It changes nothing but the events, the tracks and the animals' family ties.
+
+**Animals**
+- Each creature whose mass is at least the least mass is exactly one living animal, and no speck is any. `animal_of` and `creature_of` give those pairs, and `living` is in the order of `creatures`.
+- All that's said above of identities and history holds for animals too, with the specks left out of both frames. A living animal's last sighting is its present creature.
+- One animal is another's parent, and the other its child, exactly if one event ends the first and begins the second. A new animal's parents are just the animals that it overlaps in the frame before.
+- Ancestors and descendants are all who can be reached through parents, or through children, and no others. No animal is its own ancestor. All four lists are in rising order, with no repeats.
+- `forget_history` keeps the living animals and their latest sightings, and drops the rest.
+- An animal has a motion unless it has one sighting, and it's over the steps that you ask for or all of a shorter track. Its velocity, speed and heading are only tested.
 
 **Cutting and placing**
 - A cut empties the creature's cells, and the cells without a creature that its margin reaches. Every other cell is as it was. Every other creature keeps its identity and its cells, and no event is logged but that death. What's in the stamp is only tested.
@@ -84,17 +131,20 @@ These hold for every input, of the calls that return. They're about what you rea
 
 **Refusals**
 - A refused `set`, `physics.step`, `place_on`, `place`, `cut` or `replace_field` changes nothing.
-- Those calls, `get`, `copy_out` and `World.new` are refused only if their arguments don't fit.
+- Those calls, `get`, `copy_out`, `World.new` and the questions about animals are refused only if their arguments don't fit.
 
 ## What's only tested
 - The arithmetic of a step, against the plain formula, Conway's glider and Orbium, and that a world's step is its physics' step.
-- Masses, centers, paths, the order of `creatures`, and what's in a stamp and where its anchor is. tests/model.tests works those out from the cells, along with identities, events and tracks. Its runs mix steps, painting, cuts, turns, placings and `forget_history`, on grids of many shapes. tests/shapes.tests checks centers and stamps against shapes whose answer is known.
+- Masses, centers, paths, the order of `creatures`, and what's in a stamp and where its anchor is. tests/model.tests works those out from the cells, along with identities, events, tracks, animals, families and motion. Its runs mix steps, painting, cuts, turns, placings and `forget_history`, on grids of many shapes. tests/shapes.tests checks centers and stamps against shapes whose answer is known.
 - That a turn keeps the mass and goes by the right angle, and that a cut can be put back exactly.
-- The default threshold, link, margin and time step, and which sizes, rows, rings and growth curves are refused.
+- That identities count from 0, and that with a least mass of 0 the animals' history is the creatures'.
+- The default threshold, link, least mass, margin, time step and steps of motion, and which sizes, rows, rings and growth curves are refused.
 
 It isn't proved that a call never panics. Indexes and integer sums that aren't proved are checked at run time.
 
 ## Speed
 With Orbium's rule on four cores, a step of a 512 by 512 field takes about 3 ms, or 4 to 25 ms with tracking, as it gets more crowded. The time grows with the number of cells and rules, with the link, and with the square of the radius. bench/main.stet measures it.
+
+Animals are matched from their creatures' overlaps, so they add next to nothing to a step. `motion_of` takes the same time however long a track is, and listing a family takes time in proportion to its size, apart from sorting it.
 
 Each `cut` or `place` finds all of the creatures again. To make thousands of changes, make them on a copy of the field, and call `replace_field` once.
