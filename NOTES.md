@@ -2,7 +2,8 @@
 
 ## Open questions
 Each has the answer that the package gives today.
-- **May `Problem` gain cases?** No, since a program that matches on all of them would stop compiling, and programs are to need no change. So a bad least mass is refused as `:bad_threshold`, whose sentence names both, and a question about an animal fails with an `AnimalProblem`. One type would be tidier, if that break is allowed.
+- **May a steered animal keep its identity if it lands on none of its old cells?** No, since rule 11 gives an identity only through an overlap. So that steering is refused, even with nothing in the way. It can happen to a thin or hollow animal, such as an arch that's turned upside down. Allowing it would take an exception to rule 11.
+- **What if a steered animal would run into another, break up or grow too light?** It couldn't be the same animal with no event, so that steering is refused. So is one that would make a new animal.
 
 ## Rules that must always hold
 1. A cell's value is never below 0, above 1 or NaN, whatever the rules are and whatever is placed on it.
@@ -17,6 +18,7 @@ Each has the answer that the package gives today.
 10. Each creature whose mass is at least the least mass is exactly one living animal, and no speck is any.
 11. An animal keeps its identity exactly when it overlaps one animal of the next frame, which overlaps no other animal. Every other change is recorded as an animal's event. No animal's identity is shared or used again.
 12. The family agrees with the animals' events, and no animal is its own ancestor.
+13. A steered animal is the same animal afterwards, with its family and all of its earlier sightings. A steering logs no animal's event.
 
 ## Other rules that a user would notice
 - A cell's channels are added up, and the total has to be strictly greater than the threshold. So one creature can span several channels.
@@ -39,7 +41,7 @@ Each has the answer that the package gives today.
 - In a stamp, each faint cell goes on the side of the creature that it's nearer to, by columns and by rows, or to the right or below on a tie. So a margin that reaches around the grid is opened opposite the creature, and never through it.
 - A stamp moves by whole cells, so its anchor lands within half a cell of the point, in x and in y. One that's larger than the field wraps onto itself.
 - Quarter turns are exact. Other angles blur a stamp slightly, which a delicate creature may not survive.
-- The least mass is 10 by default, and one that's negative or not finite is refused.
+- The least mass is 10 by default. One that's negative or not finite has a refusal of its own, apart from a bad threshold's.
 - Animals are matched as if the specks of both frames weren't there. So one that grows too light dies, and a speck that grows heavy enough is born, with no parents.
 - Animals' identities count from 0, apart from the creatures'. Their events have steps, causes and an order as the creatures' do, and say "animal" when they're printed.
 - Each sighting of an animal is the creature that it was at that step, with that creature's identity.
@@ -48,3 +50,6 @@ Each has the answer that the package gives today.
 - Motion is over the last N steps of a track (10 by default), or all of a shorter one, and an N below 1 is refused. For a dead animal, those steps end at its last sighting. An animal with one sighting has no motion.
 - A heading is in degrees clockwise from the right, at least 0 and below 360. There's none at a speed of 0.
 - `forget_history` drops the animals' events, the dead animals and all family ties, and starts each living animal's track again. A question about a forgotten animal, or one that never was, is refused.
+- A steering leaves the field as a cut, a turn and a placing at the creature's center would, but it's one change by hand. So the frame before is matched with the frame after, and the emptied field is never seen.
+- A steered animal may shed or swallow specks. The creatures' history then has that split or merger, and the animal's creature has a new identity.
+- New kinds of refusal may be added at any time. Questions about animals keep their own kinds, in `AnimalProblem`.
