@@ -61,7 +61,7 @@ In `World.new(physics, field, threshold: 0.1, link: 2)`, a cell belongs to a cre
 | `replace_field(field)` | Swaps in a field that you've painted. |
 | `forget_history()` | Frees the events and tracks, which otherwise grow for as long as the world runs. It frees the animals' too, and their family ties. |
 
-A call that's given something unusable fails with a `Problem`, or an `AnimalProblem` if it asks about an animal. Each prints as a sentence. The exceptions are `ring.weight` and `growth.rate`, which may panic unless `is_valid()` is true, and a field or a ring that's too large for memory, which stops the program.
+A call that's given something unusable fails with a `Problem`, or an `AnimalProblem` if it asks about an animal. Each prints as a sentence, and more kinds may be added. The exceptions are `ring.weight` and `growth.rate`, which may panic unless `is_valid()` is true, and a field or a ring that's too large for memory, which stops the program.
 
 ## Animals
 A creature gets a new identity each time that it sheds or swallows a speck. To follow what you see, use `world.animals`. A creature is an animal if its mass is at least 10, or the `least_mass` that you give `World.new`. Any other is a speck, and animals are matched by overlap as if the specks weren't there.
@@ -100,7 +100,7 @@ Animals have their own identities, so animal 0 needn't be creature 0. `cut` and 
 | `animals.parents_of(id)`, `children_of`, `ancestors_of`, `descendants_of` | Its family, in rising order. Its parents are the animals that it overlapped in the frame before it began. |
 | `animals.motion_of(id, steps: 10)` | Its `velocity`, `speed` and `heading` over the last steps of its track, or none if it has one sighting. The heading is in degrees clockwise from the right, so down is 90, and is none at a speed of 0. |
 
-The dead have tracks, families and motion too, until `forget_history`. A question about an animal that's forgotten, or that never was, fails with an `AnimalProblem`. So does `creature_of` for a dead one, and motion over fewer than 1 step. A least mass that's negative or not finite is refused as the Problem `:bad_threshold`.
+The dead have tracks, families and motion too, until `forget_history`. A question about an animal that's forgotten, or that never was, fails with an `AnimalProblem`. So does `creature_of` for a dead one, and motion over fewer than 1 step. A least mass that's negative or not finite is refused as the Problem `:bad_least_mass`.
 
 ## What's proved
 These hold for every input, of the calls that return. They're about what you read from a world: `field()`, `creature_at`, `creatures`, `events`, `tracks` and its animals.

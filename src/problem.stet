@@ -1,6 +1,6 @@
 // The reasons for which the package refuses a call.
 
-// A new case would stop any program that matches on all of these from compiling.
+// More cases may be added, so a program that matches on these should have an `else`.
 pub type Problem =
   | bad_size
   | ragged_rows
@@ -12,9 +12,9 @@ pub type Problem =
   | bad_margin
   | bad_position
   | bad_angle
-  // Either the cells' threshold, or the least mass.
   | bad_threshold
   | bad_link
+  | bad_least_mass
   | bad_time_step
   // These three hold the rule's position in the list, from 0.
   | bad_ring(Int)
@@ -34,8 +34,9 @@ Problem is Shown {
       :bad_margin => "a margin can't be negative"
       :bad_position => "a stamp's position and anchor must be finite"
       :bad_angle => "an angle must be finite"
-      :bad_threshold => "the threshold and the least mass must be finite, and not negative"
+      :bad_threshold => "the threshold must be finite, and not negative"
       :bad_link => "the link distance must be at least 1"
+      :bad_least_mass => "the least mass must be finite, and not negative"
       :bad_time_step => "the time step must be finite and above 0"
       :bad_ring(rule) => "rule {rule}'s ring needs a radius from 0 to 2^20, finite peaks that "
         + "aren't negative, a width above 0 if it's a bell, and some weight on at least one cell"

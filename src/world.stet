@@ -130,7 +130,7 @@ pub fn World.new(
   // Below 0, empty cells would make a creature that has no mass, and so no center.
   if not (threshold.is_finite() and threshold >= 0.0) { fail :bad_threshold }
   if link < 1 { fail :bad_link }
-  if not (least_mass.is_finite() and least_mass >= 0.0) { fail :bad_threshold }
+  if not (least_mass.is_finite() and least_mass >= 0.0) { fail :bad_least_mass }
 
   // Any link that spans the grid joins the same cells.
   useful_link = min(link, max(field.grid.width, field.grid.height))

@@ -97,8 +97,13 @@ test "the least mass is 10 unless it's given" {
 
 test "a least mass that's negative or not finite is refused" {
   least_mass = each(-1.0, F64.nan(), F64.infinity())
-  expect World.new(Physics.new([]), top_row("###"), least_mass: least_mass) fails :bad_threshold
-  expect "{Problem.bad_threshold}".contains("least mass")
+  expect World.new(Physics.new([]), top_row("###"), least_mass: least_mass) fails :bad_least_mass
+}
+
+test "a bad least mass and a bad threshold each have a refusal that names only itself" {
+  expect World.new(Physics.new([]), top_row("###"), threshold: -1.0) fails :bad_threshold
+  expect "{Problem.bad_threshold}" == "the threshold must be finite, and not negative"
+  expect "{Problem.bad_least_mass}" == "the least mass must be finite, and not negative"
 }
 
 test "only a living animal has a creature, and only a living creature has an animal" {
