@@ -155,6 +155,18 @@ fn Animals.check_known(self, id: Id) fails AnimalProblem {
   if not @tracks.has(id) { fail :no_such_animal(id) }
 }
 
+// What `move_to` would log.
+internal fn Animals.foresee(self, creatures: [Creature], links: Links) -> List<Change> {
+  proved require @heavy.places.size == links.before.members.size
+  proved require creatures.size == links.after.members.size
+
+  lineage.follow(links.among(@heavy, @heavy_among(creatures)), @living, @next_id).changes
+}
+
+fn Animals.heavy_among(self, creatures: [Creature]) -> Selection {
+  Selection.of(creatures.map(creature => creature.mass >= @least_mass))
+}
+
 // Moves on to a frame that has these creatures. The links are from the last frame's creatures.
 internal fn Animals.move_to(
   edit self,
@@ -176,7 +188,7 @@ internal fn Animals.move_to(
   claim @have_tracked(old self, creatures, grid, step)
   claim if (old @living).size == 0 and (old @events).size == 0 { @are_just_born(step, cause) }
 
-  heavy = Selection.of(creatures.map(creature => creature.mass >= @least_mass))
+  heavy = @heavy_among(creatures)
   heavy_links = links.among(@heavy, heavy)
   succession = lineage.follow(heavy_links, @living, @next_id)
   proof changes_tie_overlaps(

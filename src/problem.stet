@@ -20,6 +20,11 @@ pub type Problem =
   | bad_ring(Int)
   | bad_growth(Int)
   | bad_strength(Int)
+  // These four name the animal's event that a steering would have brought about.
+  | would_die(Int)
+  | would_split(Int)
+  | would_merge(List<Int>)
+  | would_give_birth
 
 Problem is Shown {
   fn text(self) -> Text {
@@ -43,6 +48,10 @@ Problem is Shown {
       :bad_growth(rule) => "rule {rule}'s growth curve needs a finite center and a width above 0, "
         + "or points that go rightward from 0 to 1 with rates from -1 to 1"
       :bad_strength(rule) => "rule {rule}'s strength must be finite"
+      :would_die(id) => "steering would leave animal {id} too light, or on none of its old cells"
+      :would_split(id) => "steering would split animal {id} into several animals"
+      :would_merge(ids) => "steering would merge animals {ids}"
+      :would_give_birth => "steering would make a new animal out of a speck or a loose piece"
     }
   }
 }

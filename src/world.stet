@@ -274,6 +274,37 @@ pub fn World.place(edit self, stamp: Stamp, at: Point) fails Problem {
   @move_to(field, :by_hand)
 }
 
+// Turns a living animal clockwise about its center. The field is as if its creature had been cut,
+// turned and placed there, but that's one change, so it's still the same animal. It's refused if
+// any animal would die, split, merge or be born.
+pub fn World.steer(edit self, animal: Id, degrees: F64, margin: Int = default_margin)
+    fails Problem | AnimalProblem {
+  creature = @creature_of(animal)
+  (stamp, cells) = @lift(creature.id, margin)
+  var field = copy @frame.field
+  field.erase(cells)
+  stamp.turned(degrees).place_on(edit field, creature.center)
+  if @foresee(field).first() is some(change) { fail refusal_of(change) }
+  @move_to(field, :by_hand)
+}
+
+// What would become of the animals if this field were swapped in. Only the frame is copied to find
+// out, since a copy of the world would take longer and longer as its history grew.
+fn World.foresee(self, field: Field) -> List<Change> {
+  proved require field.grid == @frame.field.grid
+
+  var frame = copy @frame
+  (_, links) = frame.move_to(field)
+  @animals.foresee(creatures_in(frame, @steps), links)
+}
+
+table refusal_of(change: Change) -> Problem {
+  :died(id)           => :would_die(id)
+  :split(id, _)       => :would_split(id)
+  :merged(parents, _) => :would_merge(parents)
+  :born(_)            => :would_give_birth
+}
+
 // Every change of field comes through here. Only growth takes a step.
 fn World.move_to(edit self, take field: Field, cause: Cause) {
   proved require field.grid == @frame.field.grid and field.channels() == @frame.field.channels()

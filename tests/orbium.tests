@@ -68,6 +68,17 @@ test "it's one animal, however many specks it sheds" {
   expect world.animals.tracks.keys() == [0] and world.animals.track_of(0).sightings.size == 1001
 }
 
+test "once it's steered, it's the same animal, and heads the new way" {
+  set_time_limit(120s)
+  (degrees, least, most) = each((90.0, 157.0, 159.0), (45.0, 111.0, 114.0))
+  var world = World.new(orbium.physics(), wide_field_with(orbium.stamp()))
+  run(edit world, 100)
+  world.steer(0, degrees)
+  run(edit world, 200)
+  expect world.animals.tracks.keys() == [0] and world.animals.track_of(0).sightings.size == 301
+  expect world.animals.motion_of(0, 100)?.heading is some(heading) and least < heading < most
+}
+
 test "its speed and heading are steady, and the heading turns with the stamp" {
   set_time_limit(120s)
   degrees = each(0.0, 90.0)

@@ -1,0 +1,165 @@
+// Steers animals on a 20 by 10 field that has no rules.
+import creatures { Field, Physics, Problem, World }
+
+type Cells = List<(Int, Int)>
+
+fn row(y: Int, first: Int, last: Int) -> Cells {
+  List.filled_by(last - first + 1, at => (first + at, y))
+}
+
+fn column(x: Int, first: Int, last: Int) -> Cells {
+  List.filled_by(last - first + 1, at => (x, first + at))
+}
+
+// The full cells are 1, and the faint ones are 0.05.
+fn painted(full: Cells, faint: Cells = []) -> Field {
+  var field = Field.new(20, 10)
+  for (x, y) in full { field.set(x, y, 1.0) }
+  for (x, y) in faint { field.set(x, y, 0.05) }
+  field
+}
+
+fn world_of(field: Field) -> World { World.new(Physics.new([]), field, link: 1, least_mass: 3.0) }
+
+fn expect_unchanged(world: World, before: World) {
+  expect world.field() == before.field() and world.steps == before.steps
+  expect world.creatures == before.creatures and world.events == before.events
+  expect world.animals.living == before.animals.living
+  expect world.animals.events == before.animals.events
+  expect world.tracks.values().map(track => track.sightings)
+    == before.tracks.values().map(track => track.sightings)
+  expect world.animals.tracks.values().map(track => track.sightings)
+    == before.animals.tracks.values().map(track => track.sightings)
+}
+
+test "a steered animal turns clockwise, with no step and no event" {
+  start = row(5, 5, 9) + [(7, 6)]
+  (degrees, cells) = each(
+    (90.0, column(7, 3, 7) + [(6, 5)]),
+    (-90.0, column(7, 3, 7) + [(8, 5)]),
+    (0.0, start),
+    (360.0, start),
+  )
+
+  var world = world_of(painted(start))
+  world.steer(0, degrees)
+  expect world.field() == painted(cells) and world.steps == 0
+  expect world.animals.living == [0] and world.creature_of(0).id == 0
+  expect world.animals.track_of(0).sightings == [world.creature_of(0)]
+  expect world.events.map(event => event.change) == [:born(0)]
+  expect world.animals.events.map(event => event.change) == [:born(0)]
+}
+
+test "an animal can be steered across both edges" {
+  var world = world_of(painted(row(0, 18, 19) + row(0, 0, 2)))
+  world.steer(0, 90.0)
+  expect world.field() == painted(column(0, 8, 9) + column(0, 0, 2))
+  expect world.animals.living == [0]
+}
+
+test "a steered animal keeps its track and its family, and the others are left alone" {
+  others = row(0, 0, 0) + row(5, 2, 6)
+  var world = world_of(painted(others + row(5, 7, 12)))
+  world.step()
+  world.replace_field(painted(others + row(5, 8, 12)))
+  for _ in 0..2 { world.step() }
+  expect world.animals.events[1].change == :split(0, [1, 2]) and world.creature_of(2).id == 3
+
+  before = copy world
+  world.steer(2, 90.0)
+  expect world.field() == painted(others + column(10, 3, 7))
+  expect world.animals.track_of(2).sightings
+    == before.animals.track_of(2).sightings[..2] + [world.creature_of(2)]
+  expect world.animals.parents_of(2) == [0] and world.animals.living == [2, 1]
+  expect world.creature_of(1) == before.creature_of(1) and world.creatures[0] == before.creatures[0]
+  expect world.events == before.events and world.animals.events == before.animals.events
+}
+
+test "the faint cells within the margin turn too" {
+  start = painted(row(5, 4, 8), [(10, 5)])
+  var world = world_of(start), narrow = world_of(start)
+  world.steer(0, 90.0)
+  narrow.steer(0, 90.0, margin: 1)
+  expect world.field() == painted(column(6, 3, 7), [(6, 9)])
+  expect narrow.field() == painted(column(6, 3, 7), [(10, 5)])
+}
+
+test "the margin is 3 unless it's given" {
+  var world = world_of(painted(row(5, 4, 8), row(5, 11, 12)))
+  world.steer(0, 180.0)
+  expect world.field() == painted(row(5, 4, 8), [(1, 5), (12, 5)])
+}
+
+test "steering takes a living animal, a finite angle and a margin that isn't negative" {
+  var world = world_of(painted(row(5, 5, 9) + [(7, 6)]))
+  before = copy world
+  expect world.steer(9, 90.0) fails :no_living_animal(9)
+  expect world.steer(0, each(F64.nan(), F64.infinity())) fails :bad_angle
+  expect world.steer(0, 90.0, margin: -1) fails :bad_margin
+  expect_unchanged(world, before)
+
+  _ = world.cut(0)
+  emptied = copy world
+  expect world.steer(0, 90.0) fails :no_living_animal(0)
+  expect_unchanged(world, emptied)
+}
+
+test "an animal that's steered into a speck swallows it, and is the same animal" {
+  var world = world_of(painted(row(5, 5, 9) + [(7, 8)]))
+  world.steer(0, 90.0)
+  expect world.field() == painted(column(7, 3, 8))
+  expect "{world.events[2]}" == "step 0: [0, 1] merged into 2, by hand"
+  expect world.creature_of(0).id == 2 and world.animals.events.size == 1
+}
+
+test "an animal can't be steered into another" {
+  var world = world_of(painted(row(5, 5, 9) + row(8, 6, 8)))
+  before = copy world
+  expect world.steer(0, 90.0) fails :would_merge([0, 1])
+  expect_unchanged(world, before)
+  expect "{Problem.would_merge([0, 1])}" == "steering would merge animals [0, 1]"
+}
+
+test "an animal can't be steered if the blur would leave it too light" {
+  var world = World.new(Physics.new([]), painted(row(5, 5, 7)), threshold: 0.3, least_mass: 3.0)
+  before = copy world
+  expect world.steer(0, 45.0) fails :would_die(0)
+  expect_unchanged(world, before)
+  expect "{Problem.would_die(0)}"
+    == "steering would leave animal 0 too light, or on none of its old cells"
+}
+
+test "an animal can't be steered onto none of its old cells" {
+  var world = World.new(Physics.new([]), painted([(5, 5), (7, 5)]), least_mass: 2.0)
+  before = copy world
+  expect world.steer(0, 90.0) fails :would_die(0)
+  expect_unchanged(world, before)
+}
+
+// Two blocks, with a neck between them that's barely above the threshold.
+fn dumbbell() -> Field {
+  var field = painted([4, 5, 6].flat_map(y => row(y, 3, 5) + row(y, 11, 13)))
+  for x in 6..=10 { field.set(x, 5, 0.11) }
+  field
+}
+
+test "an animal can't be steered if the blur would break it in two" {
+  var world = world_of(dumbbell())
+  before = copy world
+  expect world.steer(0, 20.0) fails :would_split(0)
+  expect_unchanged(world, before)
+  expect "{Problem.would_split(0)}" == "steering would split animal 0 into several animals"
+}
+
+test "an animal can't be steered if its faint cells would make an animal of a speck" {
+  var field = Field.new(20, 10, channels: 2)
+  for (x, y) in row(5, 4, 8) + row(9, 5, 6) { field.set(x, y, 1.0) }
+  field.set(7, 9, 0.97)
+  field.set(10, 5, 0.05, channel: 1)
+  var world = world_of(field)
+  before = copy world
+  expect world.steer(0, 90.0) fails :would_give_birth
+  expect_unchanged(world, before)
+  expect "{Problem.would_give_birth}"
+    == "steering would make a new animal out of a speck or a loose piece"
+}
