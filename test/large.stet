@@ -24,6 +24,7 @@ fn main() {
   try_wide_family()
   try_deep_family()
   try_long_track()
+  try_steering()
 }
 
 fn try_shapes() {
@@ -100,4 +101,25 @@ fn try_long_track() {
   }
 
   check(Clock.monotonic() - began < 60s, "its motion can be asked for at every step")
+}
+
+fn try_steering() {
+  var world = World.new(Physics.new([]), painted((x, y) => x < 900 and y < 500))
+  world.steer(0, 45.0, margin: Int.max_value())
+  check(world.animals.living == [0], "a huge animal can be steered")
+
+  world = World.new(Physics.new([]), painted((x, y) => x % 4 == 0 and y % 4 == 0), least_mass: 1.0)
+  world.steer(40_000, 90.0)
+  check(world.animals.events.size == 65_536, "one of a crowd can be steered")
+
+  // This would take many minutes if each steering went over the whole history.
+  world = World.new(Physics.new([]), bar(1.0), least_mass: 3.0)
+  began = Clock.monotonic()
+  for _ in 0..200_000 {
+    world.step()
+    world.steer(0, 180.0)
+  }
+
+  check(world.animals.track_of(0).sightings.size == 200_001, "it has a sighting for each step")
+  check(Clock.monotonic() - began < 60s, "it can be steered at every step")
 }

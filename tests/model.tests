@@ -404,7 +404,40 @@ fn any_point(edit rng: random.Rng) -> Point {
   Point { x: F64(rng.below(160) - 80) / 4.0, y: F64(rng.below(160) - 80) / 4.0 }
 }
 
-type Action = step | paint | cut | place | forget
+// The field is that of a cut, a turn and a placing. It's refused if the animals would have an
+// event.
+fn steer_both(edit world: World, edit model: Model, animal: Id, degrees: F64, margin: Int) {
+  if not model.animals.owners.has(animal) {
+    expect world.steer(animal, degrees, margin) fails :no_living_animal(_)
+    return
+  }
+
+  creature = world.creature_of(animal)
+  reach = model.reach_of(creature.id, margin)
+  left = keeping_only(model.field, cell => not reach.has(cell))
+  stamp = world.copy_out(creature.id, margin).turned(degrees)
+  var steered = copy model
+  steered.move_to(with_stamp(left, stamp, creature.center), :by_hand)
+
+  if steered.animals.events.get(model.animals.events.size) is some(event) {
+    match event.change {
+      :died(_) => expect world.steer(animal, degrees, margin) fails :would_die(_)
+      :split(_, _) => expect world.steer(animal, degrees, margin) fails :would_split(_)
+      :merged(_, _) => expect world.steer(animal, degrees, margin) fails :would_merge(_)
+      :born(_) => expect world.steer(animal, degrees, margin) fails :would_give_birth
+    }
+
+    return
+  }
+
+  var by_hand = copy world
+  by_hand.place(by_hand.cut(creature.id, margin).turned(degrees), creature.center)
+  world.steer(animal, degrees, margin)
+  expect world.field() == by_hand.field() and world.animals.living.has(animal)
+  model = steered
+}
+
+type Action = step | paint | cut | place | steer | forget
 
 test "identities, events, masses, centers, tracks and animals follow from the cells" (seed: u32) {
   var rng = random.new(seed)
@@ -419,8 +452,20 @@ test "identities, events, masses, centers, tracks and animals follow from the ce
   var model = Model.new(start, threshold, link, least_mass)
   expect_agreement(world, model)
   var held = Stamp.of(scribbled(Field.new(3, 2, start.channels()), edit rng))
-  for _ in 0..45 {
-    action = rng.choice([Action.step, :step, :step, :paint, :paint, :paint, :cut, :place, :forget])
+  for _ in 0..55 {
+    action = rng.choice([
+      Action.step,
+      :step,
+      :step,
+      :paint,
+      :paint,
+      :paint,
+      :cut,
+      :place,
+      :steer,
+      :steer,
+      :forget,
+    ])
     match action else panic("there's a choice") {
       :step => {
         var field = copy model.field
@@ -456,6 +501,12 @@ test "identities, events, masses, centers, tracks and animals follow from the ce
         at = any_point(edit rng)
         model.move_to(with_stamp(model.field, stamp, at), :by_hand)
         world.place(stamp, at)
+      }
+      :steer => {
+        // It may be dead, or not born yet.
+        living = ids_in(model.animals.owners)
+        animal = rng.choice(living + [rng.below(model.animals.next_id + 1)]) else 0
+        steer_both(edit world, edit model, animal, 15.0 * F64(rng.below(72) - 36), rng.below(6))
       }
       :forget => {
         model.forget_history()
