@@ -186,6 +186,7 @@ internal fn Animals.move_to(
   claim @follow_on(old self, links.before, links.after, step, cause)
   claim @descend_from(old self, links.before, links.after)
   claim @have_tracked(old self, creatures, grid, step)
+  claim @events.size == (old @events).size + (old self).foresee(creatures, links).size
   claim if (old @living).size == 0 and (old @events).size == 0 { @are_just_born(step, cause) }
 
   heavy = @heavy_among(creatures)
@@ -305,6 +306,50 @@ internal spec fn Animals.have_tracked(
       grid,
       step,
     )
+}
+
+// None has come or gone, and each has its family and all of its sightings but the latest.
+internal spec fn Animals.are_the_same_as(self, earlier: Animals) -> Bool {
+  identical(@events, earlier.events)
+    and (every id: Id { @living.has(id) == earlier.living.has(id) })
+    and (every parent: Id {
+      every child: Id {
+        @family.has_tie(parent, child) == earlier.family.has_tie(parent, child)
+      }
+    })
+    and every id in @living {
+      earlier.tracks.get(id) is some(was)
+        and @tracks[id].sightings.size == was.sightings.size
+        and every at in 0..was.sightings.size - 1 {
+          identical(@tracks[id].sightings[at], was.sightings[at])
+        }
+    }
+}
+
+// A change by hand that logs no event leaves every animal as it was, but for its latest sighting.
+internal proof fn stay_the_same(
+  earlier: Animals,
+  later: Animals,
+  before: Blobs,
+  after: Blobs,
+  old_creatures: [Creature],
+  creatures: [Creature],
+  grid: Grid,
+  step: Int,
+) {
+  require later.follow_on(earlier, before, after, step, :by_hand)
+  require later.have_tracked(earlier, creatures, grid, step)
+  require later.events.size == earlier.events.size
+  require earlier.are_up_to_date(old_creatures, grid)
+  require every creature in old_creatures { creature.step == step }
+  require every creature in creatures { creature.step == step }
+
+  claim later.are_the_same_as(earlier)
+
+  prove identical(later.events, earlier.events)
+  prove every id: Id { later.living.has(id) == earlier.living.has(id) }
+  prove every id in earlier.living { earlier.tracks[id].latest().step == step }
+  prove every id in later.living { later.tracks[id].latest().step == step }
 }
 
 // The events are the births of the living, once each.

@@ -97,6 +97,8 @@ fn corner(position: F64, length: Int) -> Int? {
 // Turns the stamp clockwise, as it's seen with y growing downward. Whole quarter turns are exact.
 // Any other angle keeps the mass but blurs a little, so turn the original, and not a turned copy.
 pub fn Stamp.turned(self, degrees: F64) -> Stamp fails Problem {
+  claim if succeeds { degrees.is_finite() }
+
   if not degrees.is_finite() { fail :bad_angle }
   angle = degrees.floor_mod(360.0)
   quarters = (angle / 90.0).round().to_int() else panic("the angle is from 0 to 360")

@@ -1,5 +1,5 @@
 // Steps a field, and keeps up with the creatures in it.
-import ./animals { Animals }
+import ./animals { Animals, stay_the_same }
 import ./creature { Creature, measure }
 import ./cutting { footprint, has_lost_margin, has_only_lost, others_live_on, stamp_of }
 import ./field { Field }
@@ -279,13 +279,55 @@ pub fn World.place(edit self, stamp: Stamp, at: Point) fails Problem {
 // any animal would die, split, merge or be born.
 pub fn World.steer(edit self, animal: Id, degrees: F64, margin: Int = default_margin)
     fails Problem | AnimalProblem {
-  creature = @creature_of(animal)
+  claim if fails { identical(self, old self) }
+  claim if succeeds {
+    (old @animals.living).has(animal) and degrees.is_finite() and margin >= 0
+  }
+
+  claim if succeeds { has_moved_on(old self, self, :by_hand) }
+  claim if succeeds {
+    identical(@field(), (old self).with_turned((old self).creature_of(animal), degrees, margin))
+  }
+
+  // It's the same animal, and so is every other.
+  claim if succeeds {
+    @animals.living.has(animal) and @animals.are_the_same_as(old @animals)
+  }
+
+  field = @with_turned(@creature_of(animal), degrees, margin)
+  if @foresee(field).first() is some(change) { fail refusal_of(change) }
+  @move_to(field, :by_hand)
+  proof stay_the_same(
+    old @animals,
+    @animals,
+    old @frame.blobs,
+    @frame.blobs,
+    old @creatures,
+    @creatures,
+    @frame.field.grid,
+    @steps,
+  )
+}
+
+// The field as it would be if this creature were cut, turned and placed at its center.
+fn World.with_turned(self, creature: Creature, degrees: F64, margin: Int) -> Field fails Problem {
+  claim if succeeds { degrees.is_finite() and margin >= 0 }
+  claim if succeeds {
+    turned = @copy_out(creature.id, margin).turned(degrees)
+    any emptied: Field {
+      has_only_lost(@frame, creature.id, emptied)
+        and has_lost_margin(@frame, creature.id, margin, emptied)
+        and turned.is_placed(creature.center, emptied, result)
+    }
+  }
+
   (stamp, cells) = @lift(creature.id, margin)
   var field = copy @frame.field
   field.erase(cells)
+  prove has_only_lost(@frame, creature.id, field)
+  prove has_lost_margin(@frame, creature.id, margin, field)
   stamp.turned(degrees).place_on(edit field, creature.center)
-  if @foresee(field).first() is some(change) { fail refusal_of(change) }
-  @move_to(field, :by_hand)
+  field
 }
 
 // What would become of the animals if this field were swapped in. Only the frame is copied to find
@@ -311,6 +353,9 @@ fn World.move_to(edit self, take field: Field, cause: Cause) {
 
   claim identical(@frame.field, old field)
   claim has_moved_on(old self, self, cause)
+  claim if cause is :by_hand {
+    @animals.events.size == (old @animals.events).size + (old self).foresee(old field).size
+  }
 
   if cause is :growth { @steps += 1 }
   earlier = @frame.ids
