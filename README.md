@@ -1,6 +1,6 @@
 # creatures
 
-A Stet package for soft cellular creatures, in the manner of Lenia. You supply channels, ring shapes, growth curves and a starting field on a wrapping grid. It steps the field, separates it into creatures, and follows them through splits and mergers. You get their tracks, masses and family events, and can cut one out, turn it and place it elsewhere. A second history leaves out the specks, and follows whole animals, their families and their motion.
+A Stet package for soft cellular creatures, in the manner of Lenia. You supply channels, ring shapes, growth curves and a starting field on a wrapping grid. It steps the field, separates it into creatures, and follows them through splits and mergers. You get their tracks, masses and family events, and can cut one out, turn it and place it elsewhere. A second history leaves out the specks, and follows whole animals, their families and their motion. You can steer an animal while it runs.
 
 Add it to your program with `stet add DIR lab/creatures`, where DIR is this folder.
 
@@ -61,7 +61,7 @@ In `World.new(physics, field, threshold: 0.1, link: 2)`, a cell belongs to a cre
 | `replace_field(field)` | Swaps in a field that you've painted. |
 | `forget_history()` | Frees the events and tracks, which otherwise grow for as long as the world runs. It frees the animals' too, and their family ties. |
 
-A call that's given something unusable fails with a `Problem`, or an `AnimalProblem` if it asks about an animal. Each prints as a sentence, and more kinds may be added. The exceptions are `ring.weight` and `growth.rate`, which may panic unless `is_valid()` is true, and a field or a ring that's too large for memory, which stops the program.
+A call that's given something unusable fails with a `Problem`, or an `AnimalProblem` if it asks about an animal. `steer` can fail with either. Each prints as a sentence, and more kinds may be added. The exceptions are `ring.weight` and `growth.rate`, which may panic unless `is_valid()` is true, and a field or a ring that's too large for memory, which stops the program.
 
 ## Animals
 A creature gets a new identity each time that it sheds or swallows a speck. To follow what you see, use `world.animals`. A creature is an animal if its mass is at least 10, or the `least_mass` that you give `World.new`. Any other is a speck, and animals are matched by overlap as if the specks weren't there.
@@ -102,6 +102,43 @@ Animals have their own identities, so animal 0 needn't be creature 0. `cut` and 
 
 The dead have tracks, families and motion too, until `forget_history`. A question about an animal that's forgotten, or that never was, fails with an `AnimalProblem`. So does `creature_of` for a dead one, and motion over fewer than 1 step. A least mass that's negative or not finite is refused as the Problem `:bad_least_mass`.
 
+## Steering
+`world.steer(animal, degrees, margin: 3)` turns a living animal clockwise about its center, with the faint cells within the margin. The field comes out as if you had cut its creature, turned the stamp and placed it at that center. But it's still the same animal, with its track and its family, and no animal's event is logged. Steering takes no step, so the animal's sighting for this step is replaced.
+
+```stet
+var field = Field.new(64, 64)
+orbium.stamp().place_on(edit field, Point { x: 20.0, y: 20.0 })
+var world = World.new(orbium.physics(), field)
+for degrees in [0.0, 90.0, -45.0] {
+  world.steer(0, degrees)
+  for _ in 0..100 { world.step() }
+  if world.animals.motion_of(0, 50)?.heading is some(heading) {
+    Console.print("It heads {heading.to_fixed(0)} degrees.")
+  }
+}
+
+for event in world.animals.events { Console.print("{event}") }
+```
+```text
+It heads 68 degrees.
+It heads 158 degrees.
+It heads 113 degrees.
+step 0: animal 0 was born
+```
+
+A steered animal may shed or swallow specks, which only the creatures' history shows. Any angle but a quarter turn blurs it a little, so give it a few steps to recover. Orbium survives 3 degrees at every fifth step, but not at every step.
+
+A steering that can't be done is refused, and changes nothing.
+
+| Refusal | Why |
+|-|-|
+| `:no_living_animal(id)` | The animal isn't living. This one is an `AnimalProblem`, and the rest are `Problem`s. |
+| `:bad_angle`, `:bad_margin` | The angle isn't finite, or the margin is negative. |
+| `:would_merge(ids)` | It would join these animals, as when one is turned into another. |
+| `:would_split(id)` | It would break the animal into several. |
+| `:would_die(id)` | It would leave the animal too light, or on none of its old cells, as can happen to a thin or hollow one. |
+| `:would_give_birth` | It would make a new animal out of a speck or a loose piece. |
+
 ## What's proved
 These hold for every input, of the calls that return. They're about what you read from a world: `field()`, `creature_at`, `creatures`, `events`, `tracks` and its animals.
 
@@ -112,7 +149,7 @@ These hold for every input, of the calls that return. They're about what you rea
 - `creatures` has each living creature once, with its area, and is measured from the field as it is now. The sums for its mass and center are only tested.
 
 **Identities and history**
-- Through a step, a cut, a placing or a new field, a creature keeps its identity exactly if its overlap is one-to-one. Any other gets an identity that has never been used, even after `forget_history`, and no two share one.
+- Through a step, a cut, a placing, a steering or a new field, a creature keeps its identity exactly if its overlap is one-to-one. Any other gets an identity that has never been used, even after `forget_history`, and no two share one.
 - Each of those calls logs an event for every creature that comes or goes, and for none that stays, with the right step and cause. A birth or a death has no overlap, and a split or a merger names exactly the creatures that overlap. Every split and every merger is logged, and no event is logged twice. A new world's events are the births of its creatures. The order of the events within a frame is only tested.
 - A track has one sighting for each step, and a living creature's last is the one in `creatures`. It ends just when its creature does, and it begins and ends at the steps of the events that name it. Tracks are in the order of their identities.
 - Only `forget_history` drops an event or a track, or changes a sighting from an earlier step. It changes nothing but the events, the tracks and the animals' family ties.
@@ -129,13 +166,18 @@ These hold for every input, of the calls that return. They're about what you rea
 - A cut empties the creature's cells, and the cells without a creature that its margin reaches. Every other cell is as it was. Every other creature keeps its identity and its cells, and no event is logged but that death. What's in the stamp is only tested.
 - A placing gives each cell the greatest of its own value and the stamp's values that land on it. Rounding the point to a cell, and refusing one that isn't finite, are only tested.
 
+**Steering**
+- After a steering, the same animals are living, and none has a new event. Each has its family and its earlier sightings, and no more sightings than it had. No step has been taken. This is checked on every call: `steer` tries the new field first, and refuses it if an animal would have an event. What's proved is that the trial never lets one through.
+- The field is what a cut with that margin would leave, with the creature's turned stamp placed at its center. The stamp and the turn themselves are only tested.
+- A steering is always refused if the animal isn't living, the angle isn't finite or the margin is negative. That it's otherwise refused only to prevent an animal's event, and with the right reason, is only tested.
+
 **Refusals**
-- A refused `set`, `physics.step`, `place_on`, `place`, `cut` or `replace_field` changes nothing.
-- Those calls, `get`, `copy_out`, `World.new` and the questions about animals are refused only if their arguments don't fit.
+- A refused `set`, `physics.step`, `place_on`, `place`, `cut`, `steer` or `replace_field` changes nothing.
+- Those calls other than `steer`, and `get`, `copy_out`, `World.new` and the questions about animals are refused only if their arguments don't fit.
 
 ## What's only tested
 - The arithmetic of a step, against the plain formula, Conway's glider and Orbium, and that a world's step is its physics' step.
-- Masses, centers, paths, the order of `creatures`, and what's in a stamp and where its anchor is. tests/model.tests works those out from the cells, along with identities, events, tracks, animals, families and motion. Its runs mix steps, painting, cuts, turns, placings and `forget_history`, on grids of many shapes. tests/shapes.tests checks centers and stamps against shapes whose answer is known.
+- Masses, centers, paths, the order of `creatures`, and what's in a stamp and where its anchor is. tests/model.tests works those out from the cells, along with identities, events, tracks, animals, families and motion. Its runs mix steps, painting, cuts, turns, placings, steerings and `forget_history`, on grids of many shapes. tests/shapes.tests checks centers and stamps against shapes whose answer is known.
 - That a turn keeps the mass and goes by the right angle, and that a cut can be put back exactly.
 - That identities count from 0, and that with a least mass of 0 the animals' history is the creatures'.
 - The default threshold, link, least mass, margin, time step and steps of motion, and which sizes, rows, rings and growth curves are refused.
@@ -147,4 +189,4 @@ With Orbium's rule on four cores, a step of a 512 by 512 field takes about 3 ms,
 
 Animals are matched from their creatures' overlaps, so they add next to nothing to a step. `motion_of` takes the same time however long a track is, and listing a family takes time in proportion to its size, apart from sorting it.
 
-Each `cut` or `place` finds all of the creatures again. To make thousands of changes, make them on a copy of the field, and call `replace_field` once.
+Each `cut` or `place` finds all of the creatures again, and `steer` does so twice, however long the history is. To make thousands of changes, make them on a copy of the field, and call `replace_field` once.
