@@ -149,8 +149,9 @@ These hold for every input, of the calls that return. They're about what you rea
 - `creatures` has each living creature once, with its area, and is measured from the field as it is now. The sums for its mass and center are only tested.
 
 **Identities and history**
-- Through a step, a cut, a placing, a steering or a new field, a creature keeps its identity exactly if its overlap is one-to-one. Any other gets an identity that has never been used, even after `forget_history`, and no two share one.
-- Each of those calls logs an event for every creature that comes or goes, and for none that stays, with the right step and cause. A birth or a death has no overlap, and a split or a merger names exactly the creatures that overlap. Every split and every merger is logged, and no event is logged twice. A new world's events are the births of its creatures. The order of the events within a frame is only tested.
+- Through a step, a cut, a placing, a steering or a new field, a creature keeps its identity exactly if it overlaps just one creature of the next frame, which overlaps no other. Any other creature gets an identity that has never been used, even after `forget_history`, and no two share one.
+- Each of those calls logs an event for every creature that comes or goes, and for none that stays, with the right step and cause. A new world's events are the births of its creatures.
+- A birth or a death has no overlap, and a split or a merger names exactly the creatures that overlap. Every split and every merger is logged, and no event is logged twice. The order of the events within a frame is only tested.
 - A track has one sighting for each step, and a living creature's last is the one in `creatures`. It ends just when its creature does, and it begins and ends at the steps of the events that name it. Tracks are in the order of their identities.
 - Only `forget_history` drops an event or a track, or changes a sighting from an earlier step. It changes nothing but the events, the tracks and the animals' family ties.
 
@@ -160,20 +161,23 @@ These hold for every input, of the calls that return. They're about what you rea
 - One animal is another's parent, and the other its child, exactly if one event ends the first and begins the second. A new animal's parents are just the animals that it overlaps in the frame before.
 - Ancestors and descendants are all who can be reached through parents, or through children, and no others. No animal is its own ancestor. All four lists are in rising order, with no repeats.
 - `forget_history` keeps the living animals and their latest sightings, and drops the rest.
-- An animal has a motion unless it has one sighting, and it's over the steps that you ask for or all of a shorter track. Its velocity, speed and heading are only tested.
+- An animal has a motion unless it has just one sighting. The motion's `steps` is the number that you ask for, or all that a shorter track has. That its velocity, speed and heading are right for those steps is only tested.
 
 **Cutting and placing**
 - A cut empties the creature's cells, and the cells without a creature that its margin reaches. Every other cell is as it was. Every other creature keeps its identity and its cells, and no event is logged but that death. What's in the stamp is only tested.
-- A placing gives each cell the greatest of its own value and the stamp's values that land on it. Rounding the point to a cell, and refusing one that isn't finite, are only tested.
+- A placing gives each cell the greatest of its own value and the stamp's values that land on it. That the stamp lands at the point that you gave is only tested.
 
 **Steering**
-- After a steering, the same animals are living, and none has a new event. Each has its family and its earlier sightings, and no more sightings than it had. No step has been taken. This is checked on every call: `steer` tries the new field first, and refuses it if an animal would have an event. What's proved is that the trial never lets one through.
-- The field is what a cut with that margin would leave, with the creature's turned stamp placed at its center. The stamp and the turn themselves are only tested.
-- A steering is always refused if the animal isn't living, the angle isn't finite or the margin is negative. That it's otherwise refused only to prevent an animal's event, and with the right reason, is only tested.
+- After a steering, the same animals are living, and none has a new event. This is checked on every call: `steer` tries the new field first, and refuses it if an animal would have an event. It's proved that the check misses no event.
+- A steering takes no step. Each animal keeps its family and its earlier sightings, and gains no sighting.
+- It isn't proved that an animal keeps its body. Today a piece that breaks off can join another animal, with no event (see REVIEWS.md).
+- The field comes out as it would from a cut with that margin, a turn, and a placing at the creature's center. The turn itself is only tested.
+- A steering is always refused if the animal isn't living, the angle isn't finite or the margin is negative. That a harmless steering is accepted, and that a refusal gives the right reason, are only tested.
 
 **Refusals**
 - A refused `set`, `physics.step`, `place_on`, `place`, `cut`, `steer` or `replace_field` changes nothing.
-- Those calls other than `steer`, and `get`, `copy_out`, `World.new` and the questions about animals are refused only if their arguments don't fit.
+- `get`, `set`, `physics.step`, `World.new`, `cut`, `copy_out`, `replace_field` and the questions about animals are refused exactly if an argument is unusable, such as a missing channel or a negative margin.
+- `place` and `place_on` refuse a stamp with the wrong number of channels. That they accept a finite point, and refuse any other, is only tested.
 
 ## What's only tested
 - The arithmetic of a step, against the plain formula, Conway's glider and Orbium, and that a world's step is its physics' step.
