@@ -79,6 +79,17 @@ test "once it's steered, it's the same animal, and heads the new way" {
   expect world.animals.motion_of(0, 100)?.heading is some(heading) and least < heading < most
 }
 
+test "it survives a quarter turn at a threshold that makes specks of parts of its body" {
+  set_time_limit(120s)
+  threshold: F32 = each(0.25, 0.3)
+  var world = World.new(orbium.physics(), wide_field_with(orbium.stamp()), threshold)
+  run(edit world, 100)
+  world.steer(0, 90.0)
+  run(edit world, 200)
+  expect world.animals.tracks.keys() == [0] and world.animals.living == [0]
+  expect world.animals.motion_of(0, 100)?.heading is some(heading) and 157.0 < heading < 159.0
+}
+
 test "its speed and heading are steady, and the heading turns with the stamp" {
   set_time_limit(120s)
   degrees = each(0.0, 90.0)

@@ -1,4 +1,4 @@
-// Steers animals on a 20 by 10 field that has no rules.
+// Steers animals on fields that have no rules.
 import creatures { Field, Physics, Problem, World }
 
 type Cells = List<(Int, Int)>
@@ -11,13 +11,26 @@ fn column(x: Int, first: Int, last: Int) -> Cells {
   List.filled_by(last - first + 1, at => (x, first + at))
 }
 
+fn block(left: Int, right: Int, top: Int, bottom: Int) -> Cells {
+  List.filled_by(bottom - top + 1, at => top + at).flat_map(y => row(y, left, right))
+}
+
 // The full cells are 1, and the faint ones are 0.05.
 fn painted(full: Cells, faint: Cells = []) -> Field {
-  var field = Field.new(20, 10)
-  for (x, y) in full { field.set(x, y, 1.0) }
-  for (x, y) in faint { field.set(x, y, 0.05) }
+  shaded(shaded(Field.new(20, 10), full, 1.0), faint, 0.05)
+}
+
+// A larger field. A cell that's in both lists is full.
+fn roomy(full: Cells, dim: Cells = [], shade: F32 = 0.05) -> Field {
+  shaded(shaded(Field.new(64, 64), dim, shade), full, 1.0)
+}
+
+fn shaded(take field: Field, cells: Cells, shade: F32) -> Field {
+  for (x, y) in cells { field.set(x, y, shade) }
   field
 }
+
+fn default_world(field: Field) -> World { World.new(Physics.new([]), field) }
 
 fn world_of(field: Field) -> World { World.new(Physics.new([]), field, link: 1, least_mass: 3.0) }
 
@@ -162,4 +175,23 @@ test "an animal can't be steered if its faint cells would make an animal of a sp
   expect_unchanged(world, before)
   expect "{Problem.would_give_birth}"
     == "steering would make a new animal out of a speck or a loose piece"
+}
+
+test "a steering's margin crosses and takes specks, or parts of them, and a cut's doesn't" {
+  start = roomy(row(30, 20, 30) + row(30, 33, 34), row(30, 36, 37))
+  var world = default_world(start)
+  world.steer(0, 90.0)
+  expect world.field() == roomy(column(25, 25, 35) + column(25, 38, 39), [(25, 41), (37, 30)])
+
+  world = default_world(start)
+  world.steer(0, 90.0, margin: 3)
+  expect world.field() == roomy(column(25, 25, 35) + [(25, 38), (34, 30)], row(30, 36, 37))
+
+  world = default_world(start)
+  world.steer(0, 90.0, margin: 2)
+  expect world.field() == roomy(column(25, 25, 35) + row(30, 33, 34), row(30, 36, 37))
+
+  world = default_world(start)
+  _ = world.cut(0, margin: 6)
+  expect world.field() == roomy(row(30, 33, 34), [(37, 30)])
 }
