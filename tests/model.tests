@@ -96,12 +96,12 @@ fn Model.forget_history(edit self) {
   @animals.sightings = Map.of(living, id => (id, List<Creature>.filled(1, @creature_of(id))))
 }
 
-// A creature's cells, and those without a creature that it can reach in so many moves.
-fn Model.reach_of(self, id: Id, moves: Int) -> List<Int> {
+// A creature's cells, and those that it can reach in so many moves, over cells that have no owner.
+fn Model.reach_of(self, id: Id, moves: Int, owners: [Id?]) -> List<Int> {
   var reached = @cells_of(id)
   for _ in 0..moves {
     reached += all_cells(@field.grid).filter(cell => {
-      @owners[cell] is none
+      owners[cell] is none
         and not reached.has(cell)
         and reached.any(other => distance(@field.grid, cell, other) == 1)
     })
@@ -169,14 +169,20 @@ fn blobs_in(field: Field, threshold: F32, link: Int) -> List<Id?> {
 fn center_of(field: Field, cells: [Int], link: Int) -> Point {
   grid = field.grid
   masses = cells.map(cell => added_up(field.planes.map(plane => F64(plane[cell]))))
+  (xs, ys) = unwrapped(grid, cells, link)
+  Point {
+    x: mean_of(xs, masses).floor_mod(F64(grid.width)),
+    y: mean_of(ys, masses).floor_mod(F64(grid.height)),
+  }
+}
+
+// The columns and the rows of a creature's cells, once it's in one piece.
+fn unwrapped(grid: Grid, cells: [Int], link: Int) -> (List<Int>, List<Int>) {
   (xs, ys) = (cells.map(cell => cell % grid.width), cells.map(cell => cell / grid.width))
   links = List
     .filled_by(cells.size * cells.size, pair => (pair / cells.size, pair % cells.size))
     .filter(((i, j)) => distance(grid, cells[i], cells[j]) <= link)
-  Point {
-    x: mean_of(opened(xs, grid.width, links, link), masses).floor_mod(F64(grid.width)),
-    y: mean_of(opened(ys, grid.height, links, link), masses).floor_mod(F64(grid.height)),
-  }
+  (opened(xs, grid.width, links, link), opened(ys, grid.height, links, link))
 }
 
 // Tries opening the circle at each place. It takes one at which no link goes around the back, or
@@ -202,6 +208,41 @@ fn keeping_only(field: Field, is_kept: fn(Int) -> Bool) -> Field {
   }
 
   kept
+}
+
+// Lays these cells out around a creature, with the anchor at its center.
+fn Model.stamp_of(self, creature: Creature, cells: [Int]) -> Stamp {
+  (grid, center) = (@field.grid, creature.center)
+  (body_xs, body_ys) = unwrapped(grid, @cells_of(creature.id), @link)
+  filled = cells.filter(cell => is_solid(@field, cell, 0.0))
+  (left, width) = span_around(body_xs, filled.map(cell => cell % grid.width), grid.width)
+  (top, height) = span_around(body_ys, filled.map(cell => cell / grid.width), grid.height)
+  var picture = Field.new(width, height, @field.channels())
+  for cell in filled {
+    x = (cell % grid.width - left).floor_mod(grid.width)
+    y = (cell / grid.width - top).floor_mod(grid.height)
+    for channel, plane in @field.planes { picture.set(x, y, plane[cell], channel) }
+  }
+
+  Stamp {
+    picture,
+    anchor: Point {
+      x: (center.x - F64(left)).floor_mod(F64(grid.width)),
+      y: (center.y - F64(top)).floor_mod(F64(grid.height)),
+    },
+  }
+}
+
+// Puts each position on the side of the body that it's nearer to, or after it on a tie. It returns
+// where they then start, and how far they stretch.
+fn span_around(body: [Int], positions: [Int], length: Int) -> (Int, Int) {
+  (first, last) = (body.min() else 0, body.max() else 0)
+  sided = positions.filter_map(x => {
+    [x + length, x, x - length].min_by(side => max(first - side, side - last))
+  })
+
+  (start, end) = (sided.min() else 0, sided.max() else 0)
+  (start.floor_mod(length), end - start + 1)
 }
 
 fn with_stamp(field: Field, stamp: Stamp, at: Point) -> Field {
@@ -404,8 +445,8 @@ fn any_point(edit rng: random.Rng) -> Point {
   Point { x: F64(rng.below(160) - 80) / 4.0, y: F64(rng.below(160) - 80) / 4.0 }
 }
 
-// The field is that of a cut, a turn and a placing. It's refused if the animals would have an
-// event.
+// The field is that of a cut, a turn and a placing, except that only animals stop the margin. It's
+// refused if the animals would have an event.
 fn steer_both(edit world: World, edit model: Model, animal: Id, degrees: F64, margin: Int) {
   if not model.animals.owners.has(animal) {
     expect world.steer(animal, degrees, margin) fails :no_living_animal(_)
@@ -413,9 +454,9 @@ fn steer_both(edit world: World, edit model: Model, animal: Id, degrees: F64, ma
   }
 
   creature = world.creature_of(animal)
-  reach = model.reach_of(creature.id, margin)
+  reach = model.reach_of(creature.id, margin, model.animals.owners)
   left = keeping_only(model.field, cell => not reach.has(cell))
-  stamp = world.copy_out(creature.id, margin).turned(degrees)
+  stamp = model.stamp_of(creature, reach).turned(degrees)
   var steered = copy model
   steered.move_to(with_stamp(left, stamp, creature.center), :by_hand)
 
@@ -433,7 +474,11 @@ fn steer_both(edit world: World, edit model: Model, animal: Id, degrees: F64, ma
   var by_hand = copy world
   by_hand.place(by_hand.cut(creature.id, margin).turned(degrees), creature.center)
   world.steer(animal, degrees, margin)
-  expect world.field() == by_hand.field() and world.animals.living.has(animal)
+  expect world.animals.living.has(animal)
+  if reach == model.reach_of(creature.id, margin, model.owners) {
+    expect world.field() == by_hand.field()
+  }
+
   model = steered
 }
 
@@ -484,7 +529,7 @@ test "identities, events, masses, centers, tracks and animals follow from the ce
         id = rng.choice(ids_in(model.owners) + [rng.below(model.next_id + 1)]) else 0
         margin = rng.below(6)
         if model.owners.has(id) {
-          reach = model.reach_of(id, margin)
+          reach = model.reach_of(id, margin, model.owners)
           taken = keeping_only(model.field, cell => reach.has(cell))
           center = world.tracks[id].sightings.last()?.center else panic("it has been seen")
           copied = world.copy_out(id, margin)

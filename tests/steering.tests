@@ -1,5 +1,6 @@
 // Steers animals on fields that have no rules.
-import creatures { Field, Physics, Problem, World }
+import creatures { Field, Physics, Problem, Stamp, World }
+import random
 
 type Cells = List<(Int, Int)>
 
@@ -194,4 +195,29 @@ test "a steering's margin crosses and takes specks, or parts of them, and a cut'
   world = default_world(start)
   _ = world.cut(0, margin: 6)
   expect world.field() == roomy(row(30, 33, 34), [(37, 30)])
+}
+
+// Gives about this share of the cells a value each.
+fn sprinkled(take field: Field, cells: Cells, share: F64, edit rng: random.Rng) -> Field {
+  for (x, y) in cells {
+    if rng.chance(share) {
+      field.set(x, y, F32(rng.float()), rng.below(field.channels()))
+    }
+  }
+
+  field
+}
+
+test "whatever the threshold, a lone animal turns as one piece with all that's around it" (
+  seed: u32,
+) {
+  var rng = random.new(seed)
+  surroundings = sprinkled(Field.new(32, 32), block(8, 23, 8, 22), 0.15, edit rng)
+  start = shaded(surroundings, block(14, 17, 14, 16), 1.0)
+  var world = World.new(Physics.new([]), start, threshold: F32(0.9 * rng.float()), link: 1)
+  if world.animals.living != [0] { return }
+
+  // These further turns drop the blank border.
+  world.steer(0, 90.0)
+  expect Stamp.of(world.field()).turned(90.0).picture == Stamp.of(start).turned(180.0).picture
 }
