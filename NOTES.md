@@ -36,9 +36,9 @@ Each has the answer that the package gives today.
 - Where several creatures trade cells in one frame, each old one with several successors has a split, and each new one with several predecessors has a merger. So a creature can be named by two events.
 - Within a frame, deaths and splits are listed before births and mergers. Those, the creatures that an event lists and new identities all go by the order of the creatures' first cells. The starting field's creatures are born at step 0.
 - A change by hand takes no step. Creatures are matched again at once, and a survivor's sighting for that step is replaced.
-- A margin is counted in moves to any of the eight cells around. It crosses empty cells, but not another creature's.
+- A margin is counted in moves to any of the eight cells around. It crosses empty cells. A cut's never crosses another creature's cells, and a steering's never crosses another animal's.
 - A cut's margin can take faint cells that are also near another creature, but never that creature's own cells.
-- In a stamp, each faint cell goes on the side of the creature that it's nearer to, by columns and by rows, or to the right or below on a tie. So a margin that reaches around the grid is opened opposite the creature, and never through it.
+- In a stamp, each cell of the margin goes on the side of the creature that it's nearer to, by columns and by rows, or to the right or below on a tie. So a margin that reaches around the grid is opened opposite the creature, and never through it.
 - A stamp moves by whole cells, so its anchor lands within half a cell of the point, in x and in y. One that's larger than the field wraps onto itself.
 - Quarter turns are exact. Other angles blur a stamp slightly, which a delicate creature may not survive.
 - The least mass is 10 by default. One that's negative or not finite has a refusal of its own, apart from a bad threshold's.
@@ -50,6 +50,6 @@ Each has the answer that the package gives today.
 - Motion is over the last N steps of a track (10 by default), or all of a shorter one, and an N below 1 is refused. For a dead animal, those steps end at its last sighting. An animal with one sighting has no motion.
 - A heading is in degrees clockwise from the right, at least 0 and below 360. There's none at a speed of 0.
 - `forget_history` drops the animals' events, the dead animals and all family ties, and starts each living animal's track again. A question about a forgotten animal, or one that never was, is refused.
-- A steering leaves the field as a cut, a turn and a placing at the creature's center would, but it's one change by hand. So the frame before is matched with the frame after, and the emptied field is never seen.
+- Apart from the specks that its margin takes, a steering leaves the field as a cut, a turn and a placing at the creature's center would, but it's one change by hand. So the frame before is matched with the frame after, and the emptied field is never seen.
 - A steered animal may shed or swallow specks. The creatures' history then has that split or merger, and the animal's creature has a new identity.
 - New kinds of refusal may be added at any time. Questions about animals keep their own kinds, in `AnimalProblem`.

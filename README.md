@@ -103,7 +103,7 @@ Animals have their own identities, so animal 0 needn't be creature 0. `cut` and 
 The dead have tracks, families and motion too, until `forget_history`. A question about an animal that's forgotten, or that never was, fails with an `AnimalProblem`. So does `creature_of` for a dead one, and motion over fewer than 1 step. A least mass that's negative or not finite is refused as the Problem `:bad_least_mass`.
 
 ## Steering
-`world.steer(animal, degrees, margin: 3)` turns a living animal clockwise about its center, with the faint cells within the margin. The field comes out as if you had cut its creature, turned the stamp and placed it at that center. But it's still the same animal, with its track and its family, and no animal's event is logged. Steering takes no step, so the animal's sighting for this step is replaced.
+`world.steer(animal, degrees, margin: 6)` turns a living animal clockwise about its center, with the faint cells within the margin. Unlike a cut's, that margin also crosses and takes specks' cells, even if it reaches only part of a speck. It never crosses or takes another animal's. Otherwise the field comes out as if you had cut its creature, turned the stamp and placed it at that center. But it's still the same animal, with its track and its family, and no animal's event is logged. Steering takes no step, so the animal's sighting for this step is replaced.
 
 ```stet
 var field = Field.new(64, 64)
@@ -171,7 +171,7 @@ These hold for every input, of the calls that return. They're about what you rea
 - After a steering, the same animals are living, and none has a new event. This is checked on every call: `steer` tries the new field first, and refuses it if an animal would have an event. It's proved that the check misses no event.
 - A steering takes no step. Each animal keeps its family and its earlier sightings, and gains no sighting.
 - It isn't proved that an animal keeps its body. Today a piece that breaks off can join another animal, with no event (see REVIEWS.md).
-- The field comes out as it would from a cut with that margin, a turn, and a placing at the creature's center. The turn itself is only tested.
+- A steering empties the animal's cells, and the faint cells and specks' cells that its margin reaches without crossing another animal. It then places the turned stamp at the creature's center, and changes no other cell. What's in the stamp, and the turn itself, are only tested.
 - A steering is always refused if the animal isn't living, the angle isn't finite or the margin is negative. That a harmless steering is accepted, and that a refusal gives the right reason, are only tested.
 
 **Refusals**

@@ -9,36 +9,43 @@ import ./grid { Grid, Point }
 import ./lineage { Change, Id, is_one_to_one, overlaps }
 import ./stamp { Stamp }
 
-// A blob's cells and its fringe: the faint cells, which aren't empty and have no creature, that can
-// be reached from it in at most `margin` moves without crossing another creature.
-pub fn footprint(frame: Frame, blob: Size, margin: Int) -> List<Size> {
-  require blob < frame.blobs.members.size
+// A blob's cells and its fringe: the cells that aren't empty, and can be reached from it in at most
+// `margin` moves. Other blobs are never crossed or taken, unless they're among the `loose` ones.
+pub fn footprint(frame: Frame, blob: Size, loose: Set<Size>, margin: Int) -> List<Size> {
+  require blob < frame.blobs.members.size, not loose.has(blob)
 
   claim every cell in result {
     cell < frame.blobs.owners.size
-      and (frame.blobs.owners[cell] is none or frame.blobs.owners[cell] == blob)
+      and (is_free(frame.blobs.owners[cell], loose) or frame.blobs.owners[cell] == blob)
   }
 
   claim every cell, owner in frame.blobs.owners {
     result.has(cell)
-      == (owner == blob or (reaches(frame, blob, cell, margin) and not is_blank(frame.field, cell)))
+      == (owner == blob
+        or (reaches(frame, blob, loose, cell, margin) and not is_blank(frame.field, cell)))
   }
 
   cells = frame.blobs.members[blob]
-  cells + free_cells_near(frame, blob, margin)
+  cells + free_cells_near(frame, blob, loose, margin)
     .filter(cell => frame.field.planes.any(plane => plane[cell] > 0.0))
 }
 
+// Whether a margin may cross and take a cell that has this owner.
+fn is_free(owner: Size?, loose: Set<Size>) -> Bool {
+  blob = owner else return true
+  loose.has(blob)
+}
+
 // Whether the cell is the blob's own, or can be reached from it in at most so many moves. A move is
-// to one of the eight cells around, and only to one that has no creature.
-pub spec fn reaches(frame: Frame, blob: Int, cell: Int, moves: Int) -> Bool {
+// to one of the eight cells around, and only to one that's free.
+pub spec fn reaches(frame: Frame, blob: Int, loose: Set<Size>, cell: Int, moves: Int) -> Bool {
   decreases max(moves, 0)
 
   owners = frame.blobs.owners
   if not 0 <= cell < owners.size { return false }
-  if owners[cell] is some(owner) { return owner == blob }
+  if not is_free(owners[cell], loose) { return owners[cell] is some(owner) and owner == blob }
   moves > 0 and any from in 0..owners.size {
-    frame.field.grid.are_near(from, cell, 1) and reaches(frame, blob, from, moves - 1)
+    frame.field.grid.are_near(from, cell, 1) and reaches(frame, blob, loose, from, moves - 1)
   }
 }
 
@@ -46,45 +53,45 @@ spec fn is_blank(field: Field, cell: Int) -> Bool {
   every plane in field.planes { plane.get(cell) == 0.0 }
 }
 
-// Spreads outward from the blob, a move at a time, over the cells that have no creature.
-fn free_cells_near(frame: Frame, blob: Size, moves: Int) -> List<Size> {
-  require blob < frame.blobs.members.size
+// Spreads outward from the blob, a move at a time, over the free cells.
+fn free_cells_near(frame: Frame, blob: Size, loose: Set<Size>, moves: Int) -> List<Size> {
+  require blob < frame.blobs.members.size, not loose.has(blob)
 
   claim every cell in result {
-    cell < frame.blobs.owners.size and frame.blobs.owners[cell] is none
+    cell < frame.blobs.owners.size and is_free(frame.blobs.owners[cell], loose)
   }
 
   claim every cell, owner in frame.blobs.owners {
-    if owner is none { result.has(cell) == reaches(frame, blob, cell, moves) }
+    if is_free(owner, loose) { result.has(cell) == reaches(frame, blob, loose, cell, moves) }
   }
 
   spec owners = frame.blobs.owners
   var found = Set<Size>(), front = copy frame.blobs.members[blob], near = List<Size>()
   for made in 0..moves {
-    invariant every cell in found { cell < owners.size and owners[cell] is none }
+    invariant every cell in found { cell < owners.size and is_free(owners[cell], loose) }
     invariant every cell, owner in owners {
-      if owner is none { found.has(cell) == reaches(frame, blob, cell, made) }
+      if is_free(owner, loose) { found.has(cell) == reaches(frame, blob, loose, cell, made) }
     }
 
-    invariant every cell in front { reaches(frame, blob, cell, made) }
+    invariant every cell in front { reaches(frame, blob, loose, cell, made) }
     invariant every cell in 0..owners.size {
-      if reaches(frame, blob, cell, made) {
-        front.has(cell) or (made > 0 and reaches(frame, blob, cell, made - 1))
+      if reaches(frame, blob, loose, cell, made) {
+        front.has(cell) or (made > 0 and reaches(frame, blob, loose, cell, made - 1))
       }
     }
 
     if front.is_empty() {
-      proof reach_has_stopped(frame, blob, made, moves)
+      proof reach_has_stopped(frame, blob, loose, made, moves)
       break
     }
 
-    proof reach_grows(frame, blob, made)
+    proof reach_grows(frame, blob, loose, made)
     last_front = replace(edit front, [])
     for at, cell in last_front {
-      invariant is_spreading(frame, blob, made, found, front)
+      invariant is_spreading(frame, blob, loose, made, found, front)
       invariant every i in 0..at {
         every other, owner in owners {
-          if owner is none and frame.field.grid.are_near(last_front[i], other, 1) {
+          if is_free(owner, loose) and frame.field.grid.are_near(last_front[i], other, 1) {
             found.has(other)
           }
         }
@@ -93,11 +100,11 @@ fn free_cells_near(frame: Frame, blob: Size, moves: Int) -> List<Size> {
       frame.field.grid.list_near(cell, 1, edit near)
       spec found_before = found
       for next, other in near {
-        invariant is_spreading(frame, blob, made, found, front)
+        invariant is_spreading(frame, blob, loose, made, found, front)
         invariant every each in found_before { found.has(each) }
-        invariant every i in 0..next { owners[near[i]] is not none or found.has(near[i]) }
+        invariant every i in 0..next { not is_free(owners[near[i]], loose) or found.has(near[i]) }
 
-        if frame.blobs.owners[other] is none and not found.has(other) {
+        if is_free(frame.blobs.owners[other], loose) and not found.has(other) {
           found.add(other)
           front.push(other)
         }
@@ -152,21 +159,21 @@ pub spec fn has_only_lost(before: Frame, id: Id, after: Field) -> Bool {
     }
 }
 
-// A cell that has no creature is emptied if it's within the margin, and is otherwise as it was.
-pub spec fn has_lost_margin(before: Frame, id: Id, margin: Int, after: Field) -> Bool {
+// A cell is emptied if it's the creature's or its margin reaches it, and is otherwise as it was.
+pub spec fn has_lost_reach(
+  before: Frame,
+  id: Id,
+  loose: Set<Size>,
+  margin: Int,
+  after: Field,
+) -> Bool {
   blob = before.ids.find(id) else return false
   after.grid == before.field.grid
     and after.planes.size == before.field.planes.size
     and every channel, plane in after.planes {
       every cell, value in plane {
-        if before.blobs.owners[cell] is none {
-          value
-            == if reaches(before, blob, cell, margin) {
-              0.0
-            } else {
-              before.field.planes[channel][cell]
-            }
-        }
+        was = before.field.planes[channel][cell]
+        value == if reaches(before, blob, loose, cell, margin) { 0.0 } else { was }
       }
     }
 }

@@ -2,39 +2,52 @@
 part of cutting
 
 // Partway through a move, what's found is what the moves already made reach, and the new front.
-spec fn is_spreading(frame: Frame, blob: Int, made: Int, found: Set<Size>, front: [Size]) -> Bool {
+spec fn is_spreading(
+  frame: Frame,
+  blob: Int,
+  loose: Set<Size>,
+  made: Int,
+  found: Set<Size>,
+  front: [Size],
+) -> Bool {
   owners = frame.blobs.owners
   (every cell in front {
-    cell < owners.size and owners[cell] is none and reaches(frame, blob, cell, made + 1)
+    cell < owners.size
+      and is_free(owners[cell], loose)
+      and reaches(frame, blob, loose, cell, made + 1)
   })
     and every cell: Size {
-      was_found = cell < owners.size and owners[cell] is none and reaches(frame, blob, cell, made)
+      was_found = cell < owners.size
+        and is_free(owners[cell], loose)
+        and reaches(frame, blob, loose, cell, made)
       found.has(cell) == (was_found or front.has(cell))
     }
 }
 
-proof fn reach_grows(frame: Frame, blob: Int, moves: Int) {
+proof fn reach_grows(frame: Frame, blob: Int, loose: Set<Size>, moves: Int) {
   require moves >= 0
 
   claim every cell in 0..frame.blobs.owners.size {
-    if reaches(frame, blob, cell, moves) { reaches(frame, blob, cell, moves + 1) }
+    if reaches(frame, blob, loose, cell, moves) { reaches(frame, blob, loose, cell, moves + 1) }
   }
 
-  if moves > 0 { reach_grows(frame, blob, moves - 1) }
+  if moves > 0 { reach_grows(frame, blob, loose, moves - 1) }
 }
 
 // Once a move has reached nothing new, no later one does.
-proof fn reach_has_stopped(frame: Frame, blob: Int, made: Int, moves: Int) {
+proof fn reach_has_stopped(frame: Frame, blob: Int, loose: Set<Size>, made: Int, moves: Int) {
   require 0 <= made <= moves
   require every cell in 0..frame.blobs.owners.size {
-    if reaches(frame, blob, cell, made) { made > 0 and reaches(frame, blob, cell, made - 1) }
+    if reaches(frame, blob, loose, cell, made) {
+      made > 0 and reaches(frame, blob, loose, cell, made - 1)
+    }
   }
 
   claim every cell in 0..frame.blobs.owners.size {
-    reaches(frame, blob, cell, moves) == reaches(frame, blob, cell, made)
+    reaches(frame, blob, loose, cell, moves) == reaches(frame, blob, loose, cell, made)
   }
 
-  if moves > made { reach_has_stopped(frame, blob, made, moves - 1) }
+  if moves > made { reach_has_stopped(frame, blob, loose, made, moves - 1) }
 }
 
 // Emptying one creature, and some cells that had none, leaves the other blobs just as they were. So

@@ -1,7 +1,7 @@
 // Steps a field, and keeps up with the creatures in it.
 import ./animals { Animals, stay_the_same }
 import ./creature { Creature, measure }
-import ./cutting { footprint, has_lost_margin, has_only_lost, others_live_on, stamp_of }
+import ./cutting { footprint, has_lost_reach, has_only_lost, others_live_on, stamp_of }
 import ./field { Field }
 import ./frame { Frame, are_the_changes, names_only_movers, passes_on_identities }
 import ./grid { Point }
@@ -15,6 +15,10 @@ import ./track {
 
 // Enough for the soft edge of a creature whose ring has a radius of a dozen cells or so.
 const default_margin = 3
+
+// At a high threshold, much of such a creature's body is faint cells and specks, as far out as
+// this.
+const default_steering_margin = 6
 
 // `step` is how many steps had been taken when the change was first seen.
 pub data Event { step: Int, cause: Cause, change: Change }
@@ -227,7 +231,7 @@ pub fn World.replace_field(edit self, take field: Field) fails Problem {
 pub fn World.copy_out(self, id: Id, margin: Int = default_margin) -> Stamp fails Problem {
   claim succeeds == (@frame.ids.has(id) and margin >= 0)
 
-  @lift(id, margin).0
+  @lift(id, Set(), margin).0
 }
 
 // Like copy_out, but it also empties the cells that it copied, so the creature dies.
@@ -235,7 +239,7 @@ pub fn World.cut(edit self, id: Id, margin: Int = default_margin) -> Stamp fails
   claim succeeds == ((old @frame.ids).has(id) and margin >= 0)
   claim if fails { identical(self, old self) }
   claim if succeeds { has_only_lost(old @frame, id, @frame.field) }
-  claim if succeeds { has_lost_margin(old @frame, id, margin, @frame.field) }
+  claim if succeeds { has_lost_reach(old @frame, id, Set(), margin, @frame.field) }
 
   // Every other creature lives on with the same cells, and nothing happens but this one's death.
   claim if succeeds { others_live_on(old @frame, id, @frame) }
@@ -246,7 +250,7 @@ pub fn World.cut(edit self, id: Id, margin: Int = default_margin) -> Stamp fails
 
   claim if succeeds { has_moved_on(old self, self, :by_hand) }
 
-  (stamp, cells) = @lift(id, margin)
+  (stamp, cells) = @lift(id, Set(), margin)
   var field = copy @frame.field
   field.erase(cells)
   @move_to(field, :by_hand)
@@ -254,11 +258,11 @@ pub fn World.cut(edit self, id: Id, margin: Int = default_margin) -> Stamp fails
   stamp
 }
 
-// A creature's stamp, and the cells that it was made from.
-fn World.lift(self, id: Id, margin: Int) -> (Stamp, List<Size>) fails Problem {
+// A creature's stamp, and the cells that it was made from. The margin may take the loose blobs.
+fn World.lift(self, id: Id, loose: Set<Size>, margin: Int) -> (Stamp, List<Size>) fails Problem {
   blob = @frame.ids.find(id) else fail :no_such_creature(id)
   if margin < 0 { fail :bad_margin }
-  cells = footprint(@frame, blob, margin)
+  cells = footprint(@frame, blob, loose, margin)
   (stamp_of(@frame, blob, cells, @creatures[blob].center), cells)
 }
 
@@ -274,10 +278,10 @@ pub fn World.place(edit self, stamp: Stamp, at: Point) fails Problem {
   @move_to(field, :by_hand)
 }
 
-// Turns a living animal clockwise about its center. The field is as if its creature had been cut,
-// turned and placed there, but that's one change, so it's still the same animal. It's refused if
-// any animal would die, split, merge or be born.
-pub fn World.steer(edit self, animal: Id, degrees: F64, margin: Int = default_margin)
+// Turns a living animal clockwise about its center, with the faint cells and the specks' cells that
+// are within `margin` of it. That's one change, so it's still the same animal. It's refused if any
+// animal would die, split, merge or be born.
+pub fn World.steer(edit self, animal: Id, degrees: F64, margin: Int = default_steering_margin)
     fails Problem | AnimalProblem {
   claim if fails { identical(self, old self) }
   claim if succeeds {
@@ -309,23 +313,22 @@ pub fn World.steer(edit self, animal: Id, degrees: F64, margin: Int = default_ma
   )
 }
 
-// The field as it would be if this creature were cut, turned and placed at its center.
+// The field as it would be if this animal's creature were lifted, turned and placed at its center.
 fn World.with_turned(self, creature: Creature, degrees: F64, margin: Int) -> Field fails Problem {
   claim if succeeds { degrees.is_finite() and margin >= 0 }
   claim if succeeds {
-    turned = @copy_out(creature.id, margin).turned(degrees)
+    turned = @lift(creature.id, @animals.heavy.left_out(), margin).0.turned(degrees)
     any emptied: Field {
-      has_only_lost(@frame, creature.id, emptied)
-        and has_lost_margin(@frame, creature.id, margin, emptied)
+      has_lost_reach(@frame, creature.id, @animals.heavy.left_out(), margin, emptied)
         and turned.is_placed(creature.center, emptied, result)
     }
   }
 
-  (stamp, cells) = @lift(creature.id, margin)
+  specks = @animals.heavy.left_out()
+  (stamp, cells) = @lift(creature.id, specks, margin)
   var field = copy @frame.field
   field.erase(cells)
-  prove has_only_lost(@frame, creature.id, field)
-  prove has_lost_margin(@frame, creature.id, margin, field)
+  prove has_lost_reach(@frame, creature.id, specks, margin, field)
   stamp.turned(degrees).place_on(edit field, creature.center)
   field
 }

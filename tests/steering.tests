@@ -98,10 +98,10 @@ test "the faint cells within the margin turn too" {
   expect narrow.field() == painted(column(6, 3, 7), [(10, 5)])
 }
 
-test "the margin is 3 unless it's given" {
-  var world = world_of(painted(row(5, 4, 8), row(5, 11, 12)))
+test "the margin is 6 unless it's given" {
+  var world = world_of(painted(row(5, 4, 8), row(5, 14, 15)))
   world.steer(0, 180.0)
-  expect world.field() == painted(row(5, 4, 8), [(1, 5), (12, 5)])
+  expect world.field() == painted(row(5, 4, 8), [(18, 5), (15, 5)])
 }
 
 test "steering takes a living animal, a finite angle and a margin that isn't negative" {
@@ -120,7 +120,7 @@ test "steering takes a living animal, a finite angle and a margin that isn't neg
 
 test "an animal that's steered into a speck swallows it, and is the same animal" {
   var world = world_of(painted(row(5, 5, 9) + [(7, 8)]))
-  world.steer(0, 90.0)
+  world.steer(0, 90.0, margin: 2)
   expect world.field() == painted(column(7, 3, 8))
   expect "{world.events[2]}" == "step 0: [0, 1] merged into 2, by hand"
   expect world.creature_of(0).id == 2 and world.animals.events.size == 1
@@ -172,7 +172,7 @@ test "an animal can't be steered if its faint cells would make an animal of a sp
   field.set(10, 5, 0.05, channel: 1)
   var world = world_of(field)
   before = copy world
-  expect world.steer(0, 90.0) fails :would_give_birth
+  expect world.steer(0, 90.0, margin: 3) fails :would_give_birth
   expect_unchanged(world, before)
   expect "{Problem.would_give_birth}"
     == "steering would make a new animal out of a speck or a loose piece"
