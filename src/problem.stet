@@ -25,6 +25,8 @@ pub type Problem =
   | would_split(Int)
   | would_merge(List<Int>)
   | would_give_birth
+  // A steering would have changed the cells of this animal, which isn't the one that was steered.
+  | would_change(Int)
 
 Problem is Shown {
   fn text(self) -> Text {
@@ -52,6 +54,7 @@ Problem is Shown {
       :would_split(id) => "steering would split animal {id} into several animals"
       :would_merge(ids) => "steering would merge animals {ids}"
       :would_give_birth => "steering would make a new animal out of a speck or a loose piece"
+      :would_change(id) => "steering would change animal {id}, which isn't the one being steered"
     }
   }
 }

@@ -221,3 +221,42 @@ test "whatever the threshold, a lone animal turns as one piece with all that's a
   world.steer(0, 90.0)
   expect Stamp.of(world.field()).turned(90.0).picture == Stamp.of(start).turned(180.0).picture
 }
+
+// A body, and a neck to its right that's barely above the threshold and ends at (35, 32).
+fn long_neck(others: Cells) -> Field {
+  roomy(block(20, 26, 29, 35) + others, row(32, 27, 35), 0.11)
+}
+
+test "an animal can't be steered if its head would go to another" {
+  head = block(36, 40, 30, 34)
+  var world = default_world(long_neck(head + block(33, 37, 42, 44)))
+  before = copy world
+  expect world.steer(0, each(40.0, 45.0, 50.0)) fails :would_change(1)
+  expect world.steer(0, -90.0) fails :would_merge([0, 1])
+  expect_unchanged(world, before)
+  expect "{Problem.would_change(1)}"
+    == "steering would change animal 1, which isn't the one being steered"
+
+  var alone = default_world(long_neck(head))
+  expect alone.steer(0, 45.0) fails :would_give_birth
+}
+
+test "an animal can't be steered if a faint cell would land in another's empty channel" {
+  var field = shaded(Field.new(20, 10, channels: 2), row(5, 4, 8) + row(9, 5, 7), 1.0)
+  field.set(10, 5, 0.05, channel: 1)
+  var world = world_of(field)
+  expect world.steer(0, 90.0) fails :would_change(1)
+
+  // Where the other already has a greater value, it does no harm.
+  world = world_of(painted(row(5, 4, 8) + row(9, 5, 7), [(10, 5)]))
+  world.steer(0, 90.0)
+  expect world.field() == painted(column(6, 3, 7) + row(9, 5, 7))
+}
+
+test "of the animals that a steering would give specks to, the lowest identity is named" {
+  start = row(30, 28, 32) + [(25, 30), (35, 30)] + row(36, 29, 31)
+  var world = world_of(roomy(start))
+  world.replace_field(roomy(start + row(24, 29, 31)))
+  expect world.animals.living == [2, 0, 1]
+  expect world.steer(0, 90.0) fails :would_change(1)
+}
