@@ -252,6 +252,13 @@ internal spec fn Animals.are_up_to_date(self, creatures: [Creature], grid: Grid)
     and every _, track in @tracks { track.grid == grid }
 }
 
+// Whether the cell is in the blob that this animal is now.
+internal spec fn Animals.has_cell(self, animal: Id, cell: Int, blobs: Blobs) -> Bool {
+  blobs.owners.get(cell) is some(some(blob))
+    and @heavy.places.get(blob) is some(some(place))
+    and @living[place] == animal
+}
+
 // The creatures' rules for identities and events hold, of the two frames without their specks.
 internal spec fn Animals.follow_on(
   self,

@@ -1,7 +1,9 @@
 // Steps a field, and keeps up with the creatures in it.
 import ./animals { Animals, stay_the_same }
 import ./creature { Creature, measure }
-import ./cutting { footprint, has_lost_reach, has_only_lost, others_live_on, stamp_of }
+import ./cutting {
+  footprint, has_lost_reach, has_only_lost, is_unchanged, others_live_on, stamp_of,
+}
 import ./field { Field }
 import ./frame { Frame, are_the_changes, names_only_movers, passes_on_identities }
 import ./grid { Point }
@@ -298,6 +300,15 @@ pub fn World.steer(edit self, animal: Id, degrees: F64, margin: Int = default_st
     @animals.living.has(animal) and @animals.are_the_same_as(old @animals)
   }
 
+  // Every other animal has exactly the cells that it had, and the same values in them.
+  claim if succeeds {
+    every cell in 0..@frame.blobs.owners.size {
+      every other: Id {
+        other == animal or not is_disturbed(other, cell, old self, self)
+      }
+    }
+  }
+
   field = @with_turned(@creature_of(animal), degrees, margin)
   if @foresee(field).first() is some(change) { fail refusal_of(change) }
   @move_to(field, :by_hand)
@@ -311,6 +322,13 @@ pub fn World.steer(edit self, animal: Id, degrees: F64, margin: Int = default_st
     @frame.field.grid,
     @steps,
   )
+}
+
+// Whether an animal has gained or lost this cell, or has another value in it.
+spec fn is_disturbed(animal: Id, cell: Int, before: World, after: World) -> Bool {
+  had_it = before.animals.has_cell(animal, cell, before.frame.blobs)
+  has_it = after.animals.has_cell(animal, cell, after.frame.blobs)
+  had_it != has_it or (had_it and not is_unchanged(before.frame.field, after.frame.field, cell))
 }
 
 // The field as it would be if this animal's creature were lifted, turned and placed at its center.

@@ -1,7 +1,7 @@
 // Checks a world against SPEC.md's own words, using only what a caller can see.
 import creatures {
-  AnimalEvent, Cause, Change, Creature, Event, Field, Grid, Id, Motion, Physics, Point, Ring, Rule,
-  Stamp, Track, World,
+  AnimalEvent, Cause, Change, Creature, Event, Field, Grid, Id, Motion, Physics, Point, Problem,
+  Ring, Rule, Stamp, Track, World,
 }
 import random
 
@@ -87,6 +87,13 @@ fn add_sighting(edit sightings: Map<Id, List<Creature>>, id: Id, seen: Creature)
 
 fn Model.creature_of(self, animal: Id) -> Creature {
   @measured(partners(animal, @animals.owners, @owners)[0])
+}
+
+// An animal's cells, each with its values.
+fn Model.body_of(self, animal: Id) -> List<(Int, List<F32>)> {
+  all_cells(@field.grid)
+    .filter(cell => @animals.owners[cell] == animal)
+    .map(cell => (cell, @field.planes.map(plane => plane[cell])))
 }
 
 fn Model.forget_history(edit self) {
@@ -446,7 +453,7 @@ fn any_point(edit rng: random.Rng) -> Point {
 }
 
 // The field is that of a cut, a turn and a placing, except that only animals stop the margin. It's
-// refused if the animals would have an event.
+// refused if the animals would have an event, or else if it would harm one.
 fn steer_both(edit world: World, edit model: Model, animal: Id, degrees: F64, margin: Int) {
   if not model.animals.owners.has(animal) {
     expect world.steer(animal, degrees, margin) fails :no_living_animal(_)
@@ -471,6 +478,13 @@ fn steer_both(edit world: World, edit model: Model, animal: Id, degrees: F64, ma
     return
   }
 
+  changed = ids_in(model.animals.owners)
+    .filter(other => other != animal and steered.body_of(other) != model.body_of(other))
+  if changed.min() is some(other) {
+    expect refusal_of(edit world, animal, degrees, margin) == "{Problem.would_change(other)}"
+    return
+  }
+
   var by_hand = copy world
   by_hand.place(by_hand.cut(creature.id, margin).turned(degrees), creature.center)
   world.steer(animal, degrees, margin)
@@ -480,6 +494,11 @@ fn steer_both(edit world: World, edit model: Model, animal: Id, degrees: F64, ma
   }
 
   model = steered
+}
+
+fn refusal_of(edit world: World, animal: Id, degrees: F64, margin: Int) -> Text? {
+  world.steer(animal, degrees, margin) catch problem { return "{problem}" }
+  none
 }
 
 type Action = step | paint | cut | place | steer | forget
