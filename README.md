@@ -138,6 +138,7 @@ A steering that can't be done is refused, and changes nothing.
 | `:would_split(id)` | It would break the animal into several. |
 | `:would_die(id)` | It would leave the animal too light, or on none of its old cells, as can happen to a thin or hollow one. |
 | `:would_give_birth` | It would make a new animal out of a speck or a loose piece. |
+| `:would_change(id)` | It would change which cells another animal has, or a value in them. Of several such animals, this is the lowest identity. |
 
 ## What's proved
 These hold for every input, of the calls that return. They're about what you read from a world: `field()`, `creature_at`, `creatures`, `events`, `tracks` and its animals.
@@ -170,7 +171,7 @@ These hold for every input, of the calls that return. They're about what you rea
 **Steering**
 - After a steering, the same animals are living, and none has a new event. This is checked on every call: `steer` tries the new field first, and refuses it if an animal would have an event. It's proved that the check misses no event.
 - A steering takes no step. Each animal keeps its family and its earlier sightings, and gains no sighting.
-- It isn't proved that an animal keeps its body. Today a piece that breaks off can join another animal, with no event (see REVIEWS.md).
+- Every other animal has exactly the cells that it had, with the same values. This too is checked on every call, and it's proved that the check misses nothing.
 - A steering empties the animal's cells, and the faint cells and specks' cells that its margin reaches without crossing another animal. It then places the turned stamp at the creature's center, and changes no other cell. What's in the stamp, and the turn itself, are only tested.
 - A steering is always refused if the animal isn't living, the angle isn't finite or the margin is negative. That a harmless steering is accepted, and that a refusal gives the right reason, are only tested.
 

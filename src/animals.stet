@@ -6,7 +6,7 @@ import ./frame {
   Roster, are_the_changes, changes_tie_overlaps, names_only_movers, passes_on_identities,
 }
 import ./grid { Grid }
-import ./lineage { Cause, Change, Id, Links, are_issued, has_no_repeat, overlaps }
+import ./lineage { Cause, Change, Id, Links, Succession, are_issued, has_no_repeat, overlaps }
 import ./motion { Motion }
 import ./problem { AnimalProblem }
 import ./selection { Selection }
@@ -155,15 +155,15 @@ fn Animals.check_known(self, id: Id) fails AnimalProblem {
   if not @tracks.has(id) { fail :no_such_animal(id) }
 }
 
-// What `move_to` would log.
-internal fn Animals.foresee(self, creatures: [Creature], links: Links) -> List<Change> {
+// The identities that `move_to` would give, and what it would log.
+internal fn Animals.foresee(self, creatures: [Creature], links: Links) -> Succession {
   proved require @heavy.places.size == links.before.members.size
   proved require creatures.size == links.after.members.size
 
-  lineage.follow(links.among(@heavy, @heavy_among(creatures)), @living, @next_id).changes
+  lineage.follow(links.among(@heavy, @heavy_among(creatures)), @living, @next_id)
 }
 
-fn Animals.heavy_among(self, creatures: [Creature]) -> Selection {
+internal fn Animals.heavy_among(self, creatures: [Creature]) -> Selection {
   Selection.of(creatures.map(creature => creature.mass >= @least_mass))
 }
 
@@ -186,7 +186,9 @@ internal fn Animals.move_to(
   claim @follow_on(old self, links.before, links.after, step, cause)
   claim @descend_from(old self, links.before, links.after)
   claim @have_tracked(old self, creatures, grid, step)
-  claim @events.size == (old @events).size + (old self).foresee(creatures, links).size
+  claim @events.size == (old @events).size + (old self).foresee(creatures, links).changes.size
+  claim @living == (old self).foresee(creatures, links).ids
+  claim identical(@heavy, (old self).heavy_among(creatures))
   claim if (old @living).size == 0 and (old @events).size == 0 { @are_just_born(step, cause) }
 
   heavy = @heavy_among(creatures)
@@ -250,13 +252,6 @@ internal spec fn Animals.are_up_to_date(self, creatures: [Creature], grid: Grid)
       @tracks.get(id) is some(track) and identical(track.latest(), creatures[@heavy.blobs[place]])
     })
     and every _, track in @tracks { track.grid == grid }
-}
-
-// Whether the cell is in the blob that this animal is now.
-internal spec fn Animals.has_cell(self, animal: Id, cell: Int, blobs: Blobs) -> Bool {
-  blobs.owners.get(cell) is some(some(blob))
-    and @heavy.places.get(blob) is some(some(place))
-    and @living[place] == animal
 }
 
 // The creatures' rules for identities and events hold, of the two frames without their specks.

@@ -104,7 +104,7 @@ spec fn has_only_emptied(before: Field, after: Field) -> Bool {
     }
 }
 
-pub spec fn is_unchanged(before: Field, after: Field, cell: Int) -> Bool {
+spec fn is_unchanged(before: Field, after: Field, cell: Int) -> Bool {
   after.planes.size == before.planes.size and every channel, plane in after.planes {
     identical(plane.get(cell), before.planes[channel].get(cell))
   }

@@ -85,6 +85,23 @@ internal fn Field.put(edit self, channel: Size, cell: Size, value: F32) {
   @planes[channel][cell] = value
 }
 
+// Whether a field of the same shape has the same values in this cell.
+internal fn Field.agrees_at(self, cell: Size, other: Field) -> Bool {
+  claim result == have_same_values(self, other, cell)
+
+  for channel, plane in @planes {
+    if plane[cell] != other.planes[channel][cell] { return false }
+  }
+
+  true
+}
+
+pub spec fn have_same_values(field: Field, other: Field, cell: Int) -> Bool {
+  every channel, plane in field.planes {
+    other.planes.get(channel) is some(theirs) and theirs.get(cell) == plane.get(cell)
+  }
+}
+
 // Empties these cells, in every channel.
 internal fn Field.erase(edit self, cells: [Size]) {
   claim @grid == old @grid and @planes.size == old @planes.size

@@ -1,15 +1,14 @@
 // Steps a field, and keeps up with the creatures in it.
 import ./animals { Animals, stay_the_same }
 import ./creature { Creature, measure }
-import ./cutting {
-  footprint, has_lost_reach, has_only_lost, is_unchanged, others_live_on, stamp_of,
-}
+import ./cutting { footprint, has_lost_reach, has_only_lost, others_live_on, stamp_of }
 import ./field { Field }
 import ./frame { Frame, are_the_changes, names_only_movers, passes_on_identities }
 import ./grid { Point }
-import ./lineage { Cause, Change, Id, has_no_repeat }
+import ./lineage { Cause, Change, Id, Succession, has_no_repeat }
 import ./physics { Physics }
 import ./problem { AnimalProblem, Problem }
+import ./scene { Scene, is_disturbed }
 import ./stamp { Stamp }
 import ./track {
   Track, agrees_with, are_in_order, has_tracked, restart_tracks, tracks_keep_up, update_tracks,
@@ -282,7 +281,7 @@ pub fn World.place(edit self, stamp: Stamp, at: Point) fails Problem {
 
 // Turns a living animal clockwise about its center, with the faint cells and the specks' cells that
 // are within `margin` of it. That's one change, so it's still the same animal. It's refused if any
-// animal would die, split, merge or be born.
+// animal would die, split, merge or be born, or if another would change at all.
 pub fn World.steer(edit self, animal: Id, degrees: F64, margin: Int = default_steering_margin)
     fails Problem | AnimalProblem {
   claim if fails { identical(self, old self) }
@@ -304,13 +303,16 @@ pub fn World.steer(edit self, animal: Id, degrees: F64, margin: Int = default_st
   claim if succeeds {
     every cell in 0..@frame.blobs.owners.size {
       every other: Id {
-        other == animal or not is_disturbed(other, cell, old self, self)
+        other == animal or not is_disturbed(other, cell, (old self).scene(), @scene())
       }
     }
   }
 
   field = @with_turned(@creature_of(animal), degrees, margin)
-  if @foresee(field).first() is some(change) { fail refusal_of(change) }
+  (next, changes) = @foresee(field)
+  if changes.first() is some(change) { fail refusal_of(change) }
+  others = next.disturbed_since(@frame, @animals).filter(id => id != animal)
+  if others.min() is some(id) { fail :would_change(id) }
   @move_to(field, :by_hand)
   proof stay_the_same(
     old @animals,
@@ -322,13 +324,6 @@ pub fn World.steer(edit self, animal: Id, degrees: F64, margin: Int = default_st
     @frame.field.grid,
     @steps,
   )
-}
-
-// Whether an animal has gained or lost this cell, or has another value in it.
-spec fn is_disturbed(animal: Id, cell: Int, before: World, after: World) -> Bool {
-  had_it = before.animals.has_cell(animal, cell, before.frame.blobs)
-  has_it = after.animals.has_cell(animal, cell, after.frame.blobs)
-  had_it != has_it or (had_it and not is_unchanged(before.frame.field, after.frame.field, cell))
 }
 
 // The field as it would be if this animal's creature were lifted, turned and placed at its center.
@@ -353,13 +348,17 @@ fn World.with_turned(self, creature: Creature, degrees: F64, margin: Int) -> Fie
 
 // What would become of the animals if this field were swapped in. Only the frame is copied to find
 // out, since a copy of the world would take longer and longer as its history grew.
-fn World.foresee(self, field: Field) -> List<Change> {
+fn World.foresee(self, field: Field) -> (Scene, List<Change>) {
   proved require field.grid == @frame.field.grid
 
   var frame = copy @frame
   (_, links) = frame.move_to(field)
-  @animals.foresee(creatures_in(frame, @steps), links)
+  creatures = creatures_in(frame, @steps)
+  Succession { ids, changes, .. } = @animals.foresee(creatures, links)
+  (Scene { frame, heavy: @animals.heavy_among(creatures), living: ids }, changes)
 }
+
+spec fn World.scene(self) -> Scene { Scene.of(@frame, @animals) }
 
 table refusal_of(change: Change) -> Problem {
   :died(id)           => :would_die(id)
@@ -375,7 +374,8 @@ fn World.move_to(edit self, take field: Field, cause: Cause) {
   claim identical(@frame.field, old field)
   claim has_moved_on(old self, self, cause)
   claim if cause is :by_hand {
-    @animals.events.size == (old @animals.events).size + (old self).foresee(old field).size
+    (next, changes) = (old self).foresee(old field)
+    identical(@scene(), next) and @animals.events.size == (old @animals.events).size + changes.size
   }
 
   if cause is :growth { @steps += 1 }
