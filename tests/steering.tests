@@ -260,3 +260,32 @@ test "of the animals that a steering would give specks to, the lowest identity i
   expect world.animals.living == [2, 0, 1]
   expect world.steer(0, 90.0) fails :would_change(1)
 }
+
+fn long_bar(height: Int) -> Field { shaded(Field.new(20, height), row(5, 2, 16), 1.0) }
+
+test "an animal can't be steered if it would wrap onto itself" {
+  start = long_bar(each(10, 14))
+  var world = default_world(start)
+  before = copy world
+  expect world.steer(0, 90.0) fails :would_wrap(0)
+  expect_unchanged(world, before)
+  expect "{Problem.would_wrap(0)}" == "steering would wrap animal 0 around the grid and onto itself"
+
+  world.steer(0, 180.0)
+  expect world.field() == start
+}
+
+test "an animal can be steered so that it just fills the grid's height" {
+  var world = default_world(long_bar(15))
+  world.steer(0, 90.0)
+  expect world.field() == shaded(Field.new(20, 15), column(9, 0, 14), 1.0)
+}
+
+test "a cell that isn't above the threshold may wrap onto the animal, but a speck's may not" {
+  var world = world_of(shaded(painted(row(5, 3, 11)), [(14, 5)], 0.1))
+  world.steer(0, 90.0)
+  expect world.field() == painted(column(7, 1, 9))
+
+  world = world_of(painted(row(5, 3, 11) + [(14, 5)]))
+  expect world.steer(0, 90.0) fails :would_wrap(0)
+}
