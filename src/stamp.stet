@@ -1,5 +1,5 @@
 // A pattern that's apart from any world, and can be turned and placed on a field.
-import ./field { Field, nearest_shade }
+import ./field { Field, nearest_shade, total_of }
 import ./grid { Grid, Point }
 import ./problem { Problem }
 
@@ -65,6 +65,24 @@ internal spec fn Stamp.is_placed(self, at: Point, before: Field, after: Field) -
     and every channel, plane in @picture.planes {
       is_overlaid(plane, placement, before.planes[channel], after.planes[channel])
     }
+}
+
+// Whether placing it there puts each cell that's above the threshold on a cell of its own.
+internal spec fn Stamp.lands_apart(self, at: Point, grid: Grid, threshold: F32) -> Bool {
+  left = corner(at.x - @anchor.x, grid.width) else return false
+  top = corner(at.y - @anchor.y, grid.height) else return false
+  placement = Placement { from: @picture.grid, onto: grid, left, top }
+  every a in 0..@picture.planes[0].size {
+    every b in 0..a {
+      if @is_solid(a, threshold) and @is_solid(b, threshold) {
+        placement.landing(a) != placement.landing(b)
+      }
+    }
+  }
+}
+
+spec fn Stamp.is_solid(self, cell: Int, threshold: F32) -> Bool {
+  total_of(@picture.planes, cell, @picture.planes.size) > threshold
 }
 
 // Each cell has the greatest of its own value and those that land on it. So nothing is dimmed, and

@@ -308,6 +308,13 @@ pub fn World.steer(edit self, animal: Id, degrees: F64, margin: Int = default_st
     }
   }
 
+  // It never wraps onto itself.
+  claim if succeeds {
+    was = (old self).creature_of(animal)
+    (stamp, _) = (old self).lift(was.id, (old @animals.heavy).left_out(), margin)
+    stamp.turned(degrees).lands_apart(was.center, @frame.field.grid, @frame.threshold)
+  }
+
   field = @with_turned(@creature_of(animal), degrees, margin)
   (next, changes) = @foresee(field)
   if changes.first() is some(change) { fail refusal_of(change) }

@@ -485,6 +485,11 @@ fn steer_both(edit world: World, edit model: Model, animal: Id, degrees: F64, ma
     return
   }
 
+  if wraps_onto_itself(stamp, model.field.grid, model.threshold) {
+    expect refusal_of(edit world, animal, degrees, margin) == "{Problem.would_wrap(animal)}"
+    return
+  }
+
   var by_hand = copy world
   by_hand.place(by_hand.cut(creature.id, margin).turned(degrees), creature.center)
   world.steer(animal, degrees, margin)
@@ -494,6 +499,17 @@ fn steer_both(edit world: World, edit model: Model, animal: Id, degrees: F64, ma
   }
 
   model = steered
+}
+
+// Whether two cells that are above the threshold are whole laps of the grid apart.
+fn wraps_onto_itself(stamp: Stamp, grid: Grid, threshold: F32) -> Bool {
+  width = stamp.picture.grid.width
+  solid = all_cells(stamp.picture.grid).filter(cell => is_solid(stamp.picture, cell, threshold))
+  solid.any(a => solid.any(b => {
+    a != b
+      and (a % width - b % width) % grid.width == 0
+      and (a / width - b / width) % grid.height == 0
+  }))
 }
 
 fn refusal_of(edit world: World, animal: Id, degrees: F64, margin: Int) -> Text? {
