@@ -139,6 +139,7 @@ A steering that can't be done is refused, and changes nothing.
 | `:would_die(id)` | It would leave the animal too light, or on none of its old cells, as can happen to a thin or hollow one. |
 | `:would_give_birth` | It would make a new animal out of a speck or a loose piece. |
 | `:would_change(id)` | It would change which cells another animal has, or a value in them. Of several such animals, this is the lowest identity. |
+| `:would_wrap(id)` | Two turned cells that are above the threshold would land on the same cell, as can happen across a narrow grid. |
 
 ## What's proved
 These hold for every input, of the calls that return. They're about what you read from a world: `field()`, `creature_at`, `creatures`, `events`, `tracks` and its animals.

@@ -67,12 +67,44 @@ internal spec fn Stamp.is_placed(self, at: Point, before: Field, after: Field) -
     }
 }
 
-// Whether placing it there puts each cell that's above the threshold on a cell of its own.
-internal spec fn Stamp.lands_apart(self, at: Point, grid: Grid, threshold: F32) -> Bool {
-  left = corner(at.x - @anchor.x, grid.width) else return false
-  top = corner(at.y - @anchor.y, grid.height) else return false
-  placement = Placement { from: @picture.grid, onto: grid, left, top }
-  every a in 0..@picture.planes[0].size {
+// Whether two of its cells that are above the threshold would land on the same cell of this grid.
+// That's so wherever it's placed, or nowhere.
+internal fn Stamp.wraps_onto_itself(self, grid: Grid, threshold: F32) -> Bool {
+  claim result or @lands_apart(grid, threshold)
+
+  from = @picture.grid
+  var is_taken = List.filled(grid.size(), false)
+  spec placement = Placement { from, onto: grid, left: 0, top: 0 }
+  for cell, total in @picture.totals() {
+    invariant every a in 0..cell {
+      if @is_solid(a, threshold) { is_taken.get(placement.landing(a)) == true }
+    }
+
+    invariant @are_apart(cell, placement, threshold)
+
+    if total > threshold {
+      target = grid.cell_at(from.column_of(cell), from.row_of(cell))
+      if is_taken[target] { return true }
+      is_taken[target] = true
+    }
+  }
+
+  proof shifting_joins_nothing(placement)
+  false
+}
+
+// Wherever it's placed, each cell that's above the threshold lands on a cell of its own.
+internal spec fn Stamp.lands_apart(self, grid: Grid, threshold: F32) -> Bool {
+  every placement: Placement {
+    if placement.from == @picture.grid and placement.onto == grid {
+      @are_apart(@picture.planes[0].size, placement, threshold)
+    }
+  }
+}
+
+// Of the picture's first cells, no two that are above the threshold land together.
+spec fn Stamp.are_apart(self, cells: Int, placement: Placement, threshold: F32) -> Bool {
+  every a in 0..cells {
     every b in 0..a {
       if @is_solid(a, threshold) and @is_solid(b, threshold) {
         placement.landing(a) != placement.landing(b)
@@ -103,6 +135,35 @@ spec fn Placement.landing(self, cell: Int) -> Int {
   x = (@left + cell % @from.width).floor_mod(@onto.width)
   y = (@top + cell / @from.width).floor_mod(@onto.height)
   y * @onto.width + x
+}
+
+// Cells that land apart still do if the picture is put somewhere else.
+proof fn shifting_joins_nothing(placement: Placement) {
+  require placement.left == 0, placement.top == 0
+
+  claim every shifted: Placement {
+    every a: Size {
+      every b: Size {
+        if shifted.from == placement.from
+            and shifted.onto == placement.onto
+            and shifted.landing(a) == shifted.landing(b) {
+          placement.landing(a) == placement.landing(b)
+        }
+      }
+    }
+  } by {
+    (width, onto) = (placement.from.width, placement.onto)
+    shift_cancels(shifted.left, a % width, b % width, onto.width)
+    shift_cancels(shifted.top, a / width, b / width, onto.height)
+  }
+}
+
+proof fn shift_cancels(shift: Int, a: Int, b: Int, length: Int) {
+  require length >= 1
+
+  claim if (shift + a).floor_mod(length) == (shift + b).floor_mod(length) {
+    a.floor_mod(length) == b.floor_mod(length)
+  }
 }
 
 // Returns none if the position isn't finite.

@@ -281,7 +281,8 @@ pub fn World.place(edit self, stamp: Stamp, at: Point) fails Problem {
 
 // Turns a living animal clockwise about its center, with the faint cells and the specks' cells that
 // are within `margin` of it. That's one change, so it's still the same animal. It's refused if any
-// animal would die, split, merge or be born, or if another would change at all.
+// animal would die, split, merge or be born, if another would change at all, or if this one would
+// wrap onto itself.
 pub fn World.steer(edit self, animal: Id, degrees: F64, margin: Int = default_steering_margin)
     fails Problem | AnimalProblem {
   claim if fails { identical(self, old self) }
@@ -291,7 +292,7 @@ pub fn World.steer(edit self, animal: Id, degrees: F64, margin: Int = default_st
 
   claim if succeeds { has_moved_on(old self, self, :by_hand) }
   claim if succeeds {
-    identical(@field(), (old self).with_turned((old self).creature_of(animal), degrees, margin))
+    identical(@field(), (old self).with_turned((old self).creature_of(animal), degrees, margin).0)
   }
 
   // It's the same animal, and so is every other.
@@ -312,14 +313,15 @@ pub fn World.steer(edit self, animal: Id, degrees: F64, margin: Int = default_st
   claim if succeeds {
     was = (old self).creature_of(animal)
     (stamp, _) = (old self).lift(was.id, (old @animals.heavy).left_out(), margin)
-    stamp.turned(degrees).lands_apart(was.center, @frame.field.grid, @frame.threshold)
+    stamp.turned(degrees).lands_apart(@frame.field.grid, @frame.threshold)
   }
 
-  field = @with_turned(@creature_of(animal), degrees, margin)
+  (field, turned) = @with_turned(@creature_of(animal), degrees, margin)
   (next, changes) = @foresee(field)
   if changes.first() is some(change) { fail refusal_of(change) }
   others = next.disturbed_since(@frame, @animals).filter(id => id != animal)
   if others.min() is some(id) { fail :would_change(id) }
+  if turned.wraps_onto_itself(field.grid, @frame.threshold) { fail :would_wrap(animal) }
   @move_to(field, :by_hand)
   proof stay_the_same(
     old @animals,
@@ -333,14 +335,16 @@ pub fn World.steer(edit self, animal: Id, degrees: F64, margin: Int = default_st
   )
 }
 
-// The field as it would be if this animal's creature were lifted, turned and placed at its center.
-fn World.with_turned(self, creature: Creature, degrees: F64, margin: Int) -> Field fails Problem {
+// The field as it would be if this animal's creature were lifted, turned and placed at its center,
+// and the turned stamp.
+fn World.with_turned(self, creature: Creature, degrees: F64, margin: Int) -> (Field, Stamp)
+    fails Problem {
   claim if succeeds { degrees.is_finite() and margin >= 0 }
   claim if succeeds {
     turned = @lift(creature.id, @animals.heavy.left_out(), margin).0.turned(degrees)
-    any emptied: Field {
+    identical(result.1, turned) and any emptied: Field {
       has_lost_reach(@frame, creature.id, @animals.heavy.left_out(), margin, emptied)
-        and turned.is_placed(creature.center, emptied, result)
+        and turned.is_placed(creature.center, emptied, result.0)
     }
   }
 
@@ -349,8 +353,9 @@ fn World.with_turned(self, creature: Creature, degrees: F64, margin: Int) -> Fie
   var field = copy @frame.field
   field.erase(cells)
   prove has_lost_reach(@frame, creature.id, specks, margin, field)
-  stamp.turned(degrees).place_on(edit field, creature.center)
-  field
+  turned = stamp.turned(degrees)
+  turned.place_on(edit field, creature.center)
+  (field, turned)
 }
 
 // What would become of the animals if this field were swapped in. Only the frame is copied to find
