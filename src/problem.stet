@@ -27,8 +27,9 @@ pub type Problem =
   | would_give_birth
   // A steering would have changed the cells of this animal, which isn't the one that was steered.
   | would_change(Int)
-  // A steering would have done this to the animal itself.
+  // A steering would have done one of these to the animal itself.
   | would_wrap(Int)
+  | would_crumble(Int)
 
 Problem is Shown {
   fn text(self) -> Text {
@@ -58,6 +59,7 @@ Problem is Shown {
       :would_give_birth => "steering would make a new animal out of a speck or a loose piece"
       :would_change(id) => "steering would change animal {id}, which isn't the one being steered"
       :would_wrap(id) => "steering would wrap animal {id} around the grid and onto itself"
+      :would_crumble(id) => "steering would make animal {id} lose more than half of its mass"
     }
   }
 }

@@ -289,3 +289,38 @@ test "a cell that isn't above the threshold may wrap onto the animal, but a spec
   world = world_of(painted(row(5, 3, 11) + [(14, 5)]))
   expect world.steer(0, 90.0) fails :would_wrap(0)
 }
+
+test "an animal can't be steered if it would lose more than half of its mass" {
+  lattice = block(14, 48, 14, 48).filter(((x, y)) => x % 2 == 0 and y % 2 == 0)
+  var world = default_world(roomy(block(30, 33, 30, 33), lattice, 0.2))
+  before = copy world
+  expect world.steer(0, 45.0) fails :would_crumble(0)
+  expect_unchanged(world, before)
+  expect "{Problem.would_crumble(0)}"
+    == "steering would make animal 0 lose more than half of its mass"
+
+  world.steer(0, 90.0)
+  expect world.creature_of(0).mass.is_near(80.0, 1e-4)
+}
+
+test "a steered animal may lose exactly half of its mass" {
+  // The middle cell stays whole, and the arms blur to below the threshold.
+  arms = [-8, -6, -4, -2, 2, 4, 6, 8].map(offset => (30 + offset, 30))
+  start = roomy([(30, 30)], arms, 0.125)
+  heavier = roomy([(30, 30)], arms, 0.126)
+  var world = World.new(Physics.new([]), start, threshold: 0.12, least_mass: 0.5)
+  world.steer(0, 40.0)
+  expect world.creature_of(0).mass == start.mass() / 2.0
+
+  world = World.new(Physics.new([]), heavier, threshold: 0.12, least_mass: 0.5)
+  expect world.steer(0, 40.0) fails :would_crumble(0)
+}
+
+test "a steered animal may shed a speck, which is born if it lands off the old cells" {
+  var world = default_world(long_neck(block(36, 37, 31, 33)))
+  expect world.creature_of(0).mass.is_near(56.0, 0.1)
+  world.steer(0, 45.0)
+  expect world.creature_of(0).mass.is_near(48.7, 0.1) and world.creature_of(0).id == 0
+  expect world.events.map(event => event.change) == [:born(0), :born(1)]
+  expect world.animal_of(1) is none
+}
