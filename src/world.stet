@@ -316,6 +316,11 @@ pub fn World.steer(edit self, animal: Id, degrees: F64, margin: Int = default_st
     stamp.turned(degrees).lands_apart(@frame.field.grid, @frame.threshold)
   }
 
+  // It keeps at least half of its mass.
+  claim if succeeds {
+    @creature_of(animal).mass >= (old self).creature_of(animal).mass / 2.0
+  }
+
   (field, turned) = @with_turned(@creature_of(animal), degrees, margin)
   (next, changes) = @foresee(field)
   if changes.first() is some(change) { fail refusal_of(change) }

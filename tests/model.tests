@@ -490,6 +490,11 @@ fn steer_both(edit world: World, edit model: Model, animal: Id, degrees: F64, ma
     return
   }
 
+  if 2.0 * steered.creature_of(animal).mass < model.creature_of(animal).mass {
+    expect refusal_of(edit world, animal, degrees, margin) == "{Problem.would_crumble(animal)}"
+    return
+  }
+
   var by_hand = copy world
   by_hand.place(by_hand.cut(creature.id, margin).turned(degrees), creature.center)
   world.steer(animal, degrees, margin)
