@@ -20,7 +20,7 @@ Each has the answer that the package gives today.
 12. The family agrees with the animals' events, and no animal is its own ancestor.
 13. A steered animal is the same animal afterwards, with its family and all of its earlier sightings. A steering logs no animal's event.
 14. A steering leaves every other animal with exactly its cells and their values.
-15. A steered animal never wraps onto itself.
+15. A steered animal keeps at least half of its mass, and never wraps onto itself.
 
 ## Other rules that a user would notice
 - A cell's channels are added up, and the total has to be strictly greater than the threshold. So one creature can span several channels.

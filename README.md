@@ -126,9 +126,9 @@ It heads 113 degrees.
 step 0: animal 0 was born
 ```
 
-A steered animal may shed or swallow specks, which only the creatures' history shows. Any angle but a quarter turn blurs it a little, so give it a few steps to recover. Orbium survives 3 degrees at every fifth step, but not at every step.
+A steered animal may swallow specks, or shed up to half of its mass as specks, which only the creatures' history shows. Any angle but a quarter turn blurs it a little, so give it a few steps to recover. Orbium survives 3 degrees at every fifth step, but not at every step.
 
-A steering that can't be done is refused, and changes nothing.
+A steering that can't be done is refused, and changes nothing. The last three refusals are given, in that order, only if none above them applies.
 
 | Refusal | Why |
 |-|-|
@@ -140,6 +140,7 @@ A steering that can't be done is refused, and changes nothing.
 | `:would_give_birth` | It would make a new animal out of a speck or a loose piece. |
 | `:would_change(id)` | It would change which cells another animal has, or a value in them. Of several such animals, this is the lowest identity. |
 | `:would_wrap(id)` | Two turned cells that are above the threshold would land on the same cell, as can happen across a narrow grid. |
+| `:would_crumble(id)` | It would leave the animal with less than half of its mass. |
 
 ## What's proved
 These hold for every input, of the calls that return. They're about what you read from a world: `field()`, `creature_at`, `creatures`, `events`, `tracks` and its animals.
@@ -172,7 +173,7 @@ These hold for every input, of the calls that return. They're about what you rea
 **Steering**
 - After a steering, the same animals are living, and none has a new event. This is checked on every call: `steer` tries the new field first, and refuses it if an animal would have an event. It's proved that the check misses no event.
 - A steering takes no step. Each animal keeps its family and its earlier sightings, and gains no sighting.
-- Every other animal has exactly the cells that it had, with the same values. This too is checked on every call, and it's proved that the check misses nothing.
+- Every other animal has exactly the cells that it had, with the same values. No two cells of the turned stamp that are above the threshold land on the same cell, and the steered animal keeps at least half of its mass. These too are checked on every call, and it's proved that the checks miss nothing.
 - A steering empties the animal's cells, and the faint cells and specks' cells that its margin reaches without crossing another animal. It then places the turned stamp at the creature's center, and changes no other cell. What's in the stamp, and the turn itself, are only tested.
 - A steering is always refused if the animal isn't living, the angle isn't finite or the margin is negative. That a harmless steering is accepted, and that a refusal gives the right reason, are only tested.
 

@@ -1,5 +1,6 @@
 // Compares a world's animals with those of a frame that it hasn't moved on to yet.
 import ./animals { Animals }
+import ./creature { Creature, measure }
 import ./field { have_same_values }
 import ./frame { Frame }
 import ./lineage { Id }
@@ -10,6 +11,12 @@ pub data Scene { frame: Frame, heavy: Selection, living: List<Id> }
 
 pub spec fn Scene.of(frame: Frame, animals: Animals) -> Scene {
   Scene { frame, heavy: animals.heavy, living: animals.living }
+}
+
+// The creature that a living animal is.
+pub fn Scene.creature_of(self, animal: Id, step: Int) -> Creature {
+  blob = @heavy.blobs[@living.find(animal) else panic("the animal is living")]
+  measure(@frame.ids[blob], step, @frame.field, @frame.blobs.members[blob], @frame.link)
 }
 
 // The animals that have gained or lost a cell since an earlier frame, or have another value in one.

@@ -282,7 +282,7 @@ pub fn World.place(edit self, stamp: Stamp, at: Point) fails Problem {
 // Turns a living animal clockwise about its center, with the faint cells and the specks' cells that
 // are within `margin` of it. That's one change, so it's still the same animal. It's refused if any
 // animal would die, split, merge or be born, if another would change at all, or if this one would
-// wrap onto itself.
+// wrap onto itself or lose more than half of its mass.
 pub fn World.steer(edit self, animal: Id, degrees: F64, margin: Int = default_steering_margin)
     fails Problem | AnimalProblem {
   claim if fails { identical(self, old self) }
@@ -321,12 +321,16 @@ pub fn World.steer(edit self, animal: Id, degrees: F64, margin: Int = default_st
     @creature_of(animal).mass >= (old self).creature_of(animal).mass / 2.0
   }
 
-  (field, turned) = @with_turned(@creature_of(animal), degrees, margin)
+  creature = @creature_of(animal)
+  (field, turned) = @with_turned(creature, degrees, margin)
   (next, changes) = @foresee(field)
   if changes.first() is some(change) { fail refusal_of(change) }
   others = next.disturbed_since(@frame, @animals).filter(id => id != animal)
   if others.min() is some(id) { fail :would_change(id) }
   if turned.wraps_onto_itself(field.grid, @frame.threshold) { fail :would_wrap(animal) }
+  keeps_half = next.creature_of(animal, @steps).mass >= creature.mass / 2.0
+  if not keeps_half { fail :would_crumble(animal) }
+
   @move_to(field, :by_hand)
   proof stay_the_same(
     old @animals,
