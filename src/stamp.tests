@@ -64,6 +64,17 @@ test "a stamp wraps at the edges, and never dims a cell" {
   expect field == drawn(["7...5", ".3...", ".....", "9...."])
 }
 
+test "of two equally near landings, the anchor takes the one in the point's cell" {
+  var field = Field.new(64, 64), expected = Field.new(64, 64)
+  Stamp.of(drawn(["#"])).place_on(edit field, Point { x: 5.5, y: 5.5 })
+  expected.set(5, 5, 1.0)
+  expect field == expected
+
+  Stamp.of(drawn(["##", "##"])).place_on(edit field, Point { x: 5.0, y: 5.0 })
+  for (x, y) in [(6, 5), (5, 6), (6, 6)] { expected.set(x, y, 1.0) }
+  expect field == expected
+}
+
 test "a stamp that's larger than the field wraps onto itself" {
   var field = drawn([".."])
   Stamp.of(drawn(["91234"])).place_on(edit field, Point { x: 0.0, y: 0.0 })

@@ -324,3 +324,19 @@ test "a steered animal may shed a speck, which is born if it lands off the old c
   expect world.events.map(event => event.change) == [:born(0), :born(1)]
   expect world.animal_of(1) is none
 }
+
+test "a block that has two equally near landings takes the same one either way" {
+  var world = default_world(roomy(block(20, 23, 20, 22)))
+  world.steer(0, each(90.0, -90.0))
+  expect world.field() == roomy(block(20, 22, 20, 23))
+}
+
+test "a block that's steered there and back, or right around, doesn't creep" {
+  start = roomy(each(block(20, 23, 20, 22), block(21, 24, 21, 23), block(62, 65, 63, 65)))
+  var world = default_world(start)
+  for degrees in [90.0, -90.0] { world.steer(0, degrees) }
+  expect world.field() == start
+
+  for _ in 0..4 { world.steer(0, 90.0) }
+  expect world.field() == start
+}
