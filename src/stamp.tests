@@ -75,6 +75,25 @@ test "of two equally near landings, the anchor takes the one in the point's cell
   expect field == expected
 }
 
+// Positions are in thirtieths of a cell, so ties are exact here, and are rounded for the stamp.
+test "an anchor lands as near to the point as it can, and on a tie in the point's cell" {
+  cells = List.filled_by(7, cell => Int(cell) - 3)
+  for anchor in -30..=30 {
+    for at in -45..=45 {
+      best = cells.min_by(cell => {
+        landed = 30 * cell + anchor
+        ((landed - at).abs(), (landed + 14).floor_div(30) != (at + 14).floor_div(30))
+      }) else panic("there are cells")
+
+      var field = Field.new(7, 7)
+      (from, to) = (F64(anchor) / 30.0, F64(at) / 30.0)
+      stamp = Stamp { picture: drawn(["#"]), anchor: Point { x: from, y: from } }
+      stamp.place_on(edit field, Point { x: to + 1e-12, y: to - 1e-12 })
+      expect field.get(best, best) == 1.0
+    }
+  }
+}
+
 test "a stamp that's larger than the field wraps onto itself" {
   var field = drawn([".."])
   Stamp.of(drawn(["91234"])).place_on(edit field, Point { x: 0.0, y: 0.0 })

@@ -252,9 +252,28 @@ fn span_around(body: [Int], positions: [Int], length: Int) -> (Int, Int) {
   (start.floor_mod(length), end - start + 1)
 }
 
+// Positions that are this close are the same, apart from rounding.
+const rounding = 5e-7
+
+// Of the landings on either side of the point, it takes the nearer, or else the one in its cell.
+fn shift_to(at: F64, anchor: F64) -> Int {
+  shift = (at - anchor).floor().to_int() else panic("it's finite")
+  short = anchor + F64(shift)
+  is_tie = (at - short).is_near(0.5, rounding)
+  stops_short = if is_tie { cell_with(short) == cell_with(at) } else { at - short < 0.5 }
+  if stops_short { shift } else { shift + 1 }
+}
+
+fn cell_with(position: F64) -> F64 {
+  if (position - position.floor()).is_near(0.5, rounding) {
+    position.floor()
+  } else {
+    position.round()
+  }
+}
+
 fn with_stamp(field: Field, stamp: Stamp, at: Point) -> Field {
-  left = (at.x - stamp.anchor.x + 0.5).floor().to_int() else panic("it's finite")
-  top = (at.y - stamp.anchor.y + 0.5).floor().to_int() else panic("it's finite")
+  (left, top) = (shift_to(at.x, stamp.anchor.x), shift_to(at.y, stamp.anchor.y))
   var placed = copy field
   for channel in 0..field.channels() {
     for y in 0..stamp.picture.grid.height {
@@ -431,7 +450,7 @@ fn expect_right_stamp(stamp: Stamp, taken: Field, center: Point, threshold: F32)
     placed = with_stamp(room, stamp.turned(degrees), middle)
     solid = all_cells(placed.grid).filter(cell => is_solid(placed, cell, threshold))
     landed = center_of(placed, solid, 1)
-    expect max((landed.x - middle.x).abs(), (landed.y - middle.y).abs()) <= 0.5 + 1e-9
+    expect max((landed.x - middle.x).abs(), (landed.y - middle.y).abs()) <= 0.5 + rounding
   }
 }
 

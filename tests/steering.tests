@@ -340,3 +340,22 @@ test "a block that's steered there and back, or right around, doesn't creep" {
   for _ in 0..4 { world.steer(0, 90.0) }
   expect world.field() == start
 }
+
+// Few cells, of few shades, often make a tie. Thirds and fifths make one that rounding would hide.
+test "any lone animal that's steered by 90 and then by -90 is back on its own cells" (seed: u32) {
+  var rng = random.new(seed)
+  for _ in 0..20 {
+    var start = Field.new(9 + rng.below(8), 9 + rng.below(8))
+    (left, top) = (rng.below(16), rng.below(16))
+    shades = [F32(0.3), 0.9, 0.6].first_items(1 + rng.below(3))
+    for (x, y) in block(left, left + rng.below(5), top, top + rng.below(5)) {
+      if rng.chance(0.7) { start.set(x, y, shades[rng.below(shades.size)]) }
+    }
+
+    var world = World.new(Physics.new([]), start, least_mass: 0.0)
+    if world.animals.living != [0] { continue }
+    world.steer(0, 90.0) catch :would_die(_) { continue }
+    world.steer(0, -90.0)
+    expect world.field() == start
+  }
+}
