@@ -21,6 +21,7 @@ Each has the answer that the package gives today.
 13. A steered animal is the same animal afterwards, with its family and all of its earlier sightings. A steering logs no animal's event.
 14. A steering leaves every other animal with exactly its cells and their values.
 15. A steered animal keeps at least half of its mass, and never wraps onto itself.
+16. An animal on an otherwise empty field, steered by 90 and then by -90, is back on its own cells, unless a steering was refused or it reached around the grid.
 
 ## Other rules that a user would notice
 - A cell's channels are added up, and the total has to be strictly greater than the threshold. So one creature can span several channels.
@@ -42,6 +43,7 @@ Each has the answer that the package gives today.
 - A cut's margin can take faint cells that are also near another creature, but never that creature's own cells.
 - In a stamp, each cell of the margin goes on the side of the creature that it's nearer to, by columns and by rows, or to the right or below on a tie. So a margin that reaches around the grid is opened opposite the creature, and never through it.
 - A stamp moves by whole cells, so its anchor lands within half a cell of the point, in x and in y. One that's larger than the field wraps onto itself.
+- When a placing looks for a tie, or for a coordinate that ends in .5, a difference of up to 5e-7 of a cell counts as rounding.
 - Quarter turns are exact. Other angles blur a stamp slightly, which a delicate creature may not survive.
 - The least mass is 10 by default. One that's negative or not finite has a refusal of its own, apart from a bad threshold's.
 - Animals are matched as if the specks of both frames weren't there. So one that grows too light dies, and a speck that grows heavy enough is born, with no parents.

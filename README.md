@@ -57,7 +57,7 @@ In `World.new(physics, field, threshold: 0.1, link: 2)`, a cell belongs to a cre
 | `tracks[id]` | A creature's `sightings`, one for each step, and `ended_at`. Its `path()` has the centers without jumps at the edges. |
 | `events` | Each `:born(id)`, `:died(id)`, `:split(parent, children)` and `:merged(parents, child)`, with its step and cause. |
 | `cut(id)`, `copy_out(id)` | A creature as a `Stamp`, with the faint cells within `margin` (3) of it. |
-| `place(stamp, point)` | Puts a stamp's anchor there. Each cell keeps the greater value. `stamp.turned(degrees)` turns it clockwise first. |
+| `place(stamp, point)` | Puts a stamp's anchor as near to there as whole cells allow. On a tie it lands in the point's cell, and a coordinate that ends in .5 is in the cell on its left, or above. Each cell keeps the greater value. `stamp.turned(degrees)` turns it clockwise first. |
 | `replace_field(field)` | Swaps in a field that you've painted. |
 | `forget_history()` | Frees the events and tracks, which otherwise grow for as long as the world runs. It frees the animals' too, and their family ties. |
 
@@ -186,6 +186,7 @@ These hold for every input, of the calls that return. They're about what you rea
 - The arithmetic of a step, against the plain formula, Conway's glider and Orbium, and that a world's step is its physics' step.
 - Masses, centers, paths, the order of `creatures`, and what's in a stamp and where its anchor is. tests/model.tests works those out from the cells, along with identities, events, tracks, animals, families and motion. Its runs mix steps, painting, cuts, turns, placings, steerings and `forget_history`, on grids of many shapes. tests/shapes.tests checks centers and stamps against shapes whose answer is known.
 - That a turn keeps the mass and goes by the right angle, and that a cut can be put back exactly.
+- Where a tie lands, and that a lone animal that's steered by 90 and then by -90 is back on its own cells.
 - That identities count from 0, and that with a least mass of 0 the animals' history is the creatures'.
 - The default threshold, link, least mass, margin, time step and steps of motion, and which sizes, rows, rings and growth curves are refused.
 

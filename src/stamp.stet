@@ -3,6 +3,10 @@ import ./field { Field, nearest_shade, total_of }
 import ./grid { Grid, Point }
 import ./problem { Problem }
 
+// Positions this close are the same, apart from rounding. A center is worked out from cells'
+// values, which have only about seven digits.
+const rounding = 5e-7
+
 // The picture's edges aren't joined. The anchor is the point of it that's aimed when it's placed.
 pub data Stamp { picture: Field, anchor: Point }
 
@@ -12,8 +16,9 @@ pub fn Stamp.of(take picture: Field) -> Stamp {
   Stamp { picture, anchor: Point { x: F64(grid.width - 1) / 2.0, y: F64(grid.height - 1) / 2.0 } }
 }
 
-// Puts the anchor as near to the point as whole cells allow, and wraps at the field's edges. Each
-// cell keeps the greater of its own value and the stamp's, so empty parts of a stamp erase nothing.
+// Puts the anchor as near to the point as whole cells allow, and wraps at the field's edges. Of two
+// landings that are equally near, it takes the one in the point's cell. Each cell keeps the greater
+// of its own value and the stamp's, so empty parts of a stamp erase nothing.
 pub fn Stamp.place_on(self, edit field: Field, at: Point) fails Problem {
   claim if fails { identical(field, old field) }
   claim field.grid == old field.grid and field.channels() == (old field).channels()
@@ -21,8 +26,8 @@ pub fn Stamp.place_on(self, edit field: Field, at: Point) fails Problem {
   claim if succeeds { @is_placed(at, old field, field) }
 
   if @picture.channels() != field.channels() { fail :different_channels }
-  left = corner(at.x - @anchor.x, field.grid.width) else fail :bad_position
-  top = corner(at.y - @anchor.y, field.grid.height) else fail :bad_position
+  left = corner(at.x, @anchor.x, field.grid.width) else fail :bad_position
+  top = corner(at.y, @anchor.y, field.grid.height) else fail :bad_position
   grid = @picture.grid
   spec placement = Placement { from: grid, onto: field.grid, left, top }
   for channel, plane in @picture.planes {
@@ -51,13 +56,13 @@ pub fn Stamp.place_on(self, edit field: Field, at: Point) fails Problem {
 // Whether it has the field's channels, and the position is finite.
 internal spec fn Stamp.fits(self, field: Field, at: Point) -> Bool {
   @picture.planes.size == field.planes.size
-    and corner(at.x - @anchor.x, field.grid.width) is not none
-    and corner(at.y - @anchor.y, field.grid.height) is not none
+    and corner(at.x, @anchor.x, field.grid.width) is not none
+    and corner(at.y, @anchor.y, field.grid.height) is not none
 }
 
 internal spec fn Stamp.is_placed(self, at: Point, before: Field, after: Field) -> Bool {
-  left = corner(at.x - @anchor.x, before.grid.width) else return false
-  top = corner(at.y - @anchor.y, before.grid.height) else return false
+  left = corner(at.x, @anchor.x, before.grid.width) else return false
+  top = corner(at.y, @anchor.y, before.grid.height) else return false
   placement = Placement { from: @picture.grid, onto: before.grid, left, top }
   after.grid == before.grid
     and after.planes.size == before.planes.size
@@ -166,12 +171,19 @@ proof fn shift_cancels(shift: Int, a: Int, b: Int, length: Int) {
   }
 }
 
-// Returns none if the position isn't finite.
-fn corner(position: F64, length: Int) -> Int? {
-  tested claim if 1 <= length <= 1 << 48 { (result is not none) == position.is_finite() }
+// Where the picture's first column or row lands, or none if that isn't finite.
+fn corner(at: F64, anchor: F64, length: Int) -> Int? {
+  tested claim if 1 <= length <= 1 << 48 { (result is not none) == (at - anchor).is_finite() }
 
-  position.round_half_ceiling().floor_mod(F64(length)).to_int()
+  // If ties all went one way, an animal would creep that way each time that it was steered.
+  exact = at - anchor
+  is_tie = (exact - exact.floor()).is_near(0.5, rounding)
+  nearest = if is_tie { cell_of(at) - cell_of(anchor) } else { exact.round() }
+  nearest.floor_mod(F64(length)).to_int()
 }
+
+// A position on the line between two cells is in the one on its left, or above.
+fn cell_of(position: F64) -> F64 { (position - 0.5 - rounding).ceil() }
 
 // Turns the stamp clockwise, as it's seen with y growing downward. Whole quarter turns are exact.
 // Any other angle keeps the mass but blurs a little, so turn the original, and not a turned copy.
