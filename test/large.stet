@@ -112,6 +112,17 @@ fn try_steering() {
   world.steer(40_000, 90.0)
   check(world.animals.events.size == 65_536, "one of a crowd can be steered")
 
+  // The block's center is the grid's, so this turns the whole field.
+  dusty = painted(
+    (x, y) => (x % 4 == 0 and y % 4 == 0 and y < 400) or (500 <= x < 524 and 500 <= y < 524)
+  )
+  world = World.new(Physics.new([]), dusty)
+  world.steer(0, 90.0, margin: Int.max_value())
+  check(
+    world.field() == painted((x, y) => dusty.planes[0][dusty.grid.cell_at(y, -1 - x)] > 0.0),
+    "a margin can take a crowd of specks",
+  )
+
   // This would take many minutes if each steering went over the whole history.
   world = World.new(Physics.new([]), bar(1.0), least_mass: 3.0)
   began = Clock.monotonic()
