@@ -1,9 +1,7 @@
 # Notes
 
 ## Open questions
-Each has the answer that the package gives today.
-- **May a steered animal keep its identity if it lands on none of its old cells?** No, since rule 11 gives an identity only through an overlap. So that steering is refused, even with nothing in the way. It can happen to a thin or hollow animal, such as an arch that's turned upside down. Allowing it would take an exception to rule 11.
-- **What if a steered animal would run into another, break up or grow too light?** It couldn't be the same animal with no event, so that steering is refused. So is one that would make a new animal.
+None.
 
 ## Rules that must always hold
 1. A cell's value is never below 0, above 1 or NaN, whatever the rules are and whatever is placed on it.
@@ -11,7 +9,7 @@ Each has the answer that the package gives today.
 3. A creature is one whole blob. Cells within the link distance are never told apart, even across the wrapped edge, and separate blobs are never lumped together.
 4. A creature keeps its identity exactly when it overlaps one creature of the next frame, which overlaps no other. No identity is shared or used again.
 5. No creature appears or disappears without an event that names it, and no event reports something that didn't happen.
-6. Cutting a creature out harms no other, and turning it neither adds nor loses mass, apart from rounding.
+6. Cutting a creature out harms no other creature's own cells, and turning it neither adds nor loses mass, apart from rounding.
 7. A call that's refused changes nothing.
 8. A stamp holds its creature in one piece, with the anchor at its center, unless the creature itself reaches all the way around the grid.
 9. A track has one sighting for each step of its creature's or animal's life, and begins and ends at the steps of its events. Only `forget_history` drops any of that.
@@ -55,5 +53,7 @@ Each has the answer that the package gives today.
 - A heading is in degrees clockwise from the right, at least 0 and below 360. There's none at a speed of 0.
 - `forget_history` drops the animals' events, the dead animals and all family ties, and starts each living animal's track again. A question about a forgotten animal, or one that never was, is refused.
 - Apart from the specks that its margin takes, a steering leaves the field as a cut, a turn and a placing at the creature's center would, but it's one change by hand. So the frame before is matched with the frame after, and the emptied field is never seen.
-- A steered animal may shed or swallow specks. The creatures' history then has that split or merger, and the animal's creature has a new identity.
+- After a steering, creatures are matched by overlap as always. A shed speck that lands on the animal's old cells is a split, which gives the animal's creature a new identity, and one that lands off them is a birth. A speck that the margin moves onto no creature's old cells is a birth too.
+- In the refusal for wrapping, the turned cells are all of the turned stamp's, after any blur. So they include the specks that the margin took.
+- The half of its mass that a steered animal has to keep counts any specks that it swallows. Exactly half is enough.
 - New kinds of refusal may be added at any time. Questions about animals keep their own kinds, in `AnimalProblem`.

@@ -142,6 +142,14 @@ A steering that can't be done is refused, and changes nothing. The last three re
 | `:would_wrap(id)` | Two turned cells that are above the threshold would land on the same cell, as can happen across a narrow grid. |
 | `:would_crumble(id)` | It would leave the animal with less than half of its mass. |
 
+## Limits
+- A high threshold needs a wide margin, since more of a body is then faint cells and specks. A cut leaves the specks behind.
+- A wide margin can take a neighbor's faint cells, which it may not survive. That a cut harms no other creature is about that creature's own cells.
+- Rounding decides a mean that's exactly on a `:window`'s edge, and a mass that's exactly the least mass.
+- Every channel counts toward creatures, even one that stands for food or terrain.
+- Small steerings needn't add up, since the grid favors some headings.
+- A slanted creature that's longer than the grid has an unreliable center, motion and steering.
+
 ## What's proved
 These hold for every input, of the calls that return. They're about what you read from a world: `field()`, `creature_at`, `creatures`, `events`, `tracks` and its animals.
 
