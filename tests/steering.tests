@@ -290,6 +290,14 @@ test "a cell that isn't above the threshold may wrap onto the animal, but a spec
   expect world.steer(0, 90.0) fails :would_wrap(0)
 }
 
+test "a steering that would both change another animal and wrap is refused for the other's sake" {
+  bar_and_speck = row(5, 2, 16) + [(6, 7)]
+  var world = world_of(painted(row(2, 4, 6) + bar_and_speck))
+  var alone = world_of(painted(bar_and_speck))
+  expect world.steer(1, 90.0) fails :would_change(0)
+  expect alone.steer(0, 90.0) fails :would_wrap(0)
+}
+
 test "an animal can't be steered if it would lose more than half of its mass" {
   lattice = block(14, 48, 14, 48).filter(((x, y)) => x % 2 == 0 and y % 2 == 0)
   var world = default_world(roomy(block(30, 33, 30, 33), lattice, 0.2))
