@@ -37,13 +37,13 @@ fn is_free(owner: Size?, loose: Set<Size>) -> Bool {
 }
 
 // Whether the cell is the blob's own, or can be reached from it in at most so many moves. A move is
-// to one of the eight cells around, and only to one that's free.
+// to one of the eight cells around, and only to one that has no creature, or a loose one.
 pub spec fn reaches(frame: Frame, blob: Int, loose: Set<Size>, cell: Int, moves: Int) -> Bool {
   decreases max(moves, 0)
 
   owners = frame.blobs.owners
   if not 0 <= cell < owners.size { return false }
-  if not is_free(owners[cell], loose) { return owners[cell] is some(owner) and owner == blob }
+  if owners[cell] is some(owner) and not loose.has(owner) { return owner == blob }
   moves > 0 and any from in 0..owners.size {
     frame.field.grid.are_near(from, cell, 1) and reaches(frame, blob, loose, from, moves - 1)
   }

@@ -41,6 +41,7 @@ pub fn Stamp.place_on(self, edit field: Field, at: Point) fails Problem {
 
     spec before = field.planes
     for cell, value in plane {
+      // The other channels are left alone.
       invariant every each, after in field.planes {
         each == channel or identical(after, before[each])
       }
