@@ -47,7 +47,7 @@ In a step, each `Rule` takes the mean of its `source` channel around each cell, 
 `physics.step(edit field)` steps a field without looking for creatures.
 
 ## Creatures
-In `World.new(physics, field, threshold: 0.1, link: 2)`, a cell belongs to a creature if its channels add up to more than `threshold`. Two such cells belong together if they're at most `link` columns and rows apart. If your creatures keep losing their identities to specks that they shed, follow them as animals, or raise `link`.
+In `World.new(physics, field, threshold: 0.1, link: 2)`, a cell belongs to a creature if its channels add up to more than `threshold`, which can't be negative. Two such cells belong together if they're at most `link` columns and rows apart. If your creatures keep losing their identities to specks that they shed, follow them as animals, or raise `link`.
 
 | Of a world | What it is |
 |-|-|
@@ -57,7 +57,7 @@ In `World.new(physics, field, threshold: 0.1, link: 2)`, a cell belongs to a cre
 | `tracks[id]` | A creature's `sightings`, one for each step, and `ended_at`. Its `path()` has the centers without jumps at the edges. |
 | `events` | Each `:born(id)`, `:died(id)`, `:split(parent, children)` and `:merged(parents, child)`, with its step and cause. |
 | `cut(id)`, `copy_out(id)` | A creature as a `Stamp`, with the faint cells within `margin` (3) of it. |
-| `place(stamp, point)` | Puts a stamp's anchor as near to there as whole cells allow. On a tie it lands in the point's cell, and a coordinate that ends in .5 is in the cell on its left, or above. Each cell keeps the greater value. `stamp.turned(degrees)` turns it clockwise first. |
+| `place(stamp, point)` | Puts a stamp's anchor as near to there as whole cells allow. On a tie it lands in the point's cell, and a coordinate that ends in .5 is in the cell on its left, or above. Each cell keeps the greater value. `stamp.turned(degrees)` turns it clockwise first. Quarter turns are exact, and other angles blur it slightly. |
 | `replace_field(field)` | Swaps in a field that you've painted. |
 | `forget_history()` | Frees the events and tracks, which otherwise grow for as long as the world runs. It frees the animals' too, and their family ties. |
 
@@ -93,12 +93,12 @@ Animals have their own identities, so animal 0 needn't be creature 0. `cut` and 
 | Of a world | What it is |
 |-|-|
 | `creature_of(animal)` | The creature that a living animal is now. |
-| `animal_of(creature)` | A living creature's animal, or none if it's a speck. |
+| `animal_of(creature)` | A living creature's animal, or none if it's a speck. Any other creature is refused. |
 | `animals.living` | The identities of the living animals, in the order of their first cells. |
-| `animals.events` | Their births, deaths, splits and mergers, as `AnimalEvent`s. One that only grows too light has died. |
+| `animals.events` | Their births, deaths, splits and mergers, as `AnimalEvent`s. One that only grows too light has died, and a speck that grows heavy enough is born, with no parents. |
 | `animals.track_of(id)`, `animals.tracks` | One animal's track, and all of them. Each sighting is the creature that it was then, with that creature's `id`. |
 | `animals.parents_of(id)`, `children_of`, `ancestors_of`, `descendants_of` | Its family, in rising order. Its parents are the animals that it overlapped in the frame before it began. |
-| `animals.motion_of(id, steps: 10)` | Its `velocity`, `speed` and `heading` over the last steps of its track, or none if it has one sighting. The heading is in degrees clockwise from the right, so down is 90, and is none at a speed of 0. |
+| `animals.motion_of(id, steps: 10)` | Its `velocity`, `speed` and `heading` over the last steps of its track, or none if it has one sighting. The heading is in degrees clockwise from the right, at least 0 and below 360, so down is 90. It's none at a speed of 0. |
 
 The dead have tracks, families and motion too, until `forget_history`. A question about an animal that's forgotten, or that never was, fails with an `AnimalProblem`. So does `creature_of` for a dead one, and motion over fewer than 1 step. A least mass that's negative or not finite is refused as the Problem `:bad_least_mass`.
 
