@@ -2,10 +2,11 @@
 import creatures { Field, Point, Stamp, World }
 import creatures/orbium
 
-fn world_with_orbium(at: Point) -> World {
-  var field = Field.new(48, 48)
-  orbium.stamp().place_on(edit field, at)
-  World.new(orbium.physics(), field)
+// A square field that's empty but for one glider.
+fn glider_field(side: Int, x: F64, y: F64, stamp: Stamp = orbium.stamp()) -> Field {
+  var field = Field.new(side, side)
+  stamp.place_on(edit field, Point { x, y })
+  field
 }
 
 fn run(edit world: World, steps: Int) {
@@ -19,7 +20,7 @@ fn recent_travel(world: World) -> Point {
 }
 
 test "Orbium glides across the edges as one creature, at a steady mass" {
-  var world = world_with_orbium(Point { x: 40.0, y: 30.0 })
+  var world = World.new(orbium.physics(), glider_field(48, 40.0, 30.0))
   run(edit world, 100)
   expect world.events.map(event => event.change) == [:born(0)]
   expect world.tracks[0].sightings[20..].all(sighting => 66.0 < sighting.mass < 72.0)
@@ -30,15 +31,15 @@ test "Orbium glides across the edges as one creature, at a steady mass" {
 }
 
 test "it behaves exactly the same on the corner as in the middle" {
-  var middle = world_with_orbium(Point { x: 24.0, y: 24.0 })
-  var corner = world_with_orbium(Point { x: 0.0, y: 0.0 })
+  var middle = World.new(orbium.physics(), glider_field(48, 24.0, 24.0))
+  var corner = World.new(orbium.physics(), glider_field(48, 0.0, 0.0))
   run(edit middle, 10)
   run(edit corner, 10)
   expect middle.copy_out(0).picture == corner.copy_out(0).picture
 }
 
 test "once it's cut, turned and placed, it lives on and heads the new way" {
-  var world = world_with_orbium(Point { x: 40.0, y: 30.0 })
+  var world = World.new(orbium.physics(), glider_field(48, 40.0, 30.0))
   run(edit world, 40)
   before = recent_travel(world)
 
@@ -54,15 +55,9 @@ test "once it's cut, turned and placed, it lives on and heads the new way" {
   expect turn.is_near(degrees, 3.0)
 }
 
-fn wide_field_with(stamp: Stamp) -> Field {
-  var field = Field.new(64, 64)
-  stamp.place_on(edit field, Point { x: 20.0, y: 20.0 })
-  field
-}
-
 test "it's one animal, however many specks it sheds" {
   set_time_limit(120s)
-  var world = World.new(orbium.physics(), wide_field_with(orbium.stamp()), threshold: 0.2)
+  var world = World.new(orbium.physics(), glider_field(64, 20.0, 20.0), threshold: 0.2)
   run(edit world, 1000)
   expect world.tracks.size > 100
   expect world.animals.tracks.keys() == [0] and world.animals.track_of(0).sightings.size == 1001
@@ -71,7 +66,7 @@ test "it's one animal, however many specks it sheds" {
 test "once it's steered, it's the same animal, and heads the new way" {
   set_time_limit(120s)
   (degrees, least, most) = each((90.0, 157.0, 159.0), (45.0, 111.0, 114.0))
-  var world = World.new(orbium.physics(), wide_field_with(orbium.stamp()))
+  var world = World.new(orbium.physics(), glider_field(64, 20.0, 20.0))
   run(edit world, 100)
   world.steer(0, degrees)
   run(edit world, 200)
@@ -82,7 +77,7 @@ test "once it's steered, it's the same animal, and heads the new way" {
 test "it survives a quarter turn at a threshold that makes specks of parts of its body" {
   set_time_limit(120s)
   threshold: F32 = each(0.25, 0.3)
-  var world = World.new(orbium.physics(), wide_field_with(orbium.stamp()), threshold)
+  var world = World.new(orbium.physics(), glider_field(64, 20.0, 20.0), threshold)
   run(edit world, 100)
   world.steer(0, 90.0)
   run(edit world, 200)
@@ -93,7 +88,8 @@ test "it survives a quarter turn at a threshold that makes specks of parts of it
 test "its speed and heading are steady, and the heading turns with the stamp" {
   set_time_limit(120s)
   degrees = each(0.0, 90.0)
-  var world = World.new(orbium.physics(), wide_field_with(orbium.stamp().turned(degrees)))
+  var world =
+    World.new(orbium.physics(), glider_field(64, 20.0, 20.0, orbium.stamp().turned(degrees)))
   run(edit world, 300)
   motion = world.animals.motion_of(0, 100) else panic("it has moved")
   expect 0.60 < motion.speed < 0.63

@@ -1,39 +1,9 @@
 // Steers animals on fields that have no rules.
 import creatures { Field, Physics, Problem, Stamp, World }
 import random
-
-type Cells = List<(Int, Int)>
-
-fn row(y: Int, first: Int, last: Int) -> Cells {
-  List.filled_by(last - first + 1, at => (first + at, y))
+import ./helpers {
+  Cells, block, column, default_world, field_of, row, small_scale_world, with_shade,
 }
-
-fn column(x: Int, first: Int, last: Int) -> Cells {
-  List.filled_by(last - first + 1, at => (x, first + at))
-}
-
-fn block(left: Int, right: Int, top: Int, bottom: Int) -> Cells {
-  List.filled_by(bottom - top + 1, at => top + at).flat_map(y => row(y, left, right))
-}
-
-// The full cells are 1, and the faint ones are 0.05.
-fn painted(full: Cells, faint: Cells = []) -> Field {
-  shaded(shaded(Field.new(20, 10), full, 1.0), faint, 0.05)
-}
-
-// A larger field. A cell that's in both lists is full.
-fn roomy(full: Cells, dim: Cells = [], shade: F32 = 0.05) -> Field {
-  shaded(shaded(Field.new(64, 64), dim, shade), full, 1.0)
-}
-
-fn shaded(take field: Field, cells: Cells, shade: F32) -> Field {
-  for (x, y) in cells { field.set(x, y, shade) }
-  field
-}
-
-fn default_world(field: Field) -> World { World.new(Physics.new([]), field) }
-
-fn world_of(field: Field) -> World { World.new(Physics.new([]), field, link: 1, least_mass: 3.0) }
 
 fn expect_unchanged(world: World, before: World) {
   expect world.field() == before.field() and world.steps == before.steps
@@ -55,9 +25,9 @@ test "a steered animal turns clockwise, with no step and no event" {
     (360.0, start),
   )
 
-  var world = world_of(painted(start))
+  var world = small_scale_world(field_of(20, 10, start))
   world.steer(0, degrees)
-  expect world.field() == painted(cells) and world.steps == 0
+  expect world.field() == field_of(20, 10, cells) and world.steps == 0
   expect world.animals.living == [0] and world.creature_of(0).id == 0
   expect world.animals.track_of(0).sightings == [world.creature_of(0)]
   expect world.events.map(event => event.change) == [:born(0)]
@@ -65,23 +35,23 @@ test "a steered animal turns clockwise, with no step and no event" {
 }
 
 test "an animal can be steered across both edges" {
-  var world = world_of(painted(row(0, 18, 19) + row(0, 0, 2)))
+  var world = small_scale_world(field_of(20, 10, row(0, 18, 19) + row(0, 0, 2)))
   world.steer(0, 90.0)
-  expect world.field() == painted(column(0, 8, 9) + column(0, 0, 2))
+  expect world.field() == field_of(20, 10, column(0, 8, 9) + column(0, 0, 2))
   expect world.animals.living == [0]
 }
 
 test "a steered animal keeps its track and its family, and the others are left alone" {
   others = row(0, 0, 0) + row(5, 2, 6)
-  var world = world_of(painted(others + row(5, 7, 12)))
+  var world = small_scale_world(field_of(20, 10, others + row(5, 7, 12)))
   world.step()
-  world.replace_field(painted(others + row(5, 8, 12)))
+  world.replace_field(field_of(20, 10, others + row(5, 8, 12)))
   for _ in 0..2 { world.step() }
   expect world.animals.events[1].change == :split(0, [1, 2]) and world.creature_of(2).id == 3
 
   before = copy world
   world.steer(2, 90.0)
-  expect world.field() == painted(others + column(10, 3, 7))
+  expect world.field() == field_of(20, 10, others + column(10, 3, 7))
   expect world.animals.track_of(2).sightings
     == before.animals.track_of(2).sightings[..2] + [world.creature_of(2)]
   expect world.animals.parents_of(2) == [0] and world.animals.living == [2, 1]
@@ -90,22 +60,22 @@ test "a steered animal keeps its track and its family, and the others are left a
 }
 
 test "the faint cells within the margin turn too" {
-  start = painted(row(5, 4, 8), [(10, 5)])
-  var world = world_of(start), narrow = world_of(start)
+  start = with_shade(field_of(20, 10, row(5, 4, 8)), 0.05, [(10, 5)])
+  var world = small_scale_world(start), narrow = small_scale_world(start)
   world.steer(0, 90.0)
   narrow.steer(0, 90.0, margin: 1)
-  expect world.field() == painted(column(6, 3, 7), [(6, 9)])
-  expect narrow.field() == painted(column(6, 3, 7), [(10, 5)])
+  expect world.field() == with_shade(field_of(20, 10, column(6, 3, 7)), 0.05, [(6, 9)])
+  expect narrow.field() == with_shade(field_of(20, 10, column(6, 3, 7)), 0.05, [(10, 5)])
 }
 
 test "the margin is 6 unless it's given" {
-  var world = world_of(painted(row(5, 4, 8), row(5, 14, 15)))
+  var world = small_scale_world(with_shade(field_of(20, 10, row(5, 4, 8)), 0.05, row(5, 14, 15)))
   world.steer(0, 180.0)
-  expect world.field() == painted(row(5, 4, 8), [(18, 5), (15, 5)])
+  expect world.field() == with_shade(field_of(20, 10, row(5, 4, 8)), 0.05, [(18, 5), (15, 5)])
 }
 
 test "steering takes a living animal, a finite angle and a margin that isn't negative" {
-  var world = world_of(painted(row(5, 5, 9) + [(7, 6)]))
+  var world = small_scale_world(field_of(20, 10, row(5, 5, 9) + [(7, 6)]))
   before = copy world
   expect world.steer(9, 90.0) fails :no_living_animal(9)
   expect world.steer(0, each(F64.nan(), F64.infinity())) fails :bad_angle
@@ -119,15 +89,15 @@ test "steering takes a living animal, a finite angle and a margin that isn't neg
 }
 
 test "an animal that's steered into a speck swallows it, and is the same animal" {
-  var world = world_of(painted(row(5, 5, 9) + [(7, 8)]))
+  var world = small_scale_world(field_of(20, 10, row(5, 5, 9) + [(7, 8)]))
   world.steer(0, 90.0, margin: 2)
-  expect world.field() == painted(column(7, 3, 8))
+  expect world.field() == field_of(20, 10, column(7, 3, 8))
   expect "{world.events[2]}" == "step 0: [0, 1] merged into 2, by hand"
   expect world.creature_of(0).id == 2 and world.animals.events.size == 1
 }
 
 test "an animal can't be steered into another" {
-  var world = world_of(painted(row(5, 5, 9) + row(8, 6, 8)))
+  var world = small_scale_world(field_of(20, 10, row(5, 5, 9) + row(8, 6, 8)))
   before = copy world
   expect world.steer(0, 90.0) fails :would_merge([0, 1])
   expect_unchanged(world, before)
@@ -135,7 +105,8 @@ test "an animal can't be steered into another" {
 }
 
 test "an animal can't be steered if the blur would leave it too light" {
-  var world = World.new(Physics.new([]), painted(row(5, 5, 7)), threshold: 0.3, least_mass: 3.0)
+  var world =
+    World.new(Physics.new([]), field_of(20, 10, row(5, 5, 7)), threshold: 0.3, least_mass: 3.0)
   before = copy world
   expect world.steer(0, 45.0) fails :would_die(0)
   expect_unchanged(world, before)
@@ -144,7 +115,7 @@ test "an animal can't be steered if the blur would leave it too light" {
 }
 
 test "an animal can't be steered onto none of its old cells" {
-  var world = World.new(Physics.new([]), painted([(5, 5), (7, 5)]), least_mass: 2.0)
+  var world = World.new(Physics.new([]), field_of(20, 10, [(5, 5), (7, 5)]), least_mass: 2.0)
   before = copy world
   expect world.steer(0, 90.0) fails :would_die(0)
   expect_unchanged(world, before)
@@ -152,13 +123,11 @@ test "an animal can't be steered onto none of its old cells" {
 
 // Two blocks, with a neck between them that's barely above the threshold.
 fn dumbbell() -> Field {
-  var field = painted([4, 5, 6].flat_map(y => row(y, 3, 5) + row(y, 11, 13)))
-  for x in 6..=10 { field.set(x, 5, 0.11) }
-  field
+  with_shade(field_of(20, 10, block(3, 5, 4, 6) + block(11, 13, 4, 6)), 0.11, row(5, 6, 10))
 }
 
 test "an animal can't be steered if the blur would break it in two" {
-  var world = world_of(dumbbell())
+  var world = small_scale_world(dumbbell())
   before = copy world
   expect world.steer(0, 20.0) fails :would_split(0)
   expect_unchanged(world, before)
@@ -166,11 +135,10 @@ test "an animal can't be steered if the blur would break it in two" {
 }
 
 test "an animal can't be steered if its faint cells would make an animal of a speck" {
-  var field = Field.new(20, 10, channels: 2)
-  for (x, y) in row(5, 4, 8) + row(9, 5, 6) { field.set(x, y, 1.0) }
+  var field = with_shade(Field.new(20, 10, channels: 2), 1.0, row(5, 4, 8) + row(9, 5, 6))
   field.set(7, 9, 0.97)
   field.set(10, 5, 0.05, channel: 1)
-  var world = world_of(field)
+  var world = small_scale_world(field)
   before = copy world
   expect world.steer(0, 90.0, margin: 3) fails :would_give_birth
   expect_unchanged(world, before)
@@ -179,22 +147,31 @@ test "an animal can't be steered if its faint cells would make an animal of a sp
 }
 
 test "a steering's margin crosses and takes specks, or parts of them, and a cut's doesn't" {
-  start = roomy(row(30, 20, 30) + row(30, 33, 34), row(30, 36, 37))
+  start = with_shade(field_of(64, 64, row(30, 20, 30) + row(30, 33, 34)), 0.05, row(30, 36, 37))
   var world = default_world(start)
   world.steer(0, 90.0)
-  expect world.field() == roomy(column(25, 25, 35) + column(25, 38, 39), [(25, 41), (37, 30)])
+  expect world.field()
+    == with_shade(field_of(64, 64, column(25, 25, 35) + column(25, 38, 39)), 0.05, [
+      (25, 41),
+      (37, 30),
+    ])
 
   world = default_world(start)
   world.steer(0, 90.0, margin: 3)
-  expect world.field() == roomy(column(25, 25, 35) + [(25, 38), (34, 30)], row(30, 36, 37))
+  expect world.field() == with_shade(
+    field_of(64, 64, column(25, 25, 35) + [(25, 38), (34, 30)]),
+    0.05,
+    row(30, 36, 37),
+  )
 
   world = default_world(start)
   world.steer(0, 90.0, margin: 2)
-  expect world.field() == roomy(column(25, 25, 35) + row(30, 33, 34), row(30, 36, 37))
+  expect world.field()
+    == with_shade(field_of(64, 64, column(25, 25, 35) + row(30, 33, 34)), 0.05, row(30, 36, 37))
 
   world = default_world(start)
   _ = world.cut(0, margin: 6)
-  expect world.field() == roomy(row(30, 33, 34), [(37, 30)])
+  expect world.field() == with_shade(field_of(64, 64, row(30, 33, 34)), 0.05, [(37, 30)])
 }
 
 // Gives about this share of the cells a value each.
@@ -213,7 +190,7 @@ test "whatever the threshold, a lone animal turns as one piece with all that's a
 ) {
   var rng = random.new(seed)
   surroundings = sprinkled(Field.new(32, 32), block(8, 23, 8, 22), 0.15, edit rng)
-  start = shaded(surroundings, block(14, 17, 14, 16), 1.0)
+  start = with_shade(surroundings, 1.0, block(14, 17, 14, 16))
   var world = World.new(Physics.new([]), start, threshold: F32(0.9 * rng.float()), link: 1)
   if world.animals.living != [0] { return }
 
@@ -224,7 +201,7 @@ test "whatever the threshold, a lone animal turns as one piece with all that's a
 
 // A body, and a neck to its right that's barely above the threshold and ends at (35, 32).
 fn long_neck(others: Cells) -> Field {
-  roomy(block(20, 26, 29, 35) + others, row(32, 27, 35), 0.11)
+  with_shade(field_of(64, 64, block(20, 26, 29, 35) + others), 0.11, row(32, 27, 35))
 }
 
 test "an animal can't be steered if its head would go to another" {
@@ -242,29 +219,28 @@ test "an animal can't be steered if its head would go to another" {
 }
 
 test "an animal can't be steered if a faint cell would land in another's empty channel" {
-  var field = shaded(Field.new(20, 10, channels: 2), row(5, 4, 8) + row(9, 5, 7), 1.0)
+  var field = with_shade(Field.new(20, 10, channels: 2), 1.0, row(5, 4, 8) + row(9, 5, 7))
   field.set(10, 5, 0.05, channel: 1)
-  var world = world_of(field)
+  var world = small_scale_world(field)
   expect world.steer(0, 90.0) fails :would_change(1)
 
   // Where the other already has a greater value, it does no harm.
-  world = world_of(painted(row(5, 4, 8) + row(9, 5, 7), [(10, 5)]))
+  world =
+    small_scale_world(with_shade(field_of(20, 10, row(5, 4, 8) + row(9, 5, 7)), 0.05, [(10, 5)]))
   world.steer(0, 90.0)
-  expect world.field() == painted(column(6, 3, 7) + row(9, 5, 7))
+  expect world.field() == field_of(20, 10, column(6, 3, 7) + row(9, 5, 7))
 }
 
 test "of the animals that a steering would give specks to, the lowest identity is named" {
   start = row(30, 28, 32) + [(25, 30), (35, 30)] + row(36, 29, 31)
-  var world = world_of(roomy(start))
-  world.replace_field(roomy(start + row(24, 29, 31)))
+  var world = small_scale_world(field_of(64, 64, start))
+  world.replace_field(field_of(64, 64, start + row(24, 29, 31)))
   expect world.animals.living == [2, 0, 1]
   expect world.steer(0, 90.0) fails :would_change(1)
 }
 
-fn long_bar(height: Int) -> Field { shaded(Field.new(20, height), row(5, 2, 16), 1.0) }
-
 test "an animal can't be steered if it would wrap onto itself" {
-  start = long_bar(each(10, 14))
+  start = field_of(20, each(10, 14), row(5, 2, 16))
   var world = default_world(start)
   before = copy world
   expect world.steer(0, 90.0) fails :would_wrap(0)
@@ -276,31 +252,33 @@ test "an animal can't be steered if it would wrap onto itself" {
 }
 
 test "an animal can be steered so that it just fills the grid's height" {
-  var world = default_world(long_bar(15))
+  var world = default_world(field_of(20, 15, row(5, 2, 16)))
   world.steer(0, 90.0)
-  expect world.field() == shaded(Field.new(20, 15), column(9, 0, 14), 1.0)
+  expect world.field() == field_of(20, 15, column(9, 0, 14))
 }
 
 test "a cell that isn't above the threshold may wrap onto the animal, but a speck's may not" {
-  var world = world_of(shaded(painted(row(5, 3, 11)), [(14, 5)], 0.1))
+  var world = small_scale_world(with_shade(field_of(20, 10, row(5, 3, 11)), 0.1, [(14, 5)]))
   world.steer(0, 90.0)
-  expect world.field() == painted(column(7, 1, 9))
+  expect world.field() == field_of(20, 10, column(7, 1, 9))
 
-  world = world_of(painted(row(5, 3, 11) + [(14, 5)]))
+  world = small_scale_world(field_of(20, 10, row(5, 3, 11) + [(14, 5)]))
   expect world.steer(0, 90.0) fails :would_wrap(0)
 }
 
 test "a steering that would both change another animal and wrap is refused for the other's sake" {
   bar_and_speck = row(5, 2, 16) + [(6, 7)]
-  var world = world_of(painted(row(2, 4, 6) + bar_and_speck))
-  var alone = world_of(painted(bar_and_speck))
+  var world = small_scale_world(field_of(20, 10, row(2, 4, 6) + bar_and_speck))
+  var alone = small_scale_world(field_of(20, 10, bar_and_speck))
   expect world.steer(1, 90.0) fails :would_change(0)
   expect alone.steer(0, 90.0) fails :would_wrap(0)
 }
 
 test "an animal can't be steered if it would lose more than half of its mass" {
   lattice = block(14, 48, 14, 48).filter(((x, y)) => x % 2 == 0 and y % 2 == 0)
-  var world = default_world(roomy(block(30, 33, 30, 33), lattice, 0.2))
+  var world = default_world(
+    with_shade(with_shade(Field.new(64, 64), 0.2, lattice), 1.0, block(30, 33, 30, 33))
+  )
   before = copy world
   expect world.steer(0, 45.0) fails :would_crumble(0)
   expect_unchanged(world, before)
@@ -314,8 +292,8 @@ test "an animal can't be steered if it would lose more than half of its mass" {
 test "a steered animal may lose exactly half of its mass" {
   // The middle cell stays whole, and the arms blur to below the threshold.
   arms = [-8, -6, -4, -2, 2, 4, 6, 8].map(offset => (30 + offset, 30))
-  start = roomy([(30, 30)], arms, 0.125)
-  heavier = roomy([(30, 30)], arms, 0.126)
+  start = with_shade(field_of(64, 64, [(30, 30)]), 0.125, arms)
+  heavier = with_shade(field_of(64, 64, [(30, 30)]), 0.126, arms)
   var world = World.new(Physics.new([]), start, threshold: 0.12, least_mass: 0.5)
   world.steer(0, 40.0)
   expect world.creature_of(0).mass == start.mass() / 2.0
@@ -334,13 +312,14 @@ test "a steered animal may shed a speck, which is born if it lands off the old c
 }
 
 test "a block that has two equally near landings takes the same one either way" {
-  var world = default_world(roomy(block(20, 23, 20, 22)))
+  var world = default_world(field_of(64, 64, block(20, 23, 20, 22)))
   world.steer(0, each(90.0, -90.0))
-  expect world.field() == roomy(block(20, 22, 20, 23))
+  expect world.field() == field_of(64, 64, block(20, 22, 20, 23))
 }
 
 test "a block that's steered there and back, or right around, doesn't creep" {
-  start = roomy(each(block(20, 23, 20, 22), block(21, 24, 21, 23), block(62, 65, 63, 65)))
+  start =
+    field_of(64, 64, each(block(20, 23, 20, 22), block(21, 24, 21, 23), block(62, 65, 63, 65)))
   var world = default_world(start)
   for degrees in [90.0, -90.0] { world.steer(0, degrees) }
   expect world.field() == start
