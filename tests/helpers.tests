@@ -1,5 +1,5 @@
-// Paints fields, and makes worlds that have no rules, so that only a change by hand alters them.
-import creatures { Field, Physics, World }
+// Paints fields, makes worlds that have no rules, and checks that a refused steering is harmless.
+import creatures { Field, Id, Physics, World }
 
 // Each is a column and a row.
 pub type Cells = List<(Int, Int)>
@@ -37,4 +37,30 @@ pub fn default_world(field: Field) -> World { World.new(Physics.new([]), field) 
 // Here three full cells make an animal, and one empty cell parts two creatures.
 pub fn small_scale_world(field: Field) -> World {
   World.new(Physics.new([]), field, link: 1, least_mass: 3.0)
+}
+
+// Steers as `world.steer` does. If that's refused, it expects that nothing has changed.
+pub fn try_steering(edit world: World, animal: Id, degrees: F64, margin: Int? = none) {
+  before = copy world
+  {
+    if margin is some(given) {
+      world.steer(animal, degrees, given)
+    } else {
+      world.steer(animal, degrees)
+    }
+  } catch refusal {
+    expect_unchanged(world, before)
+    fail refusal
+  }
+}
+
+fn expect_unchanged(world: World, before: World) {
+  expect world.field() == before.field() and world.steps == before.steps
+  expect world.creatures == before.creatures and world.events == before.events
+  expect world.animals.living == before.animals.living
+  expect world.animals.events == before.animals.events
+  expect world.tracks.values().map(track => track.sightings)
+    == before.tracks.values().map(track => track.sightings)
+  expect world.animals.tracks.values().map(track => track.sightings)
+    == before.animals.tracks.values().map(track => track.sightings)
 }

@@ -2,18 +2,7 @@
 import creatures { Field, Physics, Problem, Stamp, World }
 import random
 import ./helpers {
-  Cells, block, column, default_world, field_of, row, small_scale_world, with_shade,
-}
-
-fn expect_unchanged(world: World, before: World) {
-  expect world.field() == before.field() and world.steps == before.steps
-  expect world.creatures == before.creatures and world.events == before.events
-  expect world.animals.living == before.animals.living
-  expect world.animals.events == before.animals.events
-  expect world.tracks.values().map(track => track.sightings)
-    == before.tracks.values().map(track => track.sightings)
-  expect world.animals.tracks.values().map(track => track.sightings)
-    == before.animals.tracks.values().map(track => track.sightings)
+  Cells, block, column, default_world, field_of, row, small_scale_world, try_steering, with_shade,
 }
 
 test "a steered animal turns clockwise, with no step and no event" {
@@ -76,16 +65,12 @@ test "the margin is 6 unless it's given" {
 
 test "steering takes a living animal, a finite angle and a margin that isn't negative" {
   var world = small_scale_world(field_of(20, 10, row(5, 5, 9) + [(7, 6)]))
-  before = copy world
-  expect world.steer(9, 90.0) fails :no_living_animal(9)
-  expect world.steer(0, each(F64.nan(), F64.infinity())) fails :bad_angle
-  expect world.steer(0, 90.0, margin: -1) fails :bad_margin
-  expect_unchanged(world, before)
+  expect try_steering(edit world, 9, 90.0) fails :no_living_animal(9)
+  expect try_steering(edit world, 0, each(F64.nan(), F64.infinity())) fails :bad_angle
+  expect try_steering(edit world, 0, 90.0, margin: -1) fails :bad_margin
 
   _ = world.cut(0)
-  emptied = copy world
-  expect world.steer(0, 90.0) fails :no_living_animal(0)
-  expect_unchanged(world, emptied)
+  expect try_steering(edit world, 0, 90.0) fails :no_living_animal(0)
 }
 
 test "an animal that's steered into a speck swallows it, and is the same animal" {
@@ -98,27 +83,21 @@ test "an animal that's steered into a speck swallows it, and is the same animal"
 
 test "an animal can't be steered into another" {
   var world = small_scale_world(field_of(20, 10, row(5, 5, 9) + row(8, 6, 8)))
-  before = copy world
-  expect world.steer(0, 90.0) fails :would_merge([0, 1])
-  expect_unchanged(world, before)
+  expect try_steering(edit world, 0, 90.0) fails :would_merge([0, 1])
   expect "{Problem.would_merge([0, 1])}" == "steering would merge animals [0, 1]"
 }
 
 test "an animal can't be steered if the blur would leave it too light" {
   var world =
     World.new(Physics.new([]), field_of(20, 10, row(5, 5, 7)), threshold: 0.3, least_mass: 3.0)
-  before = copy world
-  expect world.steer(0, 45.0) fails :would_die(0)
-  expect_unchanged(world, before)
+  expect try_steering(edit world, 0, 45.0) fails :would_die(0)
   expect "{Problem.would_die(0)}"
     == "steering would leave animal 0 too light, or on none of its old cells"
 }
 
 test "an animal can't be steered onto none of its old cells" {
   var world = World.new(Physics.new([]), field_of(20, 10, [(5, 5), (7, 5)]), least_mass: 2.0)
-  before = copy world
-  expect world.steer(0, 90.0) fails :would_die(0)
-  expect_unchanged(world, before)
+  expect try_steering(edit world, 0, 90.0) fails :would_die(0)
 }
 
 // Two blocks, with a neck between them that's barely above the threshold.
@@ -128,9 +107,7 @@ fn dumbbell() -> Field {
 
 test "an animal can't be steered if the blur would break it in two" {
   var world = small_scale_world(dumbbell())
-  before = copy world
-  expect world.steer(0, 20.0) fails :would_split(0)
-  expect_unchanged(world, before)
+  expect try_steering(edit world, 0, 20.0) fails :would_split(0)
   expect "{Problem.would_split(0)}" == "steering would split animal 0 into several animals"
 }
 
@@ -139,9 +116,7 @@ test "an animal can't be steered if its faint cells would make an animal of a sp
   field.set(7, 9, 0.97)
   field.set(10, 5, 0.05, channel: 1)
   var world = small_scale_world(field)
-  before = copy world
-  expect world.steer(0, 90.0, margin: 3) fails :would_give_birth
-  expect_unchanged(world, before)
+  expect try_steering(edit world, 0, 90.0, margin: 3) fails :would_give_birth
   expect "{Problem.would_give_birth}"
     == "steering would make a new animal out of a speck or a loose piece"
 }
@@ -207,22 +182,20 @@ fn long_neck(others: Cells) -> Field {
 test "an animal can't be steered if its head would go to another" {
   head = block(36, 40, 30, 34)
   var world = default_world(long_neck(head + block(33, 37, 42, 44)))
-  before = copy world
-  expect world.steer(0, each(40.0, 45.0, 50.0)) fails :would_change(1)
-  expect world.steer(0, -90.0) fails :would_merge([0, 1])
-  expect_unchanged(world, before)
+  expect try_steering(edit world, 0, each(40.0, 45.0, 50.0)) fails :would_change(1)
+  expect try_steering(edit world, 0, -90.0) fails :would_merge([0, 1])
   expect "{Problem.would_change(1)}"
     == "steering would change animal 1, which isn't the one being steered"
 
   var alone = default_world(long_neck(head))
-  expect alone.steer(0, 45.0) fails :would_give_birth
+  expect try_steering(edit alone, 0, 45.0) fails :would_give_birth
 }
 
 test "an animal can't be steered if a faint cell would land in another's empty channel" {
   var field = with_shade(Field.new(20, 10, channels: 2), 1.0, row(5, 4, 8) + row(9, 5, 7))
   field.set(10, 5, 0.05, channel: 1)
   var world = small_scale_world(field)
-  expect world.steer(0, 90.0) fails :would_change(1)
+  expect try_steering(edit world, 0, 90.0) fails :would_change(1)
 
   // Where the other already has a greater value, it does no harm.
   world =
@@ -236,15 +209,13 @@ test "of the animals that a steering would give specks to, the lowest identity i
   var world = small_scale_world(field_of(64, 64, start))
   world.replace_field(field_of(64, 64, start + row(24, 29, 31)))
   expect world.animals.living == [2, 0, 1]
-  expect world.steer(0, 90.0) fails :would_change(1)
+  expect try_steering(edit world, 0, 90.0) fails :would_change(1)
 }
 
 test "an animal can't be steered if it would wrap onto itself" {
   start = field_of(20, each(10, 14), row(5, 2, 16))
   var world = default_world(start)
-  before = copy world
-  expect world.steer(0, 90.0) fails :would_wrap(0)
-  expect_unchanged(world, before)
+  expect try_steering(edit world, 0, 90.0) fails :would_wrap(0)
   expect "{Problem.would_wrap(0)}" == "steering would wrap animal 0 around the grid and onto itself"
 
   world.steer(0, 180.0)
@@ -263,15 +234,15 @@ test "a cell that isn't above the threshold may wrap onto the animal, but a spec
   expect world.field() == field_of(20, 10, column(7, 1, 9))
 
   world = small_scale_world(field_of(20, 10, row(5, 3, 11) + [(14, 5)]))
-  expect world.steer(0, 90.0) fails :would_wrap(0)
+  expect try_steering(edit world, 0, 90.0) fails :would_wrap(0)
 }
 
 test "a steering that would both change another animal and wrap is refused for the other's sake" {
   bar_and_speck = row(5, 2, 16) + [(6, 7)]
   var world = small_scale_world(field_of(20, 10, row(2, 4, 6) + bar_and_speck))
   var alone = small_scale_world(field_of(20, 10, bar_and_speck))
-  expect world.steer(1, 90.0) fails :would_change(0)
-  expect alone.steer(0, 90.0) fails :would_wrap(0)
+  expect try_steering(edit world, 1, 90.0) fails :would_change(0)
+  expect try_steering(edit alone, 0, 90.0) fails :would_wrap(0)
 }
 
 test "an animal can't be steered if it would lose more than half of its mass" {
@@ -279,9 +250,7 @@ test "an animal can't be steered if it would lose more than half of its mass" {
   var world = default_world(
     with_shade(with_shade(Field.new(64, 64), 0.2, lattice), 1.0, block(30, 33, 30, 33))
   )
-  before = copy world
-  expect world.steer(0, 45.0) fails :would_crumble(0)
-  expect_unchanged(world, before)
+  expect try_steering(edit world, 0, 45.0) fails :would_crumble(0)
   expect "{Problem.would_crumble(0)}"
     == "steering would make animal 0 lose more than half of its mass"
 
@@ -299,7 +268,7 @@ test "a steered animal may lose exactly half of its mass" {
   expect world.creature_of(0).mass == start.mass() / 2.0
 
   world = World.new(Physics.new([]), heavier, threshold: 0.12, least_mass: 0.5)
-  expect world.steer(0, 40.0) fails :would_crumble(0)
+  expect try_steering(edit world, 0, 40.0) fails :would_crumble(0)
 }
 
 test "a steered animal may shed a speck, which is born if it lands off the old cells" {
@@ -341,7 +310,7 @@ test "any lone animal that's steered by 90 and then by -90 is back on its own ce
 
     var world = World.new(Physics.new([]), start, least_mass: 0.0)
     if world.animals.living != [0] { continue }
-    world.steer(0, 90.0) catch :would_die(_) { continue }
+    try_steering(edit world, 0, 90.0) catch :would_die(_) { continue }
     world.steer(0, -90.0)
     expect world.field() == start
   }
