@@ -75,6 +75,13 @@ test "of two equally near landings, the anchor takes the one in the point's cell
   expect field == expected
 }
 
+test "a coordinate is a tie if it's within rounding of one, and not otherwise" {
+  var field = Field.new(64, 64), expected = Field.new(64, 64)
+  Stamp.of(drawn(["#"])).place_on(edit field, Point { x: 5.5000004, y: 5.5000006 })
+  expected.set(5, 6, 1.0)
+  expect field == expected
+}
+
 // Positions are in thirtieths of a cell, so ties are exact here, and are rounded for the stamp.
 test "an anchor lands as near to the point as it can, and on a tie in the point's cell" {
   cells = List.filled_by(7, cell => Int(cell) - 3)

@@ -51,6 +51,23 @@ test "a field, a link or a threshold that doesn't fit is refused" {
   expect World.new(Physics.new([rule]), drawn(["#."])) fails :no_such_channel(1)
 }
 
+test "a new world is refused for its threshold, then its link, its least mass and its channels" {
+  rule = physics.Rule { ring: ring.Ring { radius: 2.0 }, growth: :bell(0.2, 0.1), source: 1 }
+  (threshold, link, least_mass, reason) = each(
+    (F32(-1), 0, -1.0, "the threshold must be finite, and not negative"),
+    (F32(0.1), 0, -1.0, "the link distance must be at least 1"),
+    (F32(0.1), 2, -1.0, "the least mass must be finite, and not negative"),
+    (F32(0.1), 2, 10.0, "there is no channel 1"),
+  )
+
+  _ = World.new(Physics.new([rule]), Field.new(64, 64), threshold, link, least_mass) catch problem {
+    expect "{problem}" == reason
+    return
+  }
+
+  panic("it should have been refused")
+}
+
 test "a path carries on past the edge, while the centers wrap" {
   var world = glider_world()
   for _ in 0..56 { world.step() }

@@ -1,6 +1,8 @@
 // Follows animals on a 20 by 10 field that has no rules, so that only painting changes it.
-import creatures { AnimalEvent, Change, Field, Motion, Physics, Point, Problem, World }
-import ./helpers { block, default_world, field_of, marked, small_scale_world, with_shade }
+import creatures {
+  AnimalEvent, AnimalProblem, Change, Field, Motion, Physics, Point, Problem, World,
+}
+import ./helpers { block, default_world, field_of, marked, row, small_scale_world, with_shade }
 
 fn step_and_repaint(edit world: World, field: Field) {
   world.step()
@@ -221,4 +223,12 @@ test "motion agrees with the path even if a move is half of the way around" {
 test "motion over no steps is refused" {
   world = small_scale_world(field_of(20, 10, marked("######")))
   expect world.animals.motion_of(0, each(0, -1)) fails :bad_steps
+}
+
+test "motion is refused for its steps before its animal" {
+  world = default_world(field_of(64, 64, row(30, 20, 30)))
+  expect world.animals.motion_of(9, 0) fails :bad_steps
+  expect world.animals.motion_of(9, 1) fails :no_such_animal(9)
+  expect "{AnimalProblem.bad_steps}" == "motion must be measured over at least 1 step"
+  expect "{AnimalProblem.no_such_animal(9)}" == "there is no animal 9 in the history"
 }

@@ -1,5 +1,5 @@
 // Steers animals on fields that have no rules.
-import creatures { Field, Physics, Problem, Stamp, World }
+import creatures { AnimalEvent, AnimalProblem, Field, Physics, Problem, Stamp, World }
 import random
 import ./helpers {
   Cells, block, column, default_world, field_of, row, small_scale_world, try_steering, with_shade,
@@ -71,6 +71,31 @@ test "steering takes a living animal, a finite angle and a margin that isn't neg
 
   _ = world.cut(0)
   expect try_steering(edit world, 0, 90.0) fails :no_living_animal(0)
+}
+
+test "a steering is refused for its animal, then for its margin, and then for its angle" {
+  var world = default_world(field_of(64, 64, row(30, 20, 30)))
+  expect try_steering(edit world, 9, F64.nan(), margin: -1) fails :no_living_animal(9)
+  expect try_steering(edit world, 0, F64.nan(), margin: -1) fails :bad_margin
+  expect try_steering(edit world, 0, F64.nan(), margin: 6) fails :bad_angle
+  expect "{AnimalProblem.no_living_animal(9)}" == "there is no living animal 9"
+  expect "{Problem.bad_margin}" == "a margin can't be negative"
+  expect "{Problem.bad_angle}" == "an angle must be finite"
+}
+
+test "an animal that's steered just after a forgotten history has one sighting, and no event" {
+  var world = default_world(field_of(64, 64, row(30, 20, 30)))
+  for _ in 0..3 { world.step() }
+  world.forget_history()
+  world.steer(0, 90.0)
+  expect world.field() == field_of(64, 64, column(25, 25, 35))
+  expect world.events.is_empty() and world.animals.events.is_empty()
+  expect world.animals.track_of(0).sightings.map(seen => seen.step) == [3]
+  expect world.animals.motion_of(0) is none
+
+  world.step()
+  motion = world.animals.motion_of(0) else panic("it has two sightings")
+  expect motion.steps == 1 and motion.speed == 0.0 and motion.heading is none
 }
 
 test "an animal that's steered into a speck swallows it, and is the same animal" {
@@ -147,6 +172,34 @@ test "a steering's margin crosses and takes specks, or parts of them, and a cut'
   world = default_world(start)
   _ = world.cut(0, margin: 6)
   expect world.field() == with_shade(field_of(64, 64, row(30, 33, 34)), 0.05, [(37, 30)])
+}
+
+test "a steering's margin doesn't cross another animal" {
+  wall = column(33, 20, 40)
+  start = with_shade(field_of(64, 64, row(30, 20, 30) + wall), 0.05, [(32, 30), (34, 30)])
+  var world = default_world(start)
+  world.steer(1, 90.0)
+  expect world.field()
+    == with_shade(field_of(64, 64, column(25, 25, 35) + wall), 0.05, [(25, 37), (34, 30)])
+}
+
+test "a speck that the margin moves off its old cells dies, and another is born" {
+  var world = default_world(field_of(64, 64, row(30, 20, 30) + row(30, 33, 34)))
+  world.steer(0, 90.0)
+  expect world.events[2..].map(event => "{event}")
+    == ["step 0: 1 died, by hand", "step 0: 2 was born, by hand"]
+  expect world.creature_of(0).id == 0
+  expect world.animals.events == [AnimalEvent { step: 0, cause: :start, change: :born(0) }]
+}
+
+test "an animal that trades cells with a speck is a new creature, and the same animal" {
+  var world = default_world(field_of(64, 64, row(30, 20, 30) + [(25, 27)]))
+  world.steer(0, 90.0)
+  expect world.field() == field_of(64, 64, column(25, 25, 35) + [(28, 30)])
+  expect world.events[2..].map(event => "{event}")
+    == ["step 0: 1 split into [2, 3], by hand", "step 0: [0, 1] merged into 2, by hand"]
+  expect world.creature_of(0).id == 2
+  expect world.animals.events == [AnimalEvent { step: 0, cause: :start, change: :born(0) }]
 }
 
 // Gives about this share of the cells a value each.
