@@ -218,9 +218,9 @@ fn keeping_only(field: Field, is_kept: fn(Int) -> Bool) -> Field {
 }
 
 // Lays these cells out around a creature, with the anchor at its center.
-fn Model.stamp_of(self, creature: Creature, cells: [Int]) -> Stamp {
-  (grid, center) = (@field.grid, creature.center)
-  (body_xs, body_ys) = unwrapped(grid, @cells_of(creature.id), @link)
+fn Model.stamp_of(self, id: Id, center: Point, cells: [Int]) -> Stamp {
+  grid = @field.grid
+  (body_xs, body_ys) = unwrapped(grid, @cells_of(id), @link)
   filled = cells.filter(cell => is_solid(@field, cell, 0.0))
   (left, width) = span_around(body_xs, filled.map(cell => cell % grid.width), grid.width)
   (top, height) = span_around(body_ys, filled.map(cell => cell / grid.width), grid.height)
@@ -471,58 +471,42 @@ fn any_point(edit rng: random.Rng) -> Point {
   Point { x: F64(rng.below(160) - 80) / 4.0, y: F64(rng.below(160) - 80) / 4.0 }
 }
 
-// The field is that of a cut, a turn and a placing, except that only animals stop the margin. It's
-// refused if the animals would have an event, or else if it would harm one.
-fn steer_both(edit world: World, edit model: Model, animal: Id, degrees: F64, margin: Int) {
-  if not model.animals.owners.has(animal) {
-    expect world.steer(animal, degrees, margin) fails :no_living_animal(_)
-    return
-  }
+// The field is that of a cut, a turn and a placing, except that only animals stop the margin. If
+// it's refused, this returns why, and changes nothing. The center is the world's own, since a blur
+// would show the last digit in which the model's may differ.
+fn Model.steer(edit self, animal: Id, center: Point, degrees: F64, margin: Int) -> Problem? {
+  creature = @creature_of(animal).id
+  reach = @reach_of(creature, margin, @animals.owners)
+  left = keeping_only(@field, cell => not reach.has(cell))
+  stamp = @stamp_of(creature, center, reach).turned(degrees)
+  var steered = copy self
+  steered.move_to(with_stamp(left, stamp, center), :by_hand)
 
-  creature = world.creature_of(animal)
-  reach = model.reach_of(creature.id, margin, model.animals.owners)
-  left = keeping_only(model.field, cell => not reach.has(cell))
-  stamp = model.stamp_of(creature, reach).turned(degrees)
-  var steered = copy model
-  steered.move_to(with_stamp(left, stamp, creature.center), :by_hand)
+  refusal = @harm_in(steered, animal, stamp)
+  if refusal is none { self = steered }
+  refusal
+}
 
-  if steered.animals.events.get(model.animals.events.size) is some(event) {
-    match event.change {
-      :died(_) => expect world.steer(animal, degrees, margin) fails :would_die(_)
-      :split(_, _) => expect world.steer(animal, degrees, margin) fails :would_split(_)
-      :merged(_, _) => expect world.steer(animal, degrees, margin) fails :would_merge(_)
-      :born(_) => expect world.steer(animal, degrees, margin) fails :would_give_birth
+// A steering is refused if the animals would have an event, or else if it would harm one.
+fn Model.harm_in(self, steered: Model, animal: Id, stamp: Stamp) -> Problem? {
+  if steered.animals.events.get(@animals.events.size) is some(event) {
+    return match event.change {
+      :died(id) => :would_die(id)
+      :split(id, _) => :would_split(id)
+      :merged(parents, _) => :would_merge(parents)
+      :born(_) => :would_give_birth
     }
-
-    return
   }
 
-  changed = ids_in(model.animals.owners)
-    .filter(other => other != animal and steered.body_of(other) != model.body_of(other))
-  if changed.min() is some(other) {
-    expect refusal_of(edit world, animal, degrees, margin) == "{Problem.would_change(other)}"
-    return
+  changed = ids_in(@animals.owners)
+    .filter(other => other != animal and steered.body_of(other) != @body_of(other))
+  if changed.min() is some(other) { return :would_change(other) }
+  if wraps_onto_itself(stamp, @field.grid, @threshold) { return :would_wrap(animal) }
+  if 2.0 * steered.creature_of(animal).mass < @creature_of(animal).mass {
+    return :would_crumble(animal)
   }
 
-  if wraps_onto_itself(stamp, model.field.grid, model.threshold) {
-    expect refusal_of(edit world, animal, degrees, margin) == "{Problem.would_wrap(animal)}"
-    return
-  }
-
-  if 2.0 * steered.creature_of(animal).mass < model.creature_of(animal).mass {
-    expect refusal_of(edit world, animal, degrees, margin) == "{Problem.would_crumble(animal)}"
-    return
-  }
-
-  var by_hand = copy world
-  by_hand.place(by_hand.cut(creature.id, margin).turned(degrees), creature.center)
-  world.steer(animal, degrees, margin)
-  expect world.animals.living.has(animal)
-  if reach == model.reach_of(creature.id, margin, model.owners) {
-    expect world.field() == by_hand.field()
-  }
-
-  model = steered
+  none
 }
 
 // Whether two cells that are above the threshold are whole laps of the grid apart.
@@ -536,8 +520,28 @@ fn wraps_onto_itself(stamp: Stamp, grid: Grid, threshold: F32) -> Bool {
   }))
 }
 
-fn refusal_of(edit world: World, animal: Id, degrees: F64, margin: Int) -> Text? {
-  world.steer(animal, degrees, margin) catch problem { return "{problem}" }
+fn steer_both(edit world: World, edit model: Model, animal: Id, degrees: F64, margin: Int) {
+  if not model.animals.owners.has(animal) {
+    expect world.steer(animal, degrees, margin) fails :no_living_animal(_)
+    return
+  }
+
+  creature = world.creature_of(animal)
+  meets_no_speck = model.reach_of(creature.id, margin, model.animals.owners)
+    == model.reach_of(creature.id, margin, model.owners)
+  var by_hand = copy world
+  expected = model.steer(animal, creature.center, degrees, margin)
+  expect refusal_of_steering(edit world, animal, degrees, margin) == expected
+  if expected is not none { return }
+
+  expect world.animals.living.has(animal)
+  by_hand.place(by_hand.cut(creature.id, margin).turned(degrees), creature.center)
+  if meets_no_speck { expect world.field() == by_hand.field() }
+}
+
+// Steers a living animal, and returns the reason if that's refused.
+fn refusal_of_steering(edit world: World, animal: Id, degrees: F64, margin: Int) -> Problem? {
+  world.steer(animal, degrees, margin) catch Problem(problem) { return problem }
   none
 }
 
