@@ -192,7 +192,7 @@ These hold for every input, of the calls that return. They're about what you rea
 
 ## What's only tested
 - The arithmetic of a step, against the plain formula, Conway's glider and Orbium, and that a world's step is its physics' step.
-- Masses, centers, paths, the order of `creatures`, and what's in a stamp and where its anchor is. tests/model.tests works those out from the cells, along with identities, events, tracks, animals, families and motion. Its runs mix steps, painting, cuts, turns, placings, steerings and `forget_history`, on grids of many shapes. tests/shapes.tests checks centers and stamps against shapes whose answer is known.
+- Masses, centers, paths, the order of `creatures`, and what's in a stamp and where its anchor is. tests/model.tests works those out from the cells, along with identities, events, tracks, animals, families and motion. The runs in tests/random_runs.tests mix steps, painting, cuts, turns, placings, steerings and `forget_history`, on grids of many shapes. tests/shapes.tests checks centers and stamps against shapes whose answer is known.
 - That a turn keeps the mass and goes by the right angle, and that a cut can be put back exactly.
 - Where a tie lands, and that a lone animal that's steered by 90 and then by -90 is back on its own cells.
 - That identities count from 0, and that with a least mass of 0 the animals' history is the creatures'.

@@ -1,12 +1,11 @@
-// Checks a world against SPEC.md's own words, using only what a caller can see.
+// A slow model of a world, written from SPEC.md's own words. Parts of it look like the package's
+// code, but it mustn't share any with what it checks, or one slip would change both.
 import creatures {
-  AnimalEvent, Cause, Change, Creature, Event, Field, Grid, Id, Motion, Physics, Point, Problem,
-  Ring, Rule, Stamp, Track, World,
+  AnimalEvent, Cause, Change, Creature, Event, Field, Grid, Id, Point, Problem, Stamp,
 }
-import random
 
 // What a world should show, worked out slowly from its fields alone.
-type Model {
+pub data Model {
   field: Field,
   threshold: F32,
   link: Int,
@@ -18,7 +17,7 @@ type Model {
   animals: AnimalModel,
 }
 
-type AnimalModel {
+pub data AnimalModel {
   least_mass: F64,
   owners: List<Id?>,
   next_id: Id = 0,
@@ -28,14 +27,14 @@ type AnimalModel {
   ties: List<(Id, Id)> = [],
 }
 
-fn Model.new(field: Field, threshold: F32, link: Int, least_mass: F64) -> Model {
+pub fn Model.new(field: Field, threshold: F32, link: Int, least_mass: F64) -> Model {
   owners = List<Id?>.filled(field.grid.size(), none)
   var model = Model { field, threshold, link, owners, animals: AnimalModel { least_mass, owners } }
   model.move_to(field, :start)
   model
 }
 
-fn Model.move_to(edit self, field: Field, cause: Cause) {
+pub fn Model.move_to(edit self, field: Field, cause: Cause) {
   owners = matched(@owners, blobs_in(field, @threshold, @link), edit @next_id)
   for change in expected_changes(@owners, owners) {
     @events.push(Event { step: @steps, cause, change })
@@ -85,7 +84,7 @@ fn add_sighting(edit sightings: Map<Id, List<Creature>>, id: Id, seen: Creature)
   track.push(seen)
 }
 
-fn Model.creature_of(self, animal: Id) -> Creature {
+pub fn Model.creature_of(self, animal: Id) -> Creature {
   @measured(partners(animal, @animals.owners, @owners)[0])
 }
 
@@ -96,7 +95,7 @@ fn Model.body_of(self, animal: Id) -> List<(Int, List<F32>)> {
     .map(cell => (cell, @field.planes.map(plane => plane[cell])))
 }
 
-fn Model.forget_history(edit self) {
+pub fn Model.forget_history(edit self) {
   (@events, @animals.events, @animals.ties) = ([], [], [])
   @sightings = Map.of(ids_in(@owners), id => (id, List<Creature>.filled(1, @measured(id))))
   living = ids_in(@animals.owners)
@@ -104,7 +103,7 @@ fn Model.forget_history(edit self) {
 }
 
 // A creature's cells, and those that it can reach in so many moves, over cells that have no owner.
-fn Model.reach_of(self, id: Id, moves: Int, owners: [Id?]) -> List<Int> {
+pub fn Model.reach_of(self, id: Id, moves: Int, owners: [Id?]) -> List<Int> {
   var reached = @cells_of(id)
   for _ in 0..moves {
     reached += all_cells(@field.grid).filter(cell => {
@@ -121,7 +120,7 @@ fn Model.cells_of(self, id: Id) -> List<Int> {
   all_cells(@field.grid).filter(cell => @owners[cell] == id)
 }
 
-fn Model.measured(self, id: Id) -> Creature {
+pub fn Model.measured(self, id: Id) -> Creature {
   cells = @cells_of(id)
   channel_masses = @field.planes.map(plane => added_up(cells.map(cell => F64(plane[cell]))))
   Creature {
@@ -134,7 +133,7 @@ fn Model.measured(self, id: Id) -> Creature {
   }
 }
 
-fn all_cells(grid: Grid) -> List<Int> { List.filled_by(grid.size(), cell => Int(cell)) }
+pub fn all_cells(grid: Grid) -> List<Int> { List.filled_by(grid.size(), cell => Int(cell)) }
 
 fn added_up(values: [F64]) -> F64 {
   var total = 0.0
@@ -142,7 +141,7 @@ fn added_up(values: [F64]) -> F64 {
   total
 }
 
-fn is_solid(field: Field, cell: Int, threshold: F32) -> Bool {
+pub fn is_solid(field: Field, cell: Int, threshold: F32) -> Bool {
   var total = F32(0)
   for plane in field.planes { total += plane[cell] }
   total > threshold
@@ -173,7 +172,7 @@ fn blobs_in(field: Field, threshold: F32, link: Int) -> List<Id?> {
   blobs
 }
 
-fn center_of(field: Field, cells: [Int], link: Int) -> Point {
+pub fn center_of(field: Field, cells: [Int], link: Int) -> Point {
   grid = field.grid
   masses = cells.map(cell => added_up(field.planes.map(plane => F64(plane[cell]))))
   (xs, ys) = unwrapped(grid, cells, link)
@@ -206,7 +205,7 @@ fn mean_of(positions: [Int], masses: [F64]) -> F64 {
 }
 
 // A copy of the field in which the other cells are empty.
-fn keeping_only(field: Field, is_kept: fn(Int) -> Bool) -> Field {
+pub fn keeping_only(field: Field, is_kept: fn(Int) -> Bool) -> Field {
   var kept = copy field
   for cell in all_cells(field.grid).filter(cell => not is_kept(cell)) {
     for channel in 0..field.channels() {
@@ -253,7 +252,7 @@ fn span_around(body: [Int], positions: [Int], length: Int) -> (Int, Int) {
 }
 
 // Positions that are this close are the same, apart from rounding.
-const rounding = 5e-7
+pub const rounding = 5e-7
 
 // Of the landings on either side of the point, it takes the nearer, or else the one in its cell.
 fn shift_to(at: F64, anchor: F64) -> Int {
@@ -272,7 +271,7 @@ fn cell_with(position: F64) -> F64 {
   }
 }
 
-fn with_stamp(field: Field, stamp: Stamp, at: Point) -> Field {
+pub fn with_stamp(field: Field, stamp: Stamp, at: Point) -> Field {
   (left, top) = (shift_to(at.x, stamp.anchor.x), shift_to(at.y, stamp.anchor.y))
   var placed = copy field
   for channel in 0..field.channels() {
@@ -288,10 +287,10 @@ fn with_stamp(field: Field, stamp: Stamp, at: Point) -> Field {
 }
 
 // The creatures of a frame, in the order of their first cells.
-fn ids_in(frame: [Id?]) -> List<Id> { Set.of(frame.filter_map(owner => owner)).keys() }
+pub fn ids_in(frame: [Id?]) -> List<Id> { Set.of(frame.filter_map(owner => owner)).keys() }
 
 // The creatures of another frame that share a cell with this one, in that frame's order.
-fn partners(id: Id, frame: [Id?], other: [Id?]) -> List<Id> {
+pub fn partners(id: Id, frame: [Id?], other: [Id?]) -> List<Id> {
   var found = Set<Id>()
   for cell, owner in frame {
     if owner == id and other[cell] is some(partner) { found.add(partner) }
@@ -317,164 +316,10 @@ fn expected_changes(before: [Id?], after: [Id?]) -> List<Change> {
   changes
 }
 
-// Whether two points are the same, apart from rounding and whole laps of the grid.
-fn are_same_place(grid: Grid, a: Point, b: Point) -> Bool {
-  laps = [(a.x - b.x) / F64(grid.width), (a.y - b.y) / F64(grid.height)]
-  laps.all(lap => lap.is_near(lap.round(), 1e-9))
-}
-
-fn expect_same_creatures(grid: Grid, actual: [Creature], expected: [Creature]) {
-  expect actual.map(one => (one.id, one.step, one.area, one.channel_masses.size))
-    == expected.map(one => (one.id, one.step, one.area, one.channel_masses.size))
-
-  for at, creature in actual {
-    expect 0.0 <= creature.center.x < F64(grid.width)
-      and 0.0 <= creature.center.y < F64(grid.height)
-    expect are_same_place(grid, creature.center, expected[at].center)
-    expect creature.mass.is_near(expected[at].mass, 1e-9)
-    for channel, mass in creature.channel_masses {
-      expect mass.is_near(expected[at].channel_masses[channel], 1e-9)
-    }
-  }
-}
-
-// It starts at the first center, visits the others, and always goes the shorter way around.
-fn expect_right_path(grid: Grid, track: Track) {
-  path = track.path()
-  expect path.size == track.sightings.size and path[0] == track.sightings[0].center
-  for at in 1..path.size {
-    expect are_same_place(grid, path[at], track.sightings[at].center)
-    expect (path[at].x - path[at - 1].x).abs() <= F64(grid.width) / 2.0 + 1e-9
-    expect (path[at].y - path[at - 1].y).abs() <= F64(grid.height) / 2.0 + 1e-9
-  }
-}
-
-fn expect_agreement(world: World, model: Model) {
-  grid = model.field.grid
-  expect world.field() == model.field and world.steps == model.steps
-  expect all_cells(grid).map(cell => world.creature_at(cell % grid.width, cell / grid.width))
-    == model.owners
-  expect world.events == model.events
-  expect_same_creatures(grid, world.creatures, ids_in(model.owners).map(id => model.measured(id)))
-  expect world.creatures.all(creature => world.tracks[creature.id].sightings.last() == creature)
-
-  expect world.tracks.keys() == model.sightings.keys().sorted()
-  for id, track in world.tracks {
-    expect track.id == id
-    expect track.ended_at == model.events.first_where(event => event.change.ends(id))?.step
-    if model.events.first_where(event => event.change.begins(id)) is some(event) {
-      expect track.sightings[0].step == event.step
-    }
-
-    expect_same_creatures(grid, track.sightings, model.sightings[id])
-    expect_right_path(grid, track)
-  }
-
-  expect_same_animals(world, model)
-}
-
-fn expect_same_animals(world: World, model: Model) {
-  (animals, expected) = (world.animals, model.animals)
-  expect animals.living == ids_in(expected.owners) and animals.events == expected.events
-  for id in animals.living { expect world.creature_of(id).id == model.creature_of(id).id }
-  for id in ids_in(model.owners) {
-    expect world.animal_of(id) == partners(id, model.owners, expected.owners).first()
-  }
-
-  expect animals.tracks.keys() == expected.sightings.keys().sorted()
-  for id in 0..=expected.next_id {
-    if not expected.sightings.has(id) {
-      expect animals.parents_of(id) fails :no_such_animal(_)
-      continue
-    }
-
-    track = animals.track_of(id)
-    expect track.id == id
-    expect track.ended_at == expected.events.first_where(event => event.change.ends(id))?.step
-    expect_same_creatures(model.field.grid, track.sightings, expected.sightings[id])
-    expect_right_path(model.field.grid, track)
-    for steps in [1, 3] {
-      expect_right_motion(animals.motion_of(id, steps), track.path(), steps)
-    }
-
-    (down, up) = (expected.ties, expected.ties.map(((parent, child)) => (child, parent)))
-    expect animals.parents_of(id) == tied_to([id], up)
-    expect animals.children_of(id) == tied_to([id], down)
-    expect animals.ancestors_of(id) == all_tied_to(id, up)
-    expect animals.descendants_of(id) == all_tied_to(id, down)
-  }
-
-  // With no specks, the two histories are the same.
-  if expected.least_mass == 0.0 {
-    expect animals.living == world.creatures.map(creature => creature.id)
-    expect animals.events.map(event => (event.step, event.cause, event.change))
-      == world.events.map(event => (event.step, event.cause, event.change))
-  }
-}
-
-fn tied_to(ids: [Id], ties: [(Id, Id)]) -> List<Id> {
-  Set.of(ties.filter(tie => ids.has(tie.0)).map(tie => tie.1)).keys().sorted()
-}
-
-fn all_tied_to(id: Id, ties: [(Id, Id)]) -> List<Id> {
-  var found = List<Id>()
-  while tied_to(found + [id], ties) != found { found = tied_to(found + [id], ties) }
-  found
-}
-
-fn expect_right_motion(found: Motion?, path: [Point], steps: Int) {
-  expect (found is none) == (path.size == 1)
-  motion = found else return
-  recent = path.last_items(steps + 1)
-  used = recent.size - 1
-  expect motion.steps == used
-  expect (motion.velocity.x * F64(used)).is_near(recent[used].x - recent[0].x, 1e-9)
-  expect (motion.velocity.y * F64(used)).is_near(recent[used].y - recent[0].y, 1e-9)
-  expect (motion.heading is none) == (recent[used] == recent[0])
-
-  // Going at that speed on that heading gives the velocity.
-  heading = motion.heading else 0.0
-  expect 0.0 <= heading < 360.0 and motion.speed >= 0.0
-  expect (motion.speed * heading.to_radians().cos()).is_near(motion.velocity.x, 1e-9)
-  expect (motion.speed * heading.to_radians().sin()).is_near(motion.velocity.y, 1e-9)
-}
-
-// The stamp has just what was taken, with the creature in one piece and the anchor at its center.
-fn expect_right_stamp(stamp: Stamp, taken: Field, center: Point, threshold: F32) {
-  expect with_stamp(keeping_only(taken, _ => false), stamp, center) == taken
-  expect stamp.picture.mass().is_near(taken.mass(), 1e-9)
-
-  // There's room here for any turn, so nothing wraps to close a tear.
-  (room, middle) = (Field.new(26, 26, taken.channels()), Point { x: 13.25, y: 12.75 })
-  for degrees in [0.0, 90.0] {
-    placed = with_stamp(room, stamp.turned(degrees), middle)
-    solid = all_cells(placed.grid).filter(cell => is_solid(placed, cell, threshold))
-    landed = center_of(placed, solid, 1)
-    expect max((landed.x - middle.x).abs(), (landed.y - middle.y).abs()) <= 0.5 + rounding
-  }
-}
-
-// Half of the values are eighths, so that cells are often empty, full or just at the threshold.
-fn scribbled(field: Field, edit rng: random.Rng) -> Field {
-  var painted = copy field
-  for _ in 0..rng.below(12) {
-    value = if rng.chance(0.5) { rng.float() } else { F64(rng.below(9)) / 8.0 }
-    (x, y) = (rng.below(field.grid.width), rng.below(field.grid.height))
-    painted.set(x, y, F32(value), rng.below(field.channels()))
-  }
-
-  painted
-}
-
-// Quarters of a cell give ties to round, and they go well beyond the edges.
-fn any_point(edit rng: random.Rng) -> Point {
-  Point { x: F64(rng.below(160) - 80) / 4.0, y: F64(rng.below(160) - 80) / 4.0 }
-}
-
 // The field is that of a cut, a turn and a placing, except that only animals stop the margin. If
 // it's refused, this returns why, and changes nothing. The center is the world's own, since a blur
 // would show the last digit in which the model's may differ.
-fn Model.steer(edit self, animal: Id, center: Point, degrees: F64, margin: Int) -> Problem? {
+pub fn Model.steer(edit self, animal: Id, center: Point, degrees: F64, margin: Int) -> Problem? {
   creature = @creature_of(animal).id
   reach = @reach_of(creature, margin, @animals.owners)
   left = keeping_only(@field, cell => not reach.has(cell))
@@ -520,123 +365,12 @@ fn wraps_onto_itself(stamp: Stamp, grid: Grid, threshold: F32) -> Bool {
   }))
 }
 
-fn steer_both(edit world: World, edit model: Model, animal: Id, degrees: F64, margin: Int) {
-  if not model.animals.owners.has(animal) {
-    expect world.steer(animal, degrees, margin) fails :no_living_animal(_)
-    return
-  }
-
-  creature = world.creature_of(animal)
-  meets_no_speck = model.reach_of(creature.id, margin, model.animals.owners)
-    == model.reach_of(creature.id, margin, model.owners)
-  var by_hand = copy world
-  expected = model.steer(animal, creature.center, degrees, margin)
-  expect refusal_of_steering(edit world, animal, degrees, margin) == expected
-  if expected is not none { return }
-
-  expect world.animals.living.has(animal)
-  by_hand.place(by_hand.cut(creature.id, margin).turned(degrees), creature.center)
-  if meets_no_speck { expect world.field() == by_hand.field() }
+pub fn tied_to(ids: [Id], ties: [(Id, Id)]) -> List<Id> {
+  Set.of(ties.filter(tie => ids.has(tie.0)).map(tie => tie.1)).keys().sorted()
 }
 
-// Steers a living animal, and returns the reason if that's refused.
-fn refusal_of_steering(edit world: World, animal: Id, degrees: F64, margin: Int) -> Problem? {
-  world.steer(animal, degrees, margin) catch Problem(problem) { return problem }
-  none
-}
-
-type Action = step | paint | cut | place | steer | forget
-
-test "identities, events, masses, centers, tracks and animals follow from the cells" (seed: u32) {
-  var rng = random.new(seed)
-  start = scribbled(Field.new(1 + rng.below(12), 1 + rng.below(9), 1 + rng.below(3)), edit rng)
-  rule = Rule { ring: Ring { radius: 2.0 }, growth: :bell(0.2, 0.05) }
-  physics = Physics.new([rule, Rule { ..rule, target: start.channels() - 1 }], 0.2)
-  threshold = rng.choice([F32(0), 0.25, 0.5, 0.5, 0.875]) else panic("there's a choice")
-  link = rng.choice([1, 1, 1, 2, 2, 3, 4, 100]) else panic("there's a choice")
-  least_mass = rng.choice([0.0, 0.5, 1.0, 1.0, 2.0, 4.0]) else panic("there's a choice")
-
-  var world = World.new(physics, start, threshold, link, least_mass)
-  var model = Model.new(start, threshold, link, least_mass)
-  expect_agreement(world, model)
-  var held = Stamp.of(scribbled(Field.new(3, 2, start.channels()), edit rng))
-  for _ in 0..55 {
-    action = rng.choice([
-      Action.step,
-      :step,
-      :step,
-      :paint,
-      :paint,
-      :paint,
-      :cut,
-      :place,
-      :steer,
-      :steer,
-      :forget,
-    ])
-    match action else panic("there's a choice") {
-      :step => {
-        var field = copy model.field
-        physics.step(edit field)
-        model.steps += 1
-        model.move_to(field, :growth)
-        world.step()
-      }
-      :paint => {
-        field = scribbled(model.field, edit rng)
-        model.move_to(field, :by_hand)
-        world.replace_field(field)
-      }
-      :cut => {
-        // It may be dead, or not born yet.
-        id = rng.choice(ids_in(model.owners) + [rng.below(model.next_id + 1)]) else 0
-        margin = rng.below(6)
-        if model.owners.has(id) {
-          reach = model.reach_of(id, margin, model.owners)
-          taken = keeping_only(model.field, cell => reach.has(cell))
-          center = world.tracks[id].sightings.last()?.center else panic("it has been seen")
-          copied = world.copy_out(id, margin)
-          held = world.cut(id, margin)
-          expect held == copied
-          expect_right_stamp(held, taken, center, threshold)
-          model.move_to(keeping_only(model.field, cell => not reach.has(cell)), :by_hand)
-        } else {
-          expect world.cut(id, margin) fails :no_such_creature(_)
-        }
-      }
-      :place => {
-        stamp = held.turned(15.0 * F64(rng.below(24)))
-        at = any_point(edit rng)
-        model.move_to(with_stamp(model.field, stamp, at), :by_hand)
-        world.place(stamp, at)
-      }
-      :steer => {
-        // It may be dead, or not born yet.
-        living = ids_in(model.animals.owners)
-        animal = rng.choice(living + [rng.below(model.animals.next_id + 1)]) else 0
-        steer_both(edit world, edit model, animal, 15.0 * F64(rng.below(72) - 36), rng.below(6))
-      }
-      :forget => {
-        model.forget_history()
-        world.forget_history()
-      }
-    }
-
-    expect_agreement(world, model)
-  }
-}
-
-test "a cut takes just what it returns, and can be put back exactly" (seed: u32) {
-  var rng = random.new(seed), field = Field.new(7, 5, 2)
-  for _ in 0..3 { field = scribbled(field, edit rng) }
-  var world = World.new(Physics.new([]), field, threshold: 0.5, link: 1 + rng.below(2))
-  creature = rng.choice(world.creatures) else return
-  others = world.creatures.filter(other => other.id != creature.id)
-
-  stamp = world.cut(creature.id, margin: rng.below(4))
-  expect world.creatures == others
-  expect (world.field().mass() + stamp.picture.mass()).is_near(field.mass(), 1e-9)
-
-  world.place(stamp, creature.center)
-  expect world.field() == field
+pub fn all_tied_to(id: Id, ties: [(Id, Id)]) -> List<Id> {
+  var found = List<Id>()
+  while tied_to(found + [id], ties) != found { found = tied_to(found + [id], ties) }
+  found
 }
