@@ -1,12 +1,13 @@
 // Follows the creatures that are heavy enough to be animals, as if the specks weren't there.
 import ./blobs { Blobs }
 import ./creature { Creature }
-import ./family { Family, are_rising, goes_forward }
+import ./family { Family, goes_forward }
 import ./frame {
   Roster, are_the_changes, changes_tie_overlaps, names_only_movers, passes_on_identities,
 }
 import ./grid { Grid }
-import ./lineage { Cause, Change, Id, Links, Succession, are_issued, has_no_repeat, overlaps }
+import ./lineage { Cause, Change, Id, Links, Succession, are_issued, overlaps }
+import ./lists { all_differ, are_rising }
 import ./motion { Motion }
 import ./problem { AnimalProblem }
 import ./selection { Selection }
@@ -361,7 +362,7 @@ internal spec fn Animals.are_just_born(self, step: Int, cause: Cause) -> Bool {
       any event in @events { event.change == :born(id) }
     })
     and (every event in @events { event.change is :born(id) and @living.has(id) })
-    and has_no_repeat(changes_since([], @events))
+    and all_differ(changes_since([], @events))
 }
 
 // The same animals are living, and nothing else is known of them but their latest sightings.

@@ -2,6 +2,7 @@
 // within the link distance, and a blob is all that can be reached from neighbor to neighbor.
 import ./field { Field }
 import ./grid { Grid, nearness_is_mutual }
+import ./lists { all_differ }
 
 // Blobs are numbered in the order of their first cells. `owners` has each cell's blob, if it has
 // one, and `members` has each blob's cells.
@@ -49,9 +50,7 @@ pub spec fn is_one_piece(grid: Grid, link: Size, cells: [Size]) -> Bool {
     and (every i in 1..cells.size {
       any j in 0..i { grid.are_near(cells[j], cells[i], link) }
     })
-    and every i in 0..cells.size {
-      every j in 0..i { cells[j] != cells[i] }
-    }
+    and all_differ(cells)
 }
 
 fn separate(grid: Grid, link: Size, is_solid: [Bool]) -> Blobs {

@@ -1,5 +1,6 @@
 // Who came from whom.
 import ./lineage { Change, Id }
+import ./lists { are_rising }
 
 // Each tie is kept in both directions. The lists are in no order, and a tie that's in both a split
 // and a merger is there twice.
@@ -22,12 +23,6 @@ pub spec fn Family.has_tie(self, parent: Id, child: Id) -> Bool {
 
 spec fn leads_to(ties: Map<Id, List<Id>>, from: Id, to: Id) -> Bool {
   ties.get(from) is some(tied) and tied.has(to)
-}
-
-pub spec fn are_rising(ids: [Id]) -> Bool {
-  every i, id in ids {
-    every j in 0..i { ids[j] < id }
-  }
 }
 
 // Whoever the change ends came before whoever it begins.

@@ -2,9 +2,10 @@
 import ./blobs { Blobs, is_one_piece, keeps_neighbors_together, lists_match }
 import ./field { Field }
 import ./lineage {
-  Change, Id, Links, all_differ, are_issued, has_every_branch, has_happened, has_no_repeat,
-  is_one_to_one, new_ones_rise, overlaps, overlaps_several,
+  Change, Id, Links, are_issued, has_every_branch, has_happened, is_one_to_one, new_ones_rise,
+  overlaps, overlaps_several,
 }
+import ./lists { all_differ }
 
 // `ids` has each blob's identity. These claims hold of every frame that a world ever shows.
 pub type Frame {
@@ -32,7 +33,7 @@ pub fn Frame.first(take field: Field, threshold: F32, link: Size) -> (Frame, Lis
   claim new_ones_rise(result.0.ids, 0) and every id in result.0.ids { id >= 0 }
   claim every id in result.0.ids { result.1.has(:born(id)) }
   claim every change in result.1 { change is :born(id) and result.0.ids.has(id) }
-  claim has_no_repeat(result.1)
+  claim all_differ(result.1)
   claim result.2.before.members.size == 0 and identical(result.2.after, result.0.blobs)
 
   nothing = Blobs { owners: List<Size?>.filled(field.grid.size(), none), members: [] }
@@ -115,7 +116,7 @@ pub spec fn are_the_changes(changes: [Change], before: Roster, after: Roster) ->
       has_happened(change, before.blobs, before.ids, after.blobs, after.ids)
     }
     and has_every_branch(changes, before.blobs, before.ids, after.blobs, after.ids)
-    and has_no_repeat(changes)
+    and all_differ(changes)
 }
 
 // Whoever it ends was there and has gone, and whoever it begins is there and is new.

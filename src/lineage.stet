@@ -2,6 +2,7 @@
 part lineage_proofs
 
 import ./blobs { Blobs, lists_match }
+import ./lists { all_differ, are_rising }
 import ./selection { Selection }
 
 // A creature's identity, or an animal's. Each kind counts up from 0, and none is used twice.
@@ -139,7 +140,7 @@ pub fn follow(links: Links, ids: [Id], next_id: Id) -> Succession {
   claim has_every_branch(result.changes, before, ids, after, result.ids)
 
   // None is listed twice.
-  claim has_no_repeat(result.changes)
+  claim all_differ(result.changes)
 
   successors = links.successors
   predecessors = links.predecessors
@@ -182,18 +183,6 @@ pub spec fn are_issued(ids: [Id], next_id: Int) -> Bool {
 pub spec fn new_ones_rise(ids: [Id], first_new: Int) -> Bool {
   every i, id in ids {
     every j in 0..i { id < first_new or ids[j] < id }
-  }
-}
-
-pub spec fn all_differ(ids: [Id]) -> Bool {
-  every i, id in ids {
-    every j in 0..i { ids[j] != id }
-  }
-}
-
-pub spec fn has_no_repeat(changes: [Change]) -> Bool {
-  every i, change in changes {
-    every j in 0..i { changes[j] != change }
   }
 }
 
@@ -283,9 +272,7 @@ fn owners_of(cells: [Size], owners: [Size?]) -> List<Size> {
     any cell in cells { owners[cell] == owner }
   }
 
-  claim every i in 0..result.size {
-    every j in 0..i { result[j] < result[i] }
-  }
+  claim are_rising(result)
 
   var found = List<Size>()
   for cell in cells {
@@ -362,7 +349,7 @@ fn changes_between(
   }
 
   claim has_every_change(result, ids, successors, new_ids, predecessors)
-  claim has_no_repeat(result)
+  claim all_differ(result)
 
   changes = endings(ids, successors, new_ids) + beginnings(new_ids, predecessors, ids)
 
@@ -386,7 +373,7 @@ fn endings(ids: [Id], successors: [List<Size>], new_ids: [Id]) -> List<Change> {
   proved require ids.size == successors.size and are_links(successors, new_ids.size)
   proved require all_differ(ids)
 
-  claim has_no_repeat(result)
+  claim all_differ(result)
   claim every a, later in successors {
     later.size == 1 or any change in result { is_ending(change, ids[a], later, new_ids) }
   }
@@ -411,7 +398,7 @@ fn beginnings(new_ids: [Id], predecessors: [List<Size>], ids: [Id]) -> List<Chan
   proved require new_ids.size == predecessors.size and are_links(predecessors, ids.size)
   proved require all_differ(new_ids)
 
-  claim has_no_repeat(result)
+  claim all_differ(result)
   claim every b, earlier in predecessors {
     earlier.size == 1 or any change in result { is_beginning(change, new_ids[b], earlier, ids) }
   }

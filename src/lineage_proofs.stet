@@ -5,9 +5,7 @@ part of lineage
 // Each list names blobs of a frame that has `count` of them, in rising order.
 spec fn are_links(links: [List<Size>], count: Int) -> Bool {
   every linked in links {
-    every i in 0..linked.size {
-      linked[i] < count and every j in 0..i { linked[j] < linked[i] }
-    }
+    are_rising(linked) and every blob in linked { blob < count }
   }
 }
 

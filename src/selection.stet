@@ -1,5 +1,6 @@
 // Picks out some of a frame's blobs, and numbers them as if the others weren't there.
 import ./blobs { Blobs }
+import ./lists { are_rising }
 
 // `blobs` has the chosen ones, in order. `places` has each blob's place in that list, if it has
 // one.
@@ -46,12 +47,6 @@ pub fn Selection.places_of(self, blobs: [Size]) -> List<Size> {
   claim every place, blob in @blobs { result.has(place) == blobs.has(blob) }
 
   blobs.filter_map(blob => @places[blob])
-}
-
-spec fn are_rising(numbers: [Size]) -> Bool {
-  every i in 0..numbers.size {
-    every j in 0..i { numbers[j] < numbers[i] }
-  }
 }
 
 // The frame as it would be if the other blobs' cells were empty.

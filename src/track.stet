@@ -2,7 +2,8 @@
 import ./creature { Creature }
 import ./frame { names_only_movers }
 import ./grid { Grid, Point }
-import ./lineage { Change, Id, all_differ }
+import ./lineage { Change, Id }
+import ./lists { all_differ }
 import ./motion { Motion }
 
 pub type Track {

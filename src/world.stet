@@ -5,7 +5,8 @@ import ./cutting { footprint, has_lost_reach, has_only_lost, others_live_on, sta
 import ./field { Field }
 import ./frame { Frame, are_the_changes, names_only_movers, passes_on_identities }
 import ./grid { Point }
-import ./lineage { Cause, Change, Id, Succession, has_no_repeat }
+import ./lineage { Cause, Change, Id, Succession }
+import ./lists { all_differ }
 import ./physics { Physics }
 import ./problem { AnimalProblem, Problem }
 import ./scene { Scene, is_disturbed }
@@ -129,7 +130,7 @@ pub fn World.new(
     }
   }
 
-  claim if succeeds { has_no_repeat(changes_since([], result.events)) }
+  claim if succeeds { all_differ(changes_since([], result.events)) }
   claim if succeeds { result.animals.are_just_born(0, :start) }
 
   // Below 0, empty cells would make a creature that has no mass, and so no center.
