@@ -2,10 +2,10 @@
 import ./blobs { Blobs }
 import ./creature { Creature }
 import ./family { Family, goes_forward }
-import ./frame {
+import ./grid { Grid }
+import ./identity {
   Roster, are_the_changes, changes_tie_overlaps, names_only_movers, passes_on_identities,
 }
-import ./grid { Grid }
 import ./lineage { Cause, Change, Id, Links, Succession, are_issued, overlaps }
 import ./lists { all_differ, are_rising }
 import ./motion { Motion }

@@ -4,8 +4,9 @@ part cutting_proofs
 import ./blobs { is_one_piece, keeps_neighbors_together }
 import ./creature { Bounds }
 import ./field { Field, total_of }
-import ./frame { Frame, are_the_changes, passes_on_identities }
+import ./frame { Frame }
 import ./grid { Grid, Point }
+import ./identity { are_the_changes, passes_on_identities }
 import ./lineage { Change, Id, is_one_to_one, overlaps }
 import ./stamp { Stamp }
 

@@ -1,7 +1,7 @@
 // One creature's life, or one animal's, step by step.
 import ./creature { Creature }
-import ./frame { names_only_movers }
 import ./grid { Grid, Point }
+import ./identity { names_only_movers }
 import ./lineage { Change, Id }
 import ./lists { all_differ }
 import ./motion { Motion }

@@ -3,8 +3,9 @@ import ./animals { Animals, stay_the_same }
 import ./creature { Creature, measure }
 import ./cutting { footprint, has_lost_reach, has_only_lost, others_live_on, stamp_of }
 import ./field { Field }
-import ./frame { Frame, are_the_changes, names_only_movers, passes_on_identities }
+import ./frame { Frame }
 import ./grid { Point }
+import ./identity { are_the_changes, names_only_movers, passes_on_identities }
 import ./lineage { Cause, Change, Id, Succession }
 import ./lists { all_differ }
 import ./physics { Physics }
