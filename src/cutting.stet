@@ -2,7 +2,7 @@
 part cutting_proofs
 
 import ./blobs { is_one_piece, keeps_neighbors_together }
-import ./creature { Bounds }
+import ./bounds { Bounds }
 import ./field { Field, total_of }
 import ./frame { Frame }
 import ./grid { Grid, Point }
