@@ -8,6 +8,7 @@ import ./src/creature
 import ./src/field
 import ./src/grid
 import ./src/growth
+import ./src/history
 import ./src/lineage
 import ./src/motion
 import ./src/physics
@@ -35,13 +36,13 @@ pub type World = world.World
 pub type Creature = creature.Creature
 pub type Id = lineage.Id
 pub type Track = track.Track
-pub type Event = world.Event
+pub type Event = history.Event
 pub type Cause = lineage.Cause
 pub type Change = lineage.Change
 
 // The creatures that are heavy enough, followed as if the specks weren't there.
 pub type Animals = animals.Animals
-pub type AnimalEvent = animals.AnimalEvent
+pub type AnimalEvent = history.AnimalEvent
 pub type Motion = motion.Motion
 
 // Why a call was refused.

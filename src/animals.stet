@@ -1,29 +1,16 @@
 // Follows the creatures that are heavy enough to be animals, as if the specks weren't there.
 import ./blobs { Blobs }
 import ./creature { Creature }
-import ./family { Family, goes_forward }
+import ./family { Family }
 import ./grid { Grid }
-import ./identity {
-  Roster, are_the_changes, changes_tie_overlaps, names_only_movers, passes_on_identities,
-}
-import ./lineage { Cause, Change, Id, Links, Succession, are_issued, overlaps }
-import ./lists { all_differ, are_rising }
+import ./history { AnimalEvent, are_births, changes_since, has_logged, is_history }
+import ./identity { Roster, are_the_changes, changes_tie_overlaps, passes_on_identities }
+import ./lineage { Cause, Id, Links, Succession, are_issued, overlaps }
+import ./lists { are_rising }
 import ./motion { Motion }
 import ./problem { AnimalProblem }
 import ./selection { Selection }
-import ./track {
-  Track, agrees_with, are_in_order, has_tracked, restart_tracks, tracks_keep_up, update_tracks,
-}
-
-// Like an Event, but the identities in its change are animals'.
-pub data AnimalEvent { step: Int, cause: Cause, change: Change }
-
-pub AnimalEvent is Shown {
-  fn text(self) -> Text {
-    noun = if @change is :merged(_, _) { "animals" } else { "animal" }
-    "step {@step}: {noun} {@change}{if @cause is :by_hand { ", by hand" } else { "" }}"
-  }
-}
+import ./track { Track, has_tracked, restart_tracks }
 
 // A world's animals, past and present. Their identities are apart from the creatures'.
 pub type Animals {
@@ -40,18 +27,7 @@ pub type Animals {
   internal readonly next_id: Id = 0,
 }
   claim @living.size == @heavy.blobs.size and are_issued(@living, @next_id)
-  // A track is open exactly while its animal lives.
-  claim are_in_order(@tracks) and every id in @living { @tracks.has(id) }
-  claim every id, track in @tracks {
-    track.id == id and id < @next_id and (track.ended_at is none) == @living.has(id)
-  }
-  // The log and the tracks tell one story.
-  claim every id, track in @tracks {
-    if track.ended_at is some(step) {
-      any event in @events { event.step == step and event.change.ends(id) }
-    }
-  }
-  claim every event in @events { agrees_with(event.change, event.step, @tracks) }
+  claim is_history(@events, @tracks, @living) and every id, _ in @tracks { id < @next_id }
   // The family agrees with the events.
   claim every parent: Id {
     every child: Id { @family.has_tie(parent, child) == @is_parent(parent, child) }
@@ -190,7 +166,9 @@ internal fn Animals.move_to(
   claim @events.size == (old @events).size + (old self).foresee(creatures, links).changes.size
   claim @living == (old self).foresee(creatures, links).ids
   claim identical(@heavy, (old self).heavy_among(creatures))
-  claim if (old @living).size == 0 and (old @events).size == 0 { @are_just_born(step, cause) }
+  claim if (old @living).size == 0 and (old @events).size == 0 {
+    are_births(@events, @living, step, cause)
+  }
 
   heavy = @heavy_among(creatures)
   heavy_links = links.among(@heavy, heavy)
@@ -201,37 +179,11 @@ internal fn Animals.move_to(
     Roster { blobs: heavy_links.after, ids: succession.ids, next_id: succession.next_id },
   )
 
-  // With no earlier animal, whatever begins one is its birth.
-  prove every change in succession.changes { (old @living).size > 0 or change is :born(_) } by {
-    if change is :merged(parents, _) { prove parents.size >= 2 and change.ends(parents[0]) }
-  }
-
-  log(edit @events, succession.changes, step, cause)
   @family.record(succession.changes)
+  Succession { ids, changes, next_id } = take succession
   sightings = heavy.blobs.map(blob => creatures[blob])
-  update_tracks(edit @tracks, @living, succession.ids, sightings, grid, step)
-  (@living, @heavy, @next_id) = (succession.ids, heavy, succession.next_id)
-
-  // These shorten the search for why the log and the tracks still agree.
-  spec logged = (old @events).size
-  prove every id in old @living {
-    @living.has(id) or any i in logged..@events.size { @events[i].change.ends(id) }
-  }
-
-  prove every i in logged..@events.size {
-    names_only_movers(@events[i].change, old @living, @living)
-  }
-
-  proof tracks_keep_up(old @tracks, @tracks, old @living, @living, sightings, grid, step)
-  prove every i in 0..logged { agrees_with(@events[i].change, @events[i].step, @tracks) }
-  prove every i in logged..@events.size { agrees_with(@events[i].change, @events[i].step, @tracks) }
-}
-
-fn log(edit events: List<AnimalEvent>, changes: [Change], step: Int, cause: Cause) {
-  claim has_logged(old events, events, step, cause)
-  claim changes_since(old events, events) == changes
-
-  for change in changes { events.push(AnimalEvent { step, cause, change }) }
+  history.record(edit @events, edit @tracks, @living, changes, ids, sightings, grid, step, cause)
+  (@living, @heavy, @next_id) = (ids, heavy, next_id)
 }
 
 internal fn Animals.forget_history(edit self) {
@@ -355,30 +307,10 @@ internal proof fn stay_the_same(
   prove every id in later.living { later.tracks[id].latest().step == step }
 }
 
-// The events are the births of the living, once each.
-internal spec fn Animals.are_just_born(self, step: Int, cause: Cause) -> Bool {
-  has_logged([], @events, step, cause)
-    and (every id in @living {
-      any event in @events { event.change == :born(id) }
-    })
-    and (every event in @events { event.change is :born(id) and @living.has(id) })
-    and all_differ(changes_since([], @events))
-}
-
 // The same animals are living, and nothing else is known of them but their latest sightings.
 internal spec fn Animals.have_forgotten(self, earlier: Animals) -> Bool {
   identical(self, Animals { ..earlier, tracks: @tracks, events: [], family: @family })
     and every id, track in @tracks {
       earlier.tracks.get(id) is some(was) and track.begins_with(id, was.latest(), was.grid)
     }
-}
-
-// The earlier events are still there, and any later ones have this step and cause.
-spec fn has_logged(before: [AnimalEvent], after: [AnimalEvent], step: Int, cause: Cause) -> Bool {
-  before.is_prefix_of(after)
-    and every event in after[before.size..] { event.step == step and event.cause == cause }
-}
-
-spec fn changes_since(before: [AnimalEvent], after: [AnimalEvent]) -> [Change] {
-  after[min(before.size, after.size)..].map(event => event.change)
 }

@@ -38,12 +38,6 @@ pub fn Frame.first(take field: Field, threshold: F32, link: Size) -> (Frame, Lis
   found = blobs.find(field, threshold, link)
   links = Links.between(nothing, found)
   succession = lineage.follow(links, [], 0)
-
-  // With no earlier creature, whatever begins one is its birth.
-  prove every change in succession.changes { change is :born(_) } by {
-    if change is :merged(parents, _) { prove parents.size >= 2 and change.ends(parents[0]) }
-  }
-
   frame = Frame {
     field,
     threshold,

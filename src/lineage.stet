@@ -142,6 +142,9 @@ pub fn follow(links: Links, ids: [Id], next_id: Id) -> Succession {
   // None is listed twice.
   claim all_differ(result.changes)
 
+  // A first frame has only births.
+  claim every change in result.changes { ids.size > 0 or change is :born(_) }
+
   successors = links.successors
   predecessors = links.predecessors
 
@@ -152,6 +155,11 @@ pub fn follow(links: Links, ids: [Id], next_id: Id) -> Succession {
   changes = changes_between(ids, successors, new_ids, predecessors)
   prove every change in changes { has_happened(change, before, ids, after, new_ids) } by {
     linked_change_has_happened(change, before, ids, successors, after, new_ids, predecessors)
+  }
+
+  // With nobody before, whatever begins one is its birth.
+  prove every change in changes { ids.size > 0 or change is :born(_) } by {
+    if change is :merged(parents, _) { prove parents.size >= 2 and change.ends(parents[0]) }
   }
 
   Succession { ids: new_ids, changes, next_id: unused_id }

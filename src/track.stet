@@ -1,8 +1,7 @@
 // One creature's life, or one animal's, step by step.
 import ./creature { Creature }
 import ./grid { Grid, Point }
-import ./identity { names_only_movers }
-import ./lineage { Change, Id }
+import ./lineage { Id }
 import ./lists { all_differ }
 import ./motion { Motion }
 
@@ -109,11 +108,7 @@ internal fn update_tracks(
     if tracks.get(id) is some(track) { 0 <= creatures[i].step - track.latest().step <= 1 }
   }
 
-  // A new track goes at the end, so its identity has to be the greatest yet.
-  proved require are_in_order(tracks) and every i, id in ids {
-    tracks.has(id)
-      or ((every other, _ in tracks { other < id }) and every j in 0..i { ids[j] < id })
-  }
+  proved require are_in_order(tracks) and new_ones_come_last(tracks, ids)
 
   claim are_in_order(tracks)
   claim has_tracked(old tracks, tracks, ids, creatures, grid, step)
@@ -179,13 +174,11 @@ internal spec fn are_in_order(tracks: Map<Id, Track>) -> Bool {
   }
 }
 
-// Each one that the change names has a track, which ends or begins at that step.
-internal spec fn agrees_with(change: Change, step: Int, tracks: Map<Id, Track>) -> Bool {
-  every id: Id {
-    (if change.ends(id) { tracks.get(id) is some(track) and track.ended_at == step })
-      and (if change.begins(id) {
-        tracks.get(id) is some(track) and track.sightings[0].step == step
-      })
+// A new track goes at the end, so its identity has to be the greatest yet.
+internal spec fn new_ones_come_last(tracks: Map<Id, Track>, ids: [Id]) -> Bool {
+  every i, id in ids {
+    tracks.has(id)
+      or ((every other, _ in tracks { other < id }) and every j in 0..i { ids[j] < id })
   }
 }
 
@@ -245,39 +238,4 @@ spec fn Track.is_end_of(self, earlier: Track, step: Int) -> Bool {
     and @grid == earlier.grid
     and @ended_at == step
     and identical(@sightings, earlier.sightings)
-}
-
-// Bringing the tracks up to date keeps them in agreement with the old events, and with the new.
-internal proof fn tracks_keep_up(
-  before: Map<Id, Track>,
-  after: Map<Id, Track>,
-  earlier: [Id],
-  ids: [Id],
-  creatures: [Creature],
-  grid: Grid,
-  step: Int,
-) {
-  require has_tracked(before, after, ids, creatures, grid, step)
-  require every id: Id {
-    earlier.has(id) == (before.get(id) is some(track) and track.ended_at is none)
-  }
-
-  require every id in ids { earlier.has(id) or not before.has(id) }
-  require every creature in creatures { creature.step == step }
-
-  claim every change: Change {
-    every at: Int {
-      if agrees_with(change, at, before) { agrees_with(change, at, after) }
-    }
-  }
-
-  claim every change: Change {
-    if names_only_movers(change, earlier, ids) { agrees_with(change, step, after) }
-  }
-
-  claim every id, track in after {
-    if track.ended_at is some(at) {
-      before.get(id)?.ended_at == at or (at == step and earlier.has(id) and not ids.has(id))
-    }
-  }
 }

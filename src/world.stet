@@ -5,16 +5,14 @@ import ./cutting { footprint, has_lost_reach, has_only_lost, others_live_on, sta
 import ./field { Field }
 import ./frame { Frame }
 import ./grid { Point }
-import ./identity { are_the_changes, names_only_movers, passes_on_identities }
+import ./history { Event, are_births, changes_since, has_logged, is_history }
+import ./identity { are_the_changes, passes_on_identities }
 import ./lineage { Cause, Change, Id, Succession }
-import ./lists { all_differ }
 import ./physics { Physics }
 import ./problem { AnimalProblem, Problem }
 import ./scene { Scene, is_disturbed }
 import ./stamp { Stamp }
-import ./track {
-  Track, agrees_with, are_in_order, has_tracked, restart_tracks, tracks_keep_up, update_tracks,
-}
+import ./track { Track, has_tracked, restart_tracks }
 
 // Enough for the soft edge of a creature whose ring has a radius of a dozen cells or so.
 const default_margin = 3
@@ -22,15 +20,6 @@ const default_margin = 3
 // At a high threshold, much of such a creature's body is faint cells and specks, as far out as
 // this.
 const default_steering_margin = 6
-
-// `step` is how many steps had been taken when the change was first seen.
-pub data Event { step: Int, cause: Cause, change: Change }
-
-pub Event is Shown {
-  fn text(self) -> Text {
-    "step {@step}: {@change}{if @cause is :by_hand { ", by hand" } else { "" }}"
-  }
-}
 
 pub type World {
   physics: Physics,
@@ -48,29 +37,15 @@ pub type World {
 }
   claim @frame.threshold >= 0.0 and @physics.suits(@frame.field.planes.size)
   claim are_measured(@creatures, @frame, @steps)
-  // A track is open exactly while its creature lives, and then its latest sighting is that
-  // creature.
-  claim every id, track in @tracks {
-    track.id == id
-      and id < @frame.next_id
-      and track.grid == @frame.field.grid
-      and (track.ended_at is none) == @frame.ids.has(id)
-  }
+  claim is_history(@events, @tracks, @frame.ids)
+  claim every id, track in @tracks { id < @frame.next_id and track.grid == @frame.field.grid }
+  // A living creature's latest sighting is that creature.
   claim every creature in @creatures {
     @tracks.get(creature.id) is some(track) and identical(track.latest(), creature)
   }
   claim every id, track in @tracks {
     every sighting in track.sightings { sighting.id == id }
   }
-  claim are_in_order(@tracks)
-  // The log and the tracks tell one story: no track ends without an event at that step, and no
-  // event ends a creature that's still there.
-  claim every id, track in @tracks {
-    if track.ended_at is some(step) {
-      any event in @events { event.step == step and event.change.ends(id) }
-    }
-  }
-  claim every event in @events { agrees_with(event.change, event.step, @tracks) }
   claim every at, event in @events {
     event.step <= @steps and (at == 0 or @events[at - 1].step <= event.step)
   }
@@ -118,21 +93,10 @@ pub fn World.new(
     }
   }
 
-  // The events are the births of its creatures.
+  claim if succeeds { are_births(result.events, result.frame.ids, 0, :start) }
   claim if succeeds {
-    every creature in result.creatures {
-      result.events.has(Event { step: 0, cause: :start, change: :born(creature.id) })
-    }
+    are_births(result.animals.events, result.animals.living, 0, :start)
   }
-
-  claim if succeeds {
-    every event in result.events {
-      event is Event { step: 0, cause: :start, change: :born(id) } and result.frame.ids.has(id)
-    }
-  }
-
-  claim if succeeds { all_differ(changes_since([], result.events)) }
-  claim if succeeds { result.animals.are_just_born(0, :start) }
 
   // Below 0, empty cells would make a creature that has no mass, and so no center.
   if not (threshold.is_finite() and threshold >= 0.0) { fail :bad_threshold }
@@ -145,8 +109,17 @@ pub fn World.new(
   (frame, changes, links) = Frame.first(field, threshold, useful_link)
   creatures = creatures_in(frame, 0)
   var events = List<Event>(), tracks = Map<Id, Track>()
-  log(edit events, changes, 0, :start)
-  update_tracks(edit tracks, [], frame.ids, creatures, frame.field.grid, 0)
+  history.record(
+    edit events,
+    edit tracks,
+    [],
+    changes,
+    frame.ids,
+    creatures,
+    frame.field.grid,
+    0,
+    :start,
+  )
   var animals = Animals.new(least_mass)
   animals.move_to(creatures, links, frame.field.grid, 0, :start)
   World { physics, frame, creatures, tracks, events, animals }
@@ -404,39 +377,20 @@ fn World.move_to(edit self, take field: Field, cause: Cause) {
   if cause is :growth { @steps += 1 }
   earlier = @frame.ids
   (changes, links) = @frame.move_to(field)
-  log(edit @events, changes, @steps, cause)
   @creatures = creatures_in(@frame, @steps)
-  update_tracks(edit @tracks, earlier, @frame.ids, @creatures, @frame.field.grid, @steps)
-  @animals.move_to(@creatures, links, @frame.field.grid, @steps, cause)
-
-  // These shorten the search for why the log and the tracks still agree.
-  spec logged = (old @events).size
-  prove every id in old @frame.ids {
-    @frame.ids.has(id) or any i in logged..@events.size { @events[i].change.ends(id) }
-  }
-
-  prove every i in logged..@events.size {
-    names_only_movers(@events[i].change, old @frame.ids, @frame.ids)
-  }
-
-  proof tracks_keep_up(
-    old @tracks,
-    @tracks,
+  grid = @frame.field.grid
+  history.record(
+    edit @events,
+    edit @tracks,
     earlier,
+    changes,
     @frame.ids,
     @creatures,
-    @frame.field.grid,
+    grid,
     @steps,
+    cause,
   )
-  prove every i in 0..logged { agrees_with(@events[i].change, @events[i].step, @tracks) }
-  prove every i in logged..@events.size { agrees_with(@events[i].change, @events[i].step, @tracks) }
-  prove every id, track in @tracks {
-    if track.ended_at is some(step) {
-      any event in @events { event.step == step and event.change.ends(id) }
-    }
-  } by {
-    cases (old @frame.ids).has(id)
-  }
+  @animals.move_to(@creatures, links, grid, @steps, cause)
 }
 
 // All that happens to a world when its field changes.
@@ -464,23 +418,6 @@ spec fn has_moved_on(before: World, after: World, cause: Cause) -> Bool {
     and after.animals.have_tracked(
       before.animals, after.creatures, after.frame.field.grid, after.steps,
     )
-}
-
-// The earlier events are still there, and any later ones have this step and cause.
-spec fn has_logged(before: [Event], after: [Event], step: Int, cause: Cause) -> Bool {
-  before.is_prefix_of(after)
-    and every event in after[before.size..] { event.step == step and event.cause == cause }
-}
-
-spec fn changes_since(before: [Event], after: [Event]) -> [Change] {
-  after[min(before.size, after.size)..].map(event => event.change)
-}
-
-fn log(edit events: List<Event>, take changes: List<Change>, step: Int, cause: Cause) {
-  claim has_logged(old events, events, step, cause)
-  claim changes_since(old events, events) == old changes
-
-  for change in take changes { events.push(Event { step, cause, change }) }
 }
 
 fn creatures_in(frame: Frame, step: Int) -> List<Creature> {
