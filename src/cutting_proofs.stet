@@ -1,61 +1,49 @@
-// The lemmas behind the claims about a cut.
+// The terms and lemmas behind cutting's claims: how far any margin spreads, and that a cut harms no
+// other creature.
 part of cutting
 
 // Partway through a move, what's found is what the moves already made reach, and the new front.
-spec fn is_spreading(
-  frame: Frame,
-  blob: Int,
-  loose: Set<Size>,
-  made: Int,
-  found: Set<Size>,
-  front: [Size],
-) -> Bool {
-  owners = frame.blobs.owners
+spec fn Margin.is_spreading(self, made: Int, found: Set<Size>, front: [Size]) -> Bool {
+  owners = @frame.blobs.owners
   (every cell in front {
-    cell < owners.size
-      and is_free(owners[cell], loose)
-      and reaches(frame, blob, loose, cell, made + 1)
+    cell < owners.size and @is_free(owners[cell]) and @reaches(cell, made + 1)
   })
     and every cell: Size {
-      was_found = cell < owners.size
-        and is_free(owners[cell], loose)
-        and reaches(frame, blob, loose, cell, made)
+      was_found = cell < owners.size and @is_free(owners[cell]) and @reaches(cell, made)
       found.has(cell) == (was_found or front.has(cell))
     }
 }
 
-proof fn reach_grows(frame: Frame, blob: Int, loose: Set<Size>, moves: Int) {
+proof fn reach_grows(margin: Margin, moves: Int) {
   require moves >= 0
 
-  claim every cell in 0..frame.blobs.owners.size {
-    if reaches(frame, blob, loose, cell, moves) { reaches(frame, blob, loose, cell, moves + 1) }
+  claim every cell in 0..margin.frame.blobs.owners.size {
+    if margin.reaches(cell, moves) { margin.reaches(cell, moves + 1) }
   }
 
-  if moves > 0 { reach_grows(frame, blob, loose, moves - 1) }
+  if moves > 0 { reach_grows(margin, moves - 1) }
 }
 
 // Once a move has reached nothing new, no later one does.
-proof fn reach_has_stopped(frame: Frame, blob: Int, loose: Set<Size>, made: Int, moves: Int) {
+proof fn reach_has_stopped(margin: Margin, made: Int, moves: Int) {
   require 0 <= made <= moves
-  require every cell in 0..frame.blobs.owners.size {
-    if reaches(frame, blob, loose, cell, made) {
-      made > 0 and reaches(frame, blob, loose, cell, made - 1)
-    }
+  require every cell in 0..margin.frame.blobs.owners.size {
+    if margin.reaches(cell, made) { made > 0 and margin.reaches(cell, made - 1) }
   }
 
-  claim every cell in 0..frame.blobs.owners.size {
-    reaches(frame, blob, loose, cell, moves) == reaches(frame, blob, loose, cell, made)
+  claim every cell in 0..margin.frame.blobs.owners.size {
+    margin.reaches(cell, moves) == margin.reaches(cell, made)
   }
 
-  if moves > made { reach_has_stopped(frame, blob, loose, made, moves - 1) }
+  if moves > made { reach_has_stopped(margin, made, moves - 1) }
 }
 
 // Emptying one creature, and some cells that had none, leaves the other blobs just as they were. So
 // each overlaps only itself, and keeps its identity.
-pub proof fn is_harmless(before: Frame, id: Id, after: Frame, changes: [Change]) {
+pub proof fn is_harmless(before: Frame, id: Id, width: Int, after: Frame, changes: [Change]) {
   require before.ids.has(id), before.link == after.link
   require identical(before.threshold, after.threshold), before.threshold >= 0.0
-  require has_only_lost(before, id, after.field), has_only_emptied(before.field, after.field)
+  require has_lost_reach(before, id, width, :creatures, after.field)
   require passes_on_identities(before.roster(), after.roster())
   require are_the_changes(changes, before.roster(), after.roster())
 
@@ -95,23 +83,10 @@ pub proof fn is_harmless(before: Frame, id: Id, after: Frame, changes: [Change])
   }
 }
 
-// Each cell is as it was, or else is empty in every channel.
-spec fn has_only_emptied(before: Field, after: Field) -> Bool {
-  after.grid == before.grid
-    and after.planes.size == before.planes.size
-    and every cell in 0..before.planes[0].size {
-      is_unchanged(before, after, cell) or is_emptied(after, cell)
-    }
-}
-
 spec fn is_unchanged(before: Field, after: Field, cell: Int) -> Bool {
   after.planes.size == before.planes.size and every channel, plane in after.planes {
     identical(plane.get(cell), before.planes[channel].get(cell))
   }
-}
-
-spec fn is_emptied(field: Field, cell: Int) -> Bool {
-  every plane in field.planes { plane.get(cell) is some(value) and value == 0.0 }
 }
 
 proof fn total_is_kept_or_lost(before: Field, after: Field, cell: Int, channels: Int) {
@@ -119,7 +94,7 @@ proof fn total_is_kept_or_lost(before: Field, after: Field, cell: Int, channels:
     identical(total_of(after.planes, cell, channels), total_of(before.planes, cell, channels))
   }
 
-  claim if is_emptied(after, cell) { total_of(after.planes, cell, channels) == 0.0 }
+  claim if is_blank(after, cell) { total_of(after.planes, cell, channels) == 0.0 }
 
   if channels > 0 { total_is_kept_or_lost(before, after, cell, channels - 1) }
 }

@@ -25,19 +25,7 @@ pub fn Selection.of(is_chosen: [Bool]) -> Selection {
   Selection { blobs: chosen, places }
 }
 
-// The blobs that weren't chosen.
-pub fn Selection.left_out(self) -> Set<Size> {
-  claim every blob: Size {
-    result.has(blob) == (blob < @places.size and @places[blob] is none)
-  }
-
-  var rest = Set<Size>()
-  for blob, place in @places {
-    if place is none { rest.add(blob) }
-  }
-
-  rest
-}
+pub fn Selection.leaves_out(self, blob: Size) -> Bool { @places.get(blob) is some(none) }
 
 // The places of those of these blobs that were chosen.
 pub fn Selection.places_of(self, blobs: [Size]) -> List<Size> {

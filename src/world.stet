@@ -1,7 +1,7 @@
 // Steps a field, and keeps up with the creatures in it.
 import ./animals { Animals, stay_the_same }
 import ./creature { Creature, measure }
-import ./cutting { footprint, has_lost_reach, has_only_lost, others_live_on, stamp_of }
+import ./cutting { Barrier, Cutout, Margin, has_lost_reach, others_live_on }
 import ./field { Field }
 import ./frame { Frame }
 import ./grid { Point }
@@ -207,15 +207,16 @@ pub fn World.replace_field(edit self, take field: Field) fails Problem {
 pub fn World.copy_out(self, id: Id, margin: Int = default_margin) -> Stamp fails Problem {
   claim succeeds == (@frame.ids.has(id) and margin >= 0)
 
-  @lift(id, Set(), margin).0
+  @cutout(id, margin, :creatures).stamp
 }
 
 // Like copy_out, but it also empties the cells that it copied, so the creature dies.
 pub fn World.cut(edit self, id: Id, margin: Int = default_margin) -> Stamp fails Problem {
   claim succeeds == ((old @frame.ids).has(id) and margin >= 0)
   claim if fails { identical(self, old self) }
-  claim if succeeds { has_only_lost(old @frame, id, @frame.field) }
-  claim if succeeds { has_lost_reach(old @frame, id, Set(), margin, @frame.field) }
+  claim if succeeds {
+    has_lost_reach(old @frame, id, margin, :creatures, @frame.field)
+  }
 
   // Every other creature lives on with the same cells, and nothing happens but this one's death.
   claim if succeeds { others_live_on(old @frame, id, @frame) }
@@ -226,20 +227,19 @@ pub fn World.cut(edit self, id: Id, margin: Int = default_margin) -> Stamp fails
 
   claim if succeeds { has_moved_on(old self, self, :by_hand) }
 
-  (stamp, cells) = @lift(id, Set(), margin)
+  Cutout { stamp, cells } = @cutout(id, margin, :creatures)
   var field = copy @frame.field
   field.erase(cells)
   @move_to(field, :by_hand)
-  proof cutting.is_harmless(old @frame, id, @frame, changes_since(old @events, @events))
+  proof cutting.is_harmless(old @frame, id, margin, @frame, changes_since(old @events, @events))
   stamp
 }
 
-// A creature's stamp, and the cells that it was made from. The margin may take the loose blobs.
-fn World.lift(self, id: Id, loose: Set<Size>, margin: Int) -> (Stamp, List<Size>) fails Problem {
+// A living creature and its margin, with its center as the anchor.
+fn World.cutout(self, id: Id, margin: Int, barrier: Barrier) -> Cutout fails Problem {
   blob = @frame.ids.find(id) else fail :no_such_creature(id)
   if margin < 0 { fail :bad_margin }
-  cells = footprint(@frame, blob, loose, margin)
-  (stamp_of(@frame, blob, cells, @creatures[blob].center), cells)
+  Margin { frame: @frame, blob, width: margin, barrier }.cutout(@creatures[blob].center)
 }
 
 // Places a stamp as Stamp.place_on does, and matches the creatures again.
@@ -287,7 +287,7 @@ pub fn World.steer(edit self, animal: Id, degrees: F64, margin: Int = default_st
   // It never wraps onto itself.
   claim if succeeds {
     was = (old self).creature_of(animal)
-    (stamp, _) = (old self).lift(was.id, (old @animals.heavy).left_out(), margin)
+    stamp = (old self).cutout(was.id, margin, :animals(old @animals.heavy)).stamp
     stamp.turned(degrees).lands_apart(@frame.field.grid, @frame.threshold)
   }
 
@@ -325,18 +325,17 @@ fn World.with_turned(self, creature: Creature, degrees: F64, margin: Int) -> (Fi
     fails Problem {
   claim if succeeds { degrees.is_finite() and margin >= 0 }
   claim if succeeds {
-    turned = @lift(creature.id, @animals.heavy.left_out(), margin).0.turned(degrees)
+    turned = @cutout(creature.id, margin, :animals(@animals.heavy)).stamp.turned(degrees)
     identical(result.1, turned) and any emptied: Field {
-      has_lost_reach(@frame, creature.id, @animals.heavy.left_out(), margin, emptied)
+      has_lost_reach(@frame, creature.id, margin, :animals(@animals.heavy), emptied)
         and turned.is_placed(creature.center, emptied, result.0)
     }
   }
 
-  specks = @animals.heavy.left_out()
-  (stamp, cells) = @lift(creature.id, specks, margin)
+  Cutout { stamp, cells } = @cutout(creature.id, margin, :animals(@animals.heavy))
   var field = copy @frame.field
   field.erase(cells)
-  prove has_lost_reach(@frame, creature.id, specks, margin, field)
+  prove has_lost_reach(@frame, creature.id, margin, :animals(@animals.heavy), field)
   turned = stamp.turned(degrees)
   turned.place_on(edit field, creature.center)
   (field, turned)
