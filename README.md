@@ -205,4 +205,4 @@ With Orbium's rule on four cores, a step of a 512 by 512 field takes about 3 ms,
 
 Animals are matched from their creatures' overlaps, so they add next to nothing to a step. `motion_of` takes the same time however long a track is, and listing a family takes time in proportion to its size, apart from sorting it.
 
-Each `cut` or `place` finds all of the creatures again, and `steer` does so twice, however long the history is. To make thousands of changes, make them on a copy of the field, and call `replace_field` once.
+Each `cut`, `place` or `steer` finds all of the creatures again, however long the history is. To make thousands of changes, make them on a copy of the field, and call `replace_field` once.

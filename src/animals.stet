@@ -132,29 +132,58 @@ fn Animals.check_known(self, id: Id) fails AnimalProblem {
   if not @tracks.has(id) { fail :no_such_animal(id) }
 }
 
-// The identities that `move_to` would give, and what it would log.
-internal fn Animals.foresee(self, creatures: [Creature], links: Links) -> Succession {
+// Which of a new frame's creatures are animals, who those are, and what became of the last ones.
+internal data AnimalMatch { heavy: Selection, succession: Succession }
+
+// Matches the animals among these creatures with the living. The links are from the last frame's
+// creatures.
+internal fn Animals.match_with(self, creatures: [Creature], links: Links) -> AnimalMatch {
   proved require @heavy.places.size == links.before.members.size
   proved require creatures.size == links.after.members.size
 
-  lineage.follow(links.among(@heavy, @heavy_among(creatures)), @living, @next_id)
+  claim @are_matched(result, creatures, links.before, links.after)
+
+  heavy = Selection.of(creatures.map(creature => creature.mass >= @least_mass))
+  succession = lineage.follow(links.among(@heavy, heavy), @living, @next_id)
+  AnimalMatch { heavy, succession }
 }
 
-internal fn Animals.heavy_among(self, creatures: [Creature]) -> Selection {
-  Selection.of(creatures.map(creature => creature.mass >= @least_mass))
+// The match has just the creatures that are heavy enough, and follows the rules of identity.
+internal spec fn Animals.are_matched(
+  self,
+  matched: AnimalMatch,
+  creatures: [Creature],
+  before: Blobs,
+  after: Blobs,
+) -> Bool {
+  Succession { ids, changes, next_id } = matched.succession
+  roster = matched.roster(after)
+  matched.heavy.places.size == creatures.size
+    and (every blob, creature in creatures {
+      (matched.heavy.places[blob] is not none) == (creature.mass >= @least_mass)
+    })
+    and ids.size == matched.heavy.blobs.size
+    and are_issued(ids, next_id)
+    and passes_on_identities(@roster(before), roster)
+    and are_the_changes(changes, @roster(before), roster)
+    and every change in changes { @living.size > 0 or change is :born(_) }
 }
 
-// Moves on to a frame that has these creatures. The links are from the last frame's creatures.
+spec fn AnimalMatch.roster(self, blobs: Blobs) -> Roster {
+  Roster { blobs: @heavy.applied_to(blobs), ids: @succession.ids, next_id: @succession.next_id }
+}
+
+// Moves on to the frame that was matched.
 internal fn Animals.move_to(
   edit self,
+  take matched: AnimalMatch,
   creatures: [Creature],
   links: Links,
   grid: Grid,
   step: Int,
   cause: Cause,
 ) {
-  proved require @heavy.places.size == links.before.members.size
-  proved require creatures.size == links.after.members.size
+  proved require @are_matched(matched, creatures, links.before, links.after)
   proved require every creature in creatures { creature.step == step }
   proved require every id in @living { 0 <= step - @tracks[id].latest().step <= 1 }
   proved require every _, track in @tracks { track.grid == grid }
@@ -163,24 +192,19 @@ internal fn Animals.move_to(
   claim @follow_on(old self, links.before, links.after, step, cause)
   claim @descend_from(old self, links.before, links.after)
   claim @have_tracked(old self, creatures, grid, step)
-  claim @events.size == (old @events).size + (old self).foresee(creatures, links).changes.size
-  claim @living == (old self).foresee(creatures, links).ids
-  claim identical(@heavy, (old self).heavy_among(creatures))
+  claim @events.size == (old @events).size + (old matched.succession.changes).size
+  claim @living == old matched.succession.ids and identical(@heavy, old matched.heavy)
   claim if (old @living).size == 0 and (old @events).size == 0 {
     are_births(@events, @living, step, cause)
   }
 
-  heavy = @heavy_among(creatures)
-  heavy_links = links.among(@heavy, heavy)
-  succession = lineage.follow(heavy_links, @living, @next_id)
   proof changes_tie_overlaps(
-    succession.changes,
-    Roster { blobs: heavy_links.before, ids: @living, next_id: @next_id },
-    Roster { blobs: heavy_links.after, ids: succession.ids, next_id: succession.next_id },
+    matched.succession.changes,
+    @roster(links.before),
+    matched.roster(links.after),
   )
-
-  @family.record(succession.changes)
-  Succession { ids, changes, next_id } = take succession
+  AnimalMatch { heavy, succession: Succession { ids, changes, next_id } } = take matched
+  @family.record(changes)
   sightings = heavy.blobs.map(blob => creatures[blob])
   history.record(edit @events, edit @tracks, @living, changes, ids, sightings, grid, step, cause)
   (@living, @heavy, @next_id) = (ids, heavy, next_id)

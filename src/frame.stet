@@ -2,7 +2,7 @@
 import ./blobs { Blobs, is_one_piece, keeps_neighbors_together, lists_match }
 import ./field { Field }
 import ./identity { Roster, are_the_changes, passes_on_identities }
-import ./lineage { Change, Id, Links, are_issued, new_ones_rise }
+import ./lineage { Change, Id, Links, Succession, are_issued, new_ones_rise }
 import ./lists { all_differ }
 
 // `ids` has each blob's identity. These claims hold of every frame that a world ever shows.
@@ -24,57 +24,54 @@ pub type Frame {
   claim keeps_neighbors_together(@field.grid, @link, @blobs.owners)
   claim every cells in @blobs.members { is_one_piece(@field.grid, @link, cells) }
 
+// A new frame, what became of the last one's creatures, and which of the two frames' overlap.
+pub data Transition { frame: Frame, changes: List<Change>, links: Links }
+
 // Every creature of the first frame is born. The links are from an empty frame.
-pub fn Frame.first(take field: Field, threshold: F32, link: Size) -> (Frame, List<Change>, Links) {
-  claim identical(result.0.field, old field) and result.0.link == link
-  claim identical(result.0.threshold, threshold)
-  claim new_ones_rise(result.0.ids, 0) and every id in result.0.ids { id >= 0 }
-  claim every id in result.0.ids { result.1.has(:born(id)) }
-  claim every change in result.1 { change is :born(id) and result.0.ids.has(id) }
-  claim all_differ(result.1)
-  claim result.2.before.members.size == 0 and identical(result.2.after, result.0.blobs)
+pub fn Frame.first(take field: Field, threshold: F32, link: Size) -> Transition {
+  claim identical(result.frame.field, old field) and result.frame.link == link
+  claim identical(result.frame.threshold, threshold)
+  claim new_ones_rise(result.frame.ids, 0) and every id in result.frame.ids { id >= 0 }
+  claim every id in result.frame.ids { result.changes.has(:born(id)) }
+  claim every change in result.changes { change is :born(id) and result.frame.ids.has(id) }
+  claim all_differ(result.changes)
+  claim result.links.before.members.size == 0 and identical(result.links.after, result.frame.blobs)
 
   nothing = Blobs { owners: List<Size?>.filled(field.grid.size(), none), members: [] }
-  found = blobs.find(field, threshold, link)
-  links = Links.between(nothing, found)
-  succession = lineage.follow(links, [], 0)
-  frame = Frame {
-    field,
-    threshold,
-    link,
-    blobs: found,
-    ids: succession.ids,
-    next_id: succession.next_id,
-  }
-
-  (frame, succession.changes, links)
+  transition(nothing, [], 0, field, threshold, link)
 }
 
-// Moves on to another field on the same grid, and returns what became of the creatures, and which
-// of them overlap.
-pub fn Frame.move_to(edit self, take field: Field) -> (List<Change>, Links) {
+// The frame that another field on the same grid would make.
+pub fn Frame.followed_by(self, take field: Field) -> Transition {
   require field.grid == @field.grid
 
-  claim identical(@field, old field)
-    and identical(@threshold, old @threshold)
-    and @link == old @link
-  claim passes_on_identities((old self).roster(), @roster())
-  claim are_the_changes(result.0, (old self).roster(), @roster())
-  claim identical(result.1.before, old @blobs) and identical(result.1.after, @blobs)
+  claim identical(result.frame.field, old field)
+    and identical(result.frame.threshold, @threshold)
+    and result.frame.link == @link
+  claim passes_on_identities(@roster(), result.frame.roster())
+  claim are_the_changes(result.changes, @roster(), result.frame.roster())
+  claim identical(result.links.before, @blobs) and identical(result.links.after, result.frame.blobs)
 
-  found = blobs.find(field, @threshold, @link)
-  links = Links.between(@blobs, found)
-  succession = lineage.follow(links, @ids, @next_id)
-  self = Frame {
-    field,
-    threshold: @threshold,
-    link: @link,
-    blobs: found,
-    ids: succession.ids,
-    next_id: succession.next_id,
-  }
+  transition(@blobs, @ids, @next_id, field, @threshold, @link)
+}
 
-  (succession.changes, links)
+// Finds a field's blobs, and matches them with the earlier ones.
+fn transition(
+  earlier: Blobs,
+  earlier_ids: [Id],
+  unused_id: Id,
+  take field: Field,
+  threshold: F32,
+  link: Size,
+) -> Transition {
+  proved require earlier.owners.size == field.grid.size()
+    and lists_match(earlier.owners, earlier.members)
+  proved require earlier_ids.size == earlier.members.size and are_issued(earlier_ids, unused_id)
+
+  found = blobs.find(field, threshold, link)
+  links = Links.between(earlier, found)
+  Succession { ids, changes, next_id } = lineage.follow(links, earlier_ids, unused_id)
+  Transition { frame: Frame { field, threshold, link, blobs: found, ids, next_id }, changes, links }
 }
 
 pub spec fn Frame.roster(self) -> Roster { Roster { blobs: @blobs, ids: @ids, next_id: @next_id } }

@@ -1,42 +1,35 @@
 // Compares a world's animals with those of a frame that it hasn't moved on to yet.
-import ./animals { Animals }
-import ./creature { Creature, measure }
+import ./creature { Creature }
 import ./field { have_same_values }
 import ./frame { Frame }
 import ./lineage { Id }
 import ./selection { Selection }
 
 // A frame and its animals, with no history. `living` has the identity of each heavy blob.
-pub data Scene { frame: Frame, heavy: Selection, living: List<Id> }
-
-pub spec fn Scene.of(frame: Frame, animals: Animals) -> Scene {
-  Scene { frame, heavy: animals.heavy, living: animals.living }
-}
+pub data Scene { frame: read Frame, creatures: [Creature], heavy: read Selection, living: [Id] }
 
 // The creature that a living animal is.
-pub fn Scene.creature_of(self, animal: Id, step: Int) -> Creature {
-  blob = @heavy.blobs[@living.find(animal) else panic("the animal is living")]
-  measure(@frame.ids[blob], step, @frame.field, @frame.blobs.members[blob], @frame.link)
+pub fn Scene.creature_of(self, animal: Id) -> read Creature {
+  @creatures[@heavy.blobs[@living.find(animal) else panic("the animal is living")]]
 }
 
-// The animals that have gained or lost a cell since an earlier frame, or have another value in one.
-pub fn Scene.disturbed_since(self, frame: Frame, animals: Animals) -> List<Id> {
-  spec earlier = Scene.of(frame, animals)
-
+// The animals that have gained or lost a cell since an earlier scene, or have another value in one.
+pub fn Scene.disturbed_since(self, earlier: Scene) -> List<Id> {
   claim every id: Id {
     result.has(id)
-      == any cell in 0..frame.blobs.owners.size { is_disturbed(id, cell, earlier, self) }
+      == any cell in 0..earlier.frame.blobs.owners.size { is_disturbed(id, cell, earlier, self) }
   }
 
   var disturbed = Set<Id>()
-  for cell, owner in frame.blobs.owners {
+  for cell, owner in earlier.frame.blobs.owners {
     invariant every id: Id {
       disturbed.has(id) == any seen in 0..cell { is_disturbed(id, seen, earlier, self) }
     }
 
-    before = animal_for(owner, animals.heavy, animals.living)
-    after = animal_for(@frame.blobs.owners[cell], @heavy, @living)
-    is_same = before == after and (before is none or frame.field.agrees_at(cell, @frame.field))
+    before = earlier.animal_for(owner)
+    after = @animal_for(@frame.blobs.owners[cell])
+    is_same =
+      before == after and (before is none or earlier.frame.field.agrees_at(cell, @frame.field))
     prove every id: Id {
       is_disturbed(id, cell, earlier, self) == (not is_same and (before == id or after == id))
     }
@@ -50,9 +43,7 @@ pub fn Scene.disturbed_since(self, frame: Frame, animals: Animals) -> List<Id> {
 }
 
 // The animal that a cell's owner is, unless it has none or that's a speck.
-fn animal_for(owner: Size?, heavy: Selection, living: [Id]) -> Id? {
-  living[try heavy.places[try owner]]
-}
+fn Scene.animal_for(self, owner: Size?) -> Id? { @living[try @heavy.places[try owner]] }
 
 // Whether an animal has gained or lost this cell, or has another value in it.
 pub spec fn is_disturbed(animal: Id, cell: Int, before: Scene, after: Scene) -> Bool {

@@ -1,13 +1,13 @@
 // Steps a field, and keeps up with the creatures in it.
-import ./animals { Animals, stay_the_same }
+import ./animals { AnimalMatch, Animals, stay_the_same }
 import ./creature { Creature, measure }
 import ./cutting { Barrier, Cutout, Margin, has_lost_reach, others_live_on }
 import ./field { Field }
-import ./frame { Frame }
+import ./frame { Frame, Transition }
 import ./grid { Point }
 import ./history { Event, are_births, changes_since, has_logged, is_history }
 import ./identity { are_the_changes, passes_on_identities }
-import ./lineage { Cause, Change, Id, Succession }
+import ./lineage { Cause, Change, Id }
 import ./physics { Physics }
 import ./problem { AnimalProblem, Problem }
 import ./scene { Scene, is_disturbed }
@@ -106,7 +106,7 @@ pub fn World.new(
   // Any link that spans the grid joins the same cells.
   useful_link = min(link, max(field.grid.width, field.grid.height))
   physics.check_channels(field)
-  (frame, changes, links) = Frame.first(field, threshold, useful_link)
+  Transition { frame, changes, links } = Frame.first(field, threshold, useful_link)
   creatures = creatures_in(frame, 0)
   var events = List<Event>(), tracks = Map<Id, Track>()
   history.record(
@@ -121,7 +121,14 @@ pub fn World.new(
     :start,
   )
   var animals = Animals.new(least_mass)
-  animals.move_to(creatures, links, frame.field.grid, 0, :start)
+  animals.move_to(
+    animals.match_with(creatures, links),
+    creatures,
+    links,
+    frame.field.grid,
+    0,
+    :start,
+  )
   World { physics, frame, creatures, tracks, events, animals }
 }
 
@@ -298,15 +305,16 @@ pub fn World.steer(edit self, animal: Id, degrees: F64, margin: Int = default_st
 
   creature = @creature_of(animal)
   (field, turned) = @with_turned(creature, degrees, margin)
-  (next, changes) = @foresee(field)
-  if changes.first() is some(change) { fail refusal_of(change) }
-  others = next.disturbed_since(@frame, @animals).filter(id => id != animal)
+  outcome = @foresee(field, :by_hand)
+  next = outcome.scene()
+  if outcome.animals.succession.changes.first() is some(change) { fail refusal_of(change) }
+  others = next.disturbed_since(@scene()).filter(id => id != animal)
   if others.min() is some(id) { fail :would_change(id) }
-  if turned.wraps_onto_itself(field.grid, @frame.threshold) { fail :would_wrap(animal) }
-  keeps_half = next.creature_of(animal, @steps).mass >= creature.mass / 2.0
+  if turned.wraps_onto_itself(@frame.field.grid, @frame.threshold) { fail :would_wrap(animal) }
+  keeps_half = next.creature_of(animal).mass >= creature.mass / 2.0
   if not keeps_half { fail :would_crumble(animal) }
 
-  @move_to(field, :by_hand)
+  @adopt(outcome)
   proof stay_the_same(
     old @animals,
     @animals,
@@ -341,19 +349,18 @@ fn World.with_turned(self, creature: Creature, degrees: F64, margin: Int) -> (Fi
   (field, turned)
 }
 
-// What would become of the animals if this field were swapped in. Only the frame is copied to find
-// out, since a copy of the world would take longer and longer as its history grew.
-fn World.foresee(self, field: Field) -> (Scene, List<Change>) {
-  proved require field.grid == @frame.field.grid
-
-  var frame = copy @frame
-  (_, links) = frame.move_to(field)
-  creatures = creatures_in(frame, @steps)
-  Succession { ids, changes, .. } = @animals.foresee(creatures, links)
-  (Scene { frame, heavy: @animals.heavy_among(creatures), living: ids }, changes)
+fn World.scene(self) -> Scene {
+  Scene { frame: @frame, creatures: @creatures, heavy: @animals.heavy, living: @animals.living }
 }
 
-spec fn World.scene(self) -> Scene { Scene.of(@frame, @animals) }
+fn Outcome.scene(self) -> Scene {
+  Scene {
+    frame: @transition.frame,
+    creatures: @creatures,
+    heavy: @animals.heavy,
+    living: @animals.succession.ids,
+  }
+}
 
 table refusal_of(change: Change) -> Problem {
   :died(id)           => :would_die(id)
@@ -362,34 +369,80 @@ table refusal_of(change: Change) -> Problem {
   :born(_)            => :would_give_birth
 }
 
-// Every change of field comes through here. Only growth takes a step.
 fn World.move_to(edit self, take field: Field, cause: Cause) {
   proved require field.grid == @frame.field.grid and field.channels() == @frame.field.channels()
 
   claim identical(@frame.field, old field)
   claim has_moved_on(old self, self, cause)
-  claim if cause is :by_hand {
-    (next, changes) = (old self).foresee(old field)
-    identical(@scene(), next) and @animals.events.size == (old @animals.events).size + changes.size
-  }
 
-  if cause is :growth { @steps += 1 }
-  earlier = @frame.ids
-  (changes, links) = @frame.move_to(field)
-  @creatures = creatures_in(@frame, @steps)
-  grid = @frame.field.grid
+  @adopt(@foresee(field, cause))
+}
+
+// All that a new field would make of the creatures and the animals. It holds no history, so the
+// time that it takes to work out doesn't grow as a world runs.
+type Outcome {
+  step: Int,
+  cause: Cause,
+  transition: Transition,
+  creatures: List<Creature>,
+  animals: AnimalMatch,
+}
+
+// Only growth takes a step.
+fn World.foresee(self, take field: Field, cause: Cause) -> Outcome {
+  proved require field.grid == @frame.field.grid and field.channels() == @frame.field.channels()
+
+  claim identical(result.transition.frame.field, old field) and result.cause == cause
+  claim @leads_to(result)
+
+  step = if cause is :growth { @steps + 1 } else { @steps }
+  transition = @frame.followed_by(field)
+  creatures = creatures_in(transition.frame, step)
+  animals = @animals.match_with(creatures, transition.links)
+  Outcome { step, cause, transition, creatures, animals }
+}
+
+// The outcome follows from this world as it is now.
+spec fn World.leads_to(self, outcome: Outcome) -> Bool {
+  Transition { frame, changes, links } = outcome.transition
+  outcome.step == @steps + (if outcome.cause is :growth { 1 } else { 0 })
+    and frame.field.grid == @frame.field.grid
+    and frame.field.planes.size == @frame.field.planes.size
+    and identical(frame.threshold, @frame.threshold)
+    and frame.link == @frame.link
+    and passes_on_identities(@frame.roster(), frame.roster())
+    and are_the_changes(changes, @frame.roster(), frame.roster())
+    and identical(links.before, @frame.blobs)
+    and identical(links.after, frame.blobs)
+    and are_measured(outcome.creatures, frame, outcome.step)
+    and @animals.are_matched(outcome.animals, outcome.creatures, links.before, links.after)
+}
+
+// Every change of field comes through here.
+fn World.adopt(edit self, take outcome: Outcome) {
+  proved require @leads_to(outcome)
+
+  claim identical(@scene(), (old outcome).scene())
+  claim has_moved_on(old self, self, old outcome.cause)
+  claim @animals.events.size
+    == (old @animals.events).size + (old outcome.animals.succession.changes).size
+
+  Outcome { step, cause, transition, creatures, animals } = take outcome
+  Transition { frame, changes, links } = take transition
+  grid = frame.field.grid
   history.record(
     edit @events,
     edit @tracks,
-    earlier,
-    changes,
     @frame.ids,
-    @creatures,
+    changes,
+    frame.ids,
+    creatures,
     grid,
-    @steps,
+    step,
     cause,
   )
-  @animals.move_to(@creatures, links, grid, @steps, cause)
+  @animals.move_to(animals, creatures, links, grid, step, cause)
+  (@steps, @frame, @creatures) = (step, frame, creatures)
 }
 
 // All that happens to a world when its field changes.
