@@ -24,7 +24,7 @@ pub type Frame {
   claim keeps_neighbors_together(@field.grid, @link, @blobs.owners)
   claim every cells in @blobs.members { is_one_piece(@field.grid, @link, cells) }
 
-// A new frame, what became of the last one's creatures, and which of the two frames' overlap.
+// A new frame, what became of the last one's creatures, and which blobs of the two overlap.
 pub data Transition { frame: Frame, changes: List<Change>, links: Links }
 
 // Every creature of the first frame is born. The links are from an empty frame.

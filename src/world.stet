@@ -1,8 +1,10 @@
 // Steps a field, and keeps up with the creatures in it.
+part steering
+
 import ./animals { AnimalMatch, Animals, stay_the_same }
 import ./creature { Creature, measure }
 import ./cutting { Barrier, Cutout, Margin, has_lost_reach, others_live_on }
-import ./field { Field }
+import ./field { Field, have_same_values }
 import ./frame { Frame, Transition }
 import ./grid { Point }
 import ./history { Event, are_births, changes_since, has_logged, is_history }
@@ -10,16 +12,12 @@ import ./identity { are_the_changes, passes_on_identities }
 import ./lineage { Cause, Change, Id }
 import ./physics { Physics }
 import ./problem { AnimalProblem, Problem }
-import ./scene { Scene, is_disturbed }
+import ./selection { Selection }
 import ./stamp { Stamp }
 import ./track { Track, has_tracked, restart_tracks }
 
 // Enough for the soft edge of a creature whose ring has a radius of a dozen cells or so.
 const default_margin = 3
-
-// At a high threshold, much of such a creature's body is faint cells and specks, as far out as
-// this.
-const default_steering_margin = 6
 
 pub type World {
   physics: Physics,
@@ -261,114 +259,6 @@ pub fn World.place(edit self, stamp: Stamp, at: Point) fails Problem {
   @move_to(field, :by_hand)
 }
 
-// Turns a living animal clockwise about its center, with the faint cells and the specks' cells that
-// are within `margin` of it. That's one change, so it's still the same animal. It's refused if any
-// animal would die, split, merge or be born, if another would change at all, or if this one would
-// wrap onto itself or lose more than half of its mass.
-pub fn World.steer(edit self, animal: Id, degrees: F64, margin: Int = default_steering_margin)
-    fails Problem | AnimalProblem {
-  claim if fails { identical(self, old self) }
-  claim if succeeds {
-    (old @animals.living).has(animal) and degrees.is_finite() and margin >= 0
-  }
-
-  claim if succeeds { has_moved_on(old self, self, :by_hand) }
-  claim if succeeds {
-    identical(@field(), (old self).with_turned((old self).creature_of(animal), degrees, margin).0)
-  }
-
-  // It's the same animal, and so is every other.
-  claim if succeeds {
-    @animals.living.has(animal) and @animals.are_the_same_as(old @animals)
-  }
-
-  // Every other animal has exactly the cells that it had, and the same values in them.
-  claim if succeeds {
-    every cell in 0..@frame.blobs.owners.size {
-      every other: Id {
-        other == animal or not is_disturbed(other, cell, (old self).scene(), @scene())
-      }
-    }
-  }
-
-  // It never wraps onto itself.
-  claim if succeeds {
-    was = (old self).creature_of(animal)
-    stamp = (old self).cutout(was.id, margin, :animals(old @animals.heavy)).stamp
-    stamp.turned(degrees).lands_apart(@frame.field.grid, @frame.threshold)
-  }
-
-  // It keeps at least half of its mass.
-  claim if succeeds {
-    @creature_of(animal).mass >= (old self).creature_of(animal).mass / 2.0
-  }
-
-  creature = @creature_of(animal)
-  (field, turned) = @with_turned(creature, degrees, margin)
-  outcome = @foresee(field, :by_hand)
-  next = outcome.scene()
-  if outcome.animals.succession.changes.first() is some(change) { fail refusal_of(change) }
-  others = next.disturbed_since(@scene()).filter(id => id != animal)
-  if others.min() is some(id) { fail :would_change(id) }
-  if turned.wraps_onto_itself(@frame.field.grid, @frame.threshold) { fail :would_wrap(animal) }
-  keeps_half = next.creature_of(animal).mass >= creature.mass / 2.0
-  if not keeps_half { fail :would_crumble(animal) }
-
-  @adopt(outcome)
-  proof stay_the_same(
-    old @animals,
-    @animals,
-    old @frame.blobs,
-    @frame.blobs,
-    old @creatures,
-    @creatures,
-    @frame.field.grid,
-    @steps,
-  )
-}
-
-// The field as it would be if this animal's creature were lifted, turned and placed at its center,
-// and the turned stamp.
-fn World.with_turned(self, creature: Creature, degrees: F64, margin: Int) -> (Field, Stamp)
-    fails Problem {
-  claim if succeeds { degrees.is_finite() and margin >= 0 }
-  claim if succeeds {
-    turned = @cutout(creature.id, margin, :animals(@animals.heavy)).stamp.turned(degrees)
-    identical(result.1, turned) and any emptied: Field {
-      has_lost_reach(@frame, creature.id, margin, :animals(@animals.heavy), emptied)
-        and turned.is_placed(creature.center, emptied, result.0)
-    }
-  }
-
-  Cutout { stamp, cells } = @cutout(creature.id, margin, :animals(@animals.heavy))
-  var field = copy @frame.field
-  field.erase(cells)
-  prove has_lost_reach(@frame, creature.id, margin, :animals(@animals.heavy), field)
-  turned = stamp.turned(degrees)
-  turned.place_on(edit field, creature.center)
-  (field, turned)
-}
-
-fn World.scene(self) -> Scene {
-  Scene { frame: @frame, creatures: @creatures, heavy: @animals.heavy, living: @animals.living }
-}
-
-fn Outcome.scene(self) -> Scene {
-  Scene {
-    frame: @transition.frame,
-    creatures: @creatures,
-    heavy: @animals.heavy,
-    living: @animals.succession.ids,
-  }
-}
-
-table refusal_of(change: Change) -> Problem {
-  :died(id)           => :would_die(id)
-  :split(id, _)       => :would_split(id)
-  :merged(parents, _) => :would_merge(parents)
-  :born(_)            => :would_give_birth
-}
-
 fn World.move_to(edit self, take field: Field, cause: Cause) {
   proved require field.grid == @frame.field.grid and field.channels() == @frame.field.channels()
 
@@ -422,7 +312,10 @@ spec fn World.leads_to(self, outcome: Outcome) -> Bool {
 fn World.adopt(edit self, take outcome: Outcome) {
   proved require @leads_to(outcome)
 
-  claim identical(@scene(), (old outcome).scene())
+  claim identical(@frame, old outcome.transition.frame)
+    and identical(@creatures, old outcome.creatures)
+  claim identical(@animals.heavy, old outcome.animals.heavy)
+    and @animals.living == old outcome.animals.succession.ids
   claim has_moved_on(old self, self, old outcome.cause)
   claim @animals.events.size
     == (old @animals.events).size + (old outcome.animals.succession.changes).size
