@@ -1,5 +1,5 @@
-// Runs the shapes that would be slowest, or go deepest, on a grid of a million cells, and the
-// widest, deepest and longest histories of animals.
+// Runs the shapes that would be slowest, or go deepest, on a grid of a million cells, the
+// widest, deepest and longest histories of animals, and the largest and most frequent steerings.
 import creatures { Field, Physics, World }
 
 const side = 1024
