@@ -1,8 +1,17 @@
 # creatures
 
-A Stet package for soft cellular creatures, in the manner of Lenia. You supply channels, ring shapes, growth curves and a starting field on a wrapping grid. It steps the field, separates it into creatures, and follows them through splits and mergers. You get their tracks, masses and family events, and can cut one out, turn it and place it elsewhere. A second history leaves out the specks, and follows whole animals, their families and their motion. You can steer an animal while it runs.
+This Stet package grows soft cellular creatures, in the manner of Lenia, and keeps track of them. It's for artists and artificial-life researchers. You give it a starting field on a wrapping grid, and the rules by which the cells change. It steps the field, finds the blobs in it, and follows each one through splits and mergers. You can read their tracks, masses and families, cut one out and place it elsewhere, or steer one while it runs.
 
-Add it to your program with `stet add DIR lab/creatures`, where DIR is this folder.
+## Run a glider
+Make a program, and add this package to it. DIR is the path of this folder.
+
+```sh
+stet new glider tool empty
+cd glider
+stet add DIR lab/creatures
+```
+
+Replace src/main.stet with this, and type `stet run`. The other two examples below are whole programs too, and run in the same way.
 
 ```stet
 import lab/creatures { Field, Physics, Point, Ring, Rule, World }
@@ -32,12 +41,17 @@ step 100: 0 died, by hand
 step 100: 1 was born, by hand
 ```
 
-demo/main.stet draws two gliders colliding, and prints their history, as creatures and as animals. Build it with `stet build demo/main.stet -o tmp/demo`, and run `tmp/demo`. The glider, Orbium, is Bert Chan's discovery. Let it take 20 steps before you turn it, since `orbium.stamp()` doesn't survive the blur of some angles.
+The glider, Orbium, is Bert Chan's discovery. Let it take 20 steps before you turn it, since `orbium.stamp()` doesn't survive the blur of some angles. To see two of them collide, run `stet build demo/main.stet -o tmp/demo` in this folder, and then `tmp/demo`.
+
+## What you can rely on
+The bookkeeping is proved, for every input. A cell's value stays from 0 to 1. Each cell above the threshold belongs to exactly one creature, even across an edge. A creature keeps its identity only through a one-to-one overlap, and every other change is logged as an event. A cut harms no other creature's own cells, and a refused change leaves the world as it was.
+
+The arithmetic is only tested. That covers the step itself, masses, centers, motion, and what a stamp holds and how it turns. Steering is in between: each call tries its result first, and is refused if that would break one of its rules. It's proved that those checks miss nothing. [The last section](#whats-proved-and-whats-only-tested) draws the line more exactly.
 
 ## The field and its rules
 A `Field` has a value from 0 to 1 for each cell in each channel. Make one with `Field.new(width, height, channels)` or `Field.from_rows`, and use `get` and `set`. x grows to the right, y grows downward, and both wrap. To draw it, `planes` has each channel's values, row by row.
 
-In a step, each `Rule` takes the mean of its `source` channel around each cell, weighted by its ring. It then adds `time_step × strength × growth(mean)` to the cell's `target` channel. Rules all see the field as it was before the step, and their sum is clipped to 0 and 1.
+In a step, each `Rule` takes the mean of its `source` channel around each cell, weighted by its ring. It then adds `time_step × strength × growth(mean)` to the cell's `target` channel. Strengths are used as given. Rules all see the field as it was before the step, and the new value is clipped to 0 and 1.
 
 | Part | Choices |
 |-|-|
@@ -47,7 +61,9 @@ In a step, each `Rule` takes the mean of its `source` channel around each cell, 
 `physics.step(edit field)` steps a field without looking for creatures.
 
 ## Creatures
-In `World.new(physics, field, threshold: 0.1, link: 2)`, a cell belongs to a creature if its channels add up to more than `threshold`, which can't be negative. Two such cells belong together if they're at most `link` columns and rows apart. If your creatures keep losing their identities to specks that they shed, follow them as animals, or raise `link`.
+In `World.new(physics, field, threshold: 0.1, link: 2)`, a cell belongs to a creature if its channels add up to more than `threshold`, which can't be negative. Two such cells belong together if they're at most `link` columns and rows apart.
+
+A creature is known from one frame to the next only by the cells that it overlaps. So every part of a split is a new creature, however small the others are, and so is what a merger makes. A cut is a death, and placing that creature elsewhere is a birth. If your creatures keep losing their identities to specks that they shed, follow them as animals, or raise `link`.
 
 | Of a world | What it is |
 |-|-|
@@ -55,7 +71,7 @@ In `World.new(physics, field, threshold: 0.1, link: 2)`, a cell belongs to a cre
 | `creatures` | The living: each one's `id`, `center`, `area`, `mass` and `channel_masses`. |
 | `creature_at(x, y)` | The identity of the creature that has a cell, if any does. |
 | `tracks[id]` | A creature's `sightings`, one for each step, and `ended_at`. Its `path()` has the centers without jumps at the edges. |
-| `events` | Each `:born(id)`, `:died(id)`, `:split(parent, children)` and `:merged(parents, child)`, with its step and cause. |
+| `events` | Each `:born(id)`, `:died(id)`, `:split(parent, children)` and `:merged(parents, child)`, with its step and cause. The starting field's creatures are born at step 0. |
 | `cut(id)`, `copy_out(id)` | A creature as a `Stamp`, with the faint cells within `margin` (3) of it. |
 | `place(stamp, point)` | Puts a stamp's anchor as near to there as whole cells allow. On a tie it lands in the point's cell, and a coordinate that ends in .5 is in the cell on its left, or above. Each cell keeps the greater value. `stamp.turned(degrees)` turns it clockwise first. Quarter turns are exact, and other angles blur it slightly. |
 | `replace_field(field)` | Swaps in a field that you've painted. |
@@ -67,19 +83,24 @@ A call that's given something unusable fails with a `Problem`, or an `AnimalProb
 A creature gets a new identity each time that it sheds or swallows a speck. To follow what you see, use `world.animals`. A creature is an animal if its mass is at least 10, or the `least_mass` that you give `World.new`. Any other is a speck, and animals are matched by overlap as if the specks weren't there.
 
 ```stet
-var field = Field.new(64, 64)
-orbium.stamp().place_on(edit field, Point { x: 20.0, y: 20.0 })
-var world = World.new(orbium.physics(), field, threshold: 0.2)
-for _ in 0..1000 { world.step() }
-Console.print("{world.tracks.size} creatures, {world.animals.tracks.size} animal")
+import lab/creatures { Field, Point, World }
+import lab/creatures/orbium
 
-animal = world.animals.living[0]
-if world.animals.motion_of(animal, 100) is some(motion) {
-  Console.print("It goes {motion.speed.to_fixed(2)} cells a step.")
+fn main() {
+  var field = Field.new(64, 64)
+  orbium.stamp().place_on(edit field, Point { x: 20.0, y: 20.0 })
+  var world = World.new(orbium.physics(), field, threshold: 0.2)
+  for _ in 0..1000 { world.step() }
+  Console.print("{world.tracks.size} creatures, {world.animals.tracks.size} animal")
+
+  animal = world.animals.living[0]
+  if world.animals.motion_of(animal, 100) is some(motion) {
+    Console.print("It goes {motion.speed.to_fixed(2)} cells a step.")
+  }
+
+  _ = world.cut(world.creature_of(animal).id)
+  for event in world.animals.events { Console.print("{event}") }
 }
-
-_ = world.cut(world.creature_of(animal).id)
-for event in world.animals.events { Console.print("{event}") }
 ```
 ```text
 240 creatures, 1 animal
@@ -88,7 +109,7 @@ step 0: animal 0 was born
 step 1000: animal 0 died, by hand
 ```
 
-Animals have their own identities, so animal 0 needn't be creature 0. `cut` and `copy_out` take a creature's.
+Animals have their own identities, which also count from 0, so animal 0 needn't be creature 0. `cut` and `copy_out` take a creature's.
 
 | Of a world | What it is |
 |-|-|
@@ -98,7 +119,7 @@ Animals have their own identities, so animal 0 needn't be creature 0. `cut` and 
 | `animals.events` | Their births, deaths, splits and mergers, as `AnimalEvent`s. One that only grows too light has died, and a speck that grows heavy enough is born, with no parents. |
 | `animals.track_of(id)`, `animals.tracks` | One animal's track, and all of them. Each sighting is the creature that it was then, with that creature's `id`. |
 | `animals.parents_of(id)`, `children_of`, `ancestors_of`, `descendants_of` | Its family, in rising order. Its parents are the animals that it overlapped in the frame before it began. |
-| `animals.motion_of(id, steps: 10)` | Its `velocity`, `speed` and `heading` over the last steps of its track, or none if it has one sighting. The heading is in degrees clockwise from the right, at least 0 and below 360, so down is 90. It's none at a speed of 0. |
+| `animals.motion_of(id, steps: 10)` | Its `velocity`, `speed` and `heading` over the last steps of its track, or all of a shorter one. It's none if there's just one sighting. The heading is in degrees clockwise from the right, at least 0 and below 360, so down is 90. It's none at a speed of 0. |
 
 The dead have tracks, families and motion too, until `forget_history`. A question about an animal that's forgotten, or that never was, fails with an `AnimalProblem`. So does `creature_of` for a dead one, and motion over fewer than 1 step. A least mass that's negative or not finite is refused as the Problem `:bad_least_mass`.
 
@@ -106,18 +127,23 @@ The dead have tracks, families and motion too, until `forget_history`. A questio
 `world.steer(animal, degrees, margin: 6)` turns a living animal clockwise about its center, with the faint cells within the margin. Unlike a cut's, that margin also crosses and takes specks' cells, even if it reaches only part of a speck. It never crosses or takes another animal's. Otherwise the field comes out as if you had cut its creature, turned the stamp and placed it at that center. But it's still the same animal, with its track and its family, and no animal's event is logged. Steering takes no step, so the animal's sighting for this step is replaced.
 
 ```stet
-var field = Field.new(64, 64)
-orbium.stamp().place_on(edit field, Point { x: 20.0, y: 20.0 })
-var world = World.new(orbium.physics(), field)
-for degrees in [0.0, 90.0, -45.0] {
-  world.steer(0, degrees)
-  for _ in 0..100 { world.step() }
-  if world.animals.motion_of(0, 50)?.heading is some(heading) {
-    Console.print("It heads {heading.to_fixed(0)} degrees.")
-  }
-}
+import lab/creatures { Field, Point, World }
+import lab/creatures/orbium
 
-for event in world.animals.events { Console.print("{event}") }
+fn main() {
+  var field = Field.new(64, 64)
+  orbium.stamp().place_on(edit field, Point { x: 20.0, y: 20.0 })
+  var world = World.new(orbium.physics(), field)
+  for degrees in [0.0, 90.0, -45.0] {
+    world.steer(0, degrees)
+    for _ in 0..100 { world.step() }
+    if world.animals.motion_of(0, 50)?.heading is some(heading) {
+      Console.print("It heads {heading.to_fixed(0)} degrees.")
+    }
+  }
+
+  for event in world.animals.events { Console.print("{event}") }
+}
 ```
 ```text
 It heads 68 degrees.
@@ -150,59 +176,26 @@ A steering that can't be done is refused, and changes nothing. The last three re
 - Small steerings needn't add up, since the grid favors some headings.
 - A slanted creature that's longer than the grid has an unreliable center, motion and steering.
 
-## What's proved
-These hold for every input, of the calls that return. They're about what you read from a world: `field()`, `creature_at`, `creatures`, `events`, `tracks` and its animals.
-
-**Cells**
-- Every value of every field is from 0 to 1, and is never NaN. `set` changes just the value that it names.
-- Each cell whose channels add up to more than the threshold belongs to exactly one creature, and no other cell belongs to any.
-- Two such cells within the link distance that you gave have the same creature, even across an edge, and each creature is joined up by such links.
-- `creatures` has each living creature once, with its area, and is measured from the field as it is now. The sums for its mass and center are only tested.
-
-**Identities and history**
-- Through a step, a cut, a placing, a steering or a new field, a creature keeps its identity exactly if it overlaps just one creature of the next frame, which overlaps no other. Any other creature gets an identity that has never been used, even after `forget_history`, and no two share one.
-- Each of those calls logs an event for every creature that comes or goes, and for none that stays, with the right step and cause. A new world's events are the births of its creatures.
-- A birth or a death has no overlap, and a split or a merger names exactly the creatures that overlap. Every split and every merger is logged, and no event is logged twice. The order of the events within a frame is only tested.
-- A track has one sighting for each step, and a living creature's last is the one in `creatures`. It ends just when its creature does, and it begins and ends at the steps of the events that name it. Tracks are in the order of their identities.
-- Only `forget_history` drops an event or a track, or changes a sighting from an earlier step. It changes nothing but the events, the tracks and the animals' family ties.
-
-**Animals**
-- Each creature whose mass is at least the least mass is exactly one living animal, and no speck is any. `animal_of` and `creature_of` give those pairs, and `living` is in the order of `creatures`.
-- All that's said above of identities and history holds for animals too, with the specks left out of both frames. A living animal's last sighting is its present creature.
-- One animal is another's parent, and the other its child, exactly if one event ends the first and begins the second. A new animal's parents are just the animals that it overlaps in the frame before.
-- Ancestors and descendants are all who can be reached through parents, or through children, and no others. No animal is its own ancestor. All four lists are in rising order, with no repeats.
-- `forget_history` keeps the living animals and their latest sightings, and drops the rest.
-- An animal has a motion unless it has just one sighting. The motion's `steps` is the number that you ask for, or all that a shorter track has. That its velocity, speed and heading are right for those steps is only tested.
-
-**Cutting and placing**
-- A cut empties the creature's cells, and the cells without a creature that its margin reaches. Every other cell is as it was. Every other creature keeps its identity and its cells, and no event is logged but that death. What's in the stamp is only tested.
-- A placing gives each cell the greatest of its own value and the stamp's values that land on it. That the stamp lands at the point that you gave is only tested.
-
-**Steering**
-- After a steering, the same animals are living, and none has a new event. This is checked on every call: `steer` tries the new field first, and refuses it if an animal would have an event. It's proved that the check misses no event.
-- A steering takes no step. Each animal keeps its family and its earlier sightings, and gains no sighting.
-- Every other animal has exactly the cells that it had, with the same values. No two cells of the turned stamp that are above the threshold land on the same cell, and the steered animal keeps at least half of its mass. These too are checked on every call, and it's proved that the checks miss nothing.
-- A steering empties the animal's cells, and the faint cells and specks' cells that its margin reaches without crossing another animal. It then places the turned stamp at the creature's center, and changes no other cell. What's in the stamp, and the turn itself, are only tested.
-- A steering is always refused if the animal isn't living, the angle isn't finite or the margin is negative. That a harmless steering is accepted, and that a refusal gives the right reason, are only tested.
-
-**Refusals**
-- A refused `set`, `physics.step`, `place_on`, `place`, `cut`, `steer` or `replace_field` changes nothing.
-- `get`, `set`, `physics.step`, `World.new`, `cut`, `copy_out`, `replace_field` and the questions about animals are refused exactly if an argument is unusable, such as a missing channel or a negative margin.
-- `place` and `place_on` refuse a stamp with the wrong number of channels. That they accept a finite point, and refuse any other, is only tested.
-
-## What's only tested
-- The arithmetic of a step, against the plain formula, Conway's glider and Orbium, and that a world's step is its physics' step.
-- Masses, centers, paths, the order of `creatures`, and what's in a stamp and where its anchor is. tests/model.tests works those out from the cells, along with identities, events, tracks, animals, families and motion. The runs in tests/random_runs.tests mix steps, painting, cuts, turns, placings, steerings and `forget_history`, on grids of many shapes. tests/shapes.tests checks centers and stamps against shapes whose answer is known.
-- That a turn keeps the mass and goes by the right angle, and that a cut can be put back exactly.
-- Where a tie lands, and that a lone animal that's steered by 90 and then by -90 is back on its own cells.
-- That identities count from 0, and that with a least mass of 0 the animals' history is the creatures'.
-- The default threshold, link, least mass, margin, time step and steps of motion, and which sizes, rows, rings and growth curves are refused.
-
-It isn't proved that a call never panics. Indexes and integer sums that aren't proved are checked at run time.
-
 ## Speed
 With Orbium's rule on four cores, a step of a 512 by 512 field takes about 3 ms, or 4 to 25 ms with tracking, as it gets more crowded. The time grows with the number of cells and rules, with the link, and with the square of the radius. bench/main.stet measures it.
 
 Animals are matched from their creatures' overlaps, so they add next to nothing to a step. `motion_of` takes the same time however long a track is, and listing a family takes time in proportion to its size, apart from sorting it.
 
 Each `cut`, `place` or `steer` finds all of the creatures again, however long the history is. To make thousands of changes, make them on a copy of the field, and call `replace_field` once.
+
+## What's proved, and what's only tested
+The proofs hold for every input, of the calls that return. It isn't proved that a call never panics, and an index or a sum that isn't proved is checked at run time. `stet prove --list-claims` lists the claims themselves.
+
+**Cells and creatures.** It's proved that every value is from 0 to 1, and that `set` changes just the one that it names. The cells above the threshold, and no others, each belong to one creature. Two of them within the link distance have the same creature, and each creature is joined up by such links. `creatures` has each living one once, with its area, and is measured from the field as it is now. Their order, and the sums for their masses and centers, are only tested. So is a step, against the plain formula, Conway's glider and Orbium, and so is that a world's step is its physics' step.
+
+**Histories.** These are proved of creatures, and of animals with the specks left out. Whatever changes the field, an identity is kept exactly through a one-to-one overlap, and is never shared or used again. Each birth, death, split and merger is logged once, with its step, its cause and just those who took part, and nothing else is logged. Tracks are in the order of their identities. Each has one sighting for each step, and begins and ends with its events. Events and earlier steps' sightings stay as they are until `forget_history`, which keeps just the living and their latest sightings. The order of a frame's events, paths, and that identities count from 0 are only tested.
+
+**Animals.** It's proved that the living animals are exactly the creatures that are heavy enough, in the same order, and that `animal_of` and `creature_of` pair them up. The four family lists are complete, are in rising order, and agree with both the events and the overlaps. No animal is its own ancestor. Of a motion, it's only proved when there is one, and how many steps it covers. Its velocity, speed and heading are only tested.
+
+**Cutting and placing.** It's proved that a cut empties just the creature's cells and those that its margin reaches. Every other creature keeps its identity and its cells, and no creature's event is logged but that death. A placing gives each cell the greatest of its own value and those that land on it. What a stamp holds, where it lands, that a turn keeps the mass and goes by the right angle, and that a cut can be put back exactly are only tested.
+
+**Steering.** It's proved that a steering empties the animal's cells and its margin's, places the turned stamp at its center, and changes no other cell. It takes no step, and every animal keeps its family and its earlier sightings. Four more rules are checked on every call: no animal has an event, no other animal's cells or values change, and the steered one neither wraps onto itself nor loses more than half of its mass. It's proved that those checks miss nothing. It's only tested that a harmless steering is accepted, that a refusal gives the right reason, and that a lone animal comes back from 90 and then -90 degrees.
+
+**Refusals.** It's proved that a refused call changes nothing. `get`, `set`, `physics.step`, `World.new`, `cut`, `copy_out`, `replace_field` and the questions about animals are refused exactly if an argument is unusable. `steer` always refuses an animal that isn't living, a bad angle or a bad margin, and a placing always refuses the wrong number of channels. Which points, sizes, rows, rings and growth curves are refused is only tested, and so are all of the defaults.
+
+The widest test is in tests/random_runs.tests. It mixes every kind of change on grids of many shapes, and compares each result with the slow model in tests/model.tests. To run all of the checks, type `stet prove`, and then `stet test --scripts`.
