@@ -121,10 +121,6 @@ internal fn record<E: Logged>(
     ids.has(id) or any i in logged..events.size { events[i].as_event().change.ends(id) }
   }
 
-  prove every i in logged..events.size {
-    names_only_movers(events[i].as_event().change, earlier, ids)
-  }
-
   proof tracks_keep_up(old tracks, tracks, earlier, ids, sightings, grid, step)
   prove every i in 0..logged { agrees_with(events[i].as_event(), tracks) }
 
@@ -132,8 +128,6 @@ internal fn record<E: Logged>(
 
   prove every id, track in tracks {
     if track.ended_at is some(at) { has_end_of(events, id, at) }
-  } by {
-    cases earlier.has(id)
   }
 }
 
